@@ -1,0 +1,128 @@
+// One line of a notebook. The file and the editor both use this syntax:
+//
+//     trip 2026-03-14 Ann and Bo
+//     fix A0 1000 2000 350           # station, east, north, altitude
+//     A0 A1 123.5 -5 12.34           # from, to, compass, slope, tape
+//     A1 A2 98 -12 7.10 1 2 0.5 1.5  # and the walls at A2: left, right, up, down
+
+// Readings are exact, so that none is ever rounded.
+pub type Number = Decimal(6)
+
+// Degrees clockwise from north.
+pub type Compass = Number where 0 <= it <= 360
+
+// Degrees above the horizontal.
+pub type Slope = Number where -90 <= it <= 90
+
+pub type Metres = Number where it >= 0
+
+// How far the walls are from a shot's second station, looking the way that the shot goes.
+pub data Walls { left: Metres, right: Metres, up: Metres, down: Metres }
+
+pub data Shot {
+  from: Text,
+  to: Text,
+  compass: Compass,
+  slope: Slope,
+  tape: Metres,
+  walls: Walls? = none,
+}
+
+pub data Fix { station: Text, east: Number, north: Number, altitude: Number }
+
+// A remark is a line that's blank or has only a comment.
+pub type Entry = shot(Shot) | fix(Fix) | trip(Text) | remark
+
+// `text` is what the caver typed, and is what gets saved.
+pub type Line { pub readonly text: Text, pub readonly entry: Entry }
+
+pub table Problem | message: LogLine {
+  unprintable     | "a line can't hold control characters"
+  shot_shape      | "a shot is: from to compass slope tape, and maybe left right up down"
+  fix_shape       | "a fix is: fix station east north altitude"
+  reserved_name   | "a station can't be called fix or trip"
+  same_station    | "a shot needs two different stations"
+  bad_compass     | "the compass is 0 to 360 degrees, or - for a vertical shot"
+  bad_slope       | "the slope is -90 to 90 degrees"
+  bad_tape        | "the tape is a number of metres, 0 or more"
+  bad_walls       | "left, right, up and down are numbers of metres, 0 or more"
+  bad_position    | "east, north and altitude are numbers of metres"
+}
+
+pub fn Line.parse(text: Str) -> Line {
+  claim if succeeds { result.text == text }
+
+  if text.chars.any(c => c.is_unsafe_to_print() and c != '\t') { fail Problem.unprintable }
+  Line { text, entry: parse_entry(text.cut('#').0) }
+}
+
+fn parse_entry(text: Str) -> Entry {
+  words = text.words().list()
+  match words {
+    [] => :remark
+    ["trip", ..] => :trip(words[1..].join(" "))
+    ["fix", ..] => :fix(parse_fix(words[1..]))
+    else => :shot(parse_shot(words))
+  }
+}
+
+fn parse_fix(words: [Str]) -> Fix {
+  [station, east, north, altitude] = words else fail Problem.fix_shape
+  Fix {
+    station: parse_name(station),
+    east: parse_coordinate(east),
+    north: parse_coordinate(north),
+    altitude: parse_coordinate(altitude),
+  }
+}
+
+fn parse_shot(words: [Str]) -> Shot {
+  [from, to, compass, slope_word, tape, ..] = words else fail Problem.shot_shape
+  walls: Walls? = if words.size == 5 { none } else { parse_walls(words[5..]) }
+  if from == to { fail Problem.same_station }
+  slope = parse_slope(slope_word) else fail Problem.bad_slope
+  Shot {
+    from: parse_name(from),
+    to: parse_name(to),
+    compass: parse_compass(compass, slope) else fail Problem.bad_compass,
+    slope,
+    tape: parse_metres(tape) else fail Problem.bad_tape,
+    walls,
+  }
+}
+
+fn parse_walls(words: [Str]) -> Walls {
+  [left, right, up, down] = words else fail Problem.shot_shape
+  Walls {
+    left: parse_metres(left) else fail Problem.bad_walls,
+    right: parse_metres(right) else fail Problem.bad_walls,
+    up: parse_metres(up) else fail Problem.bad_walls,
+    down: parse_metres(down) else fail Problem.bad_walls,
+  }
+}
+
+fn parse_name(word: Str) -> Text {
+  if word == "fix" or word == "trip" { fail Problem.reserved_name }
+  word
+}
+
+fn parse_coordinate(word: Str) -> Number { Number.read(word) else fail Problem.bad_position }
+
+fn parse_compass(word: Str, slope: Slope) -> Compass? {
+  if word == "-" and (slope == 90 or slope == -90) { return 0 }
+  Compass.of(try Number.read(word))
+}
+
+fn parse_slope(word: Str) -> Slope? { Slope.of(try Number.read(word)) }
+
+fn parse_metres(word: Str) -> Metres? { Metres.of(try Number.read(word)) }
+
+// What follows the #, if there is one.
+pub fn Line.comment(self) -> Str { (@text.cut('#').1 else "").trim() }
+
+// Writes all of a number's digits, with at least `places` of them after the point.
+pub fn format(number: Number, places: Size) -> Text {
+  text = number.text().without_trailing_zeros()
+  (whole, fraction) = text.cut('.')
+  "{whole}.{(fraction else "").pad_end(places, '0')}"
+}

@@ -1,0 +1,45 @@
+fn entry(text: Str) -> Entry { Line.parse(text).entry }
+
+test "a shot is two names and three readings" {
+  expect entry("A1 A2 045 -5 12.30")
+    == :shot(Shot { from: "A1", to: "A2", compass: 45, slope: -5, tape: 12.3 })
+}
+
+test "a shot may have walls and a comment" {
+  line = Line.parse("1\t2  360 +90 0 1 2 0.5 0 # wet")
+  walls = Walls { left: 1, right: 2, up: 0.5, down: 0 }
+  expect line.entry == :shot(Shot { from: "1", to: "2", compass: 360, slope: 90, tape: 0, walls })
+  expect line.comment() == "wet"
+}
+
+test "only a vertical shot can do without a compass" {
+  expect entry("a b - -90 20")
+    == :shot(Shot { from: "a", to: "b", compass: 0, slope: -90, tape: 20 })
+  expect entry("a b - -89 20") fails Problem.bad_compass
+}
+
+test "fixes, trips and remarks" {
+  expect entry("fix A0 412345.678 -20 350")
+    == :fix(Fix { station: "A0", east: 412345.678, north: -20, altitude: 350 })
+  expect entry("trip 2026-03-14  Ann and Bo") == :trip("2026-03-14 Ann and Bo")
+  expect entry(each("", "  ", "# a b 1 2 3")) == :remark
+}
+
+test "a line that makes no sense is refused, with the reason" {
+  expect entry(each("a b 1 2", "a b 1 2 3 4", "a b 1 2 3 1 1 1 1 1")) fails Problem.shot_shape
+  expect entry(each("fix", "fix a 1 2", "fix a 1 2 3 4")) fails Problem.fix_shape
+  expect entry(each("a fix 1 2 3", "fix trip 1 2 3")) fails Problem.reserved_name
+  expect entry("a a 1 2 3") fails Problem.same_station
+  expect entry("a b {each("-1", "360.1", "NE", "nan")} 0 1") fails Problem.bad_compass
+  expect entry("a b 0 {each("-90.5", "91")} 1") fails Problem.bad_slope
+  expect entry("a b 0 0 {each("-1", "1,5", "1e99", "1.0000001")}") fails Problem.bad_tape
+  expect entry("a b 0 0 1 1 1 -1 1") fails Problem.bad_walls
+  expect entry("fix a 1 two 3") fails Problem.bad_position
+  expect entry(each("# one\n# two", "# \x1b[2J")) fails Problem.unprintable
+}
+
+expect format(12.3, 2) == "12.30" and format(-5, 1) == "-5.0" and format(100.125, 1) == "100.125"
+
+test "a number that's shown is never rounded" (number: Number) {
+  expect Number.read(format(number, 2)) == number
+}
