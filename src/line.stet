@@ -47,6 +47,7 @@ pub table Problem | message: LogLine {
   bad_tape        | "the tape is a number of metres, 0 or more"
   bad_walls       | "left, right, up and down are numbers of metres, 0 or more"
   bad_position    | "east, north and altitude are numbers of metres"
+  fixed_twice     | "another line already fixes that station"
 }
 
 pub fn Line.parse(text: Str) -> Line {

@@ -35,7 +35,9 @@ fn run_on_screen(edit app: App) -> ui.Ending {
 
 fn open(path: Path) -> Notebook {
   text = io.read_text(path) catch e { fail Failure { message: "{e}" } }
-  Notebook.parse(text) catch bad { fail Failure { message: "line {bad.number}: {bad.message}" } }
+  Notebook.parse(text) catch bad {
+    fail Failure { message: "line {bad.number}: {bad.problem.message}" }
+  }
 }
 
 fn run(options: Options) -> ui.Ending {

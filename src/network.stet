@@ -2,6 +2,7 @@
 import graph { UnionFind }
 import ./leg { Leg, Point, offset_of, point_of }
 import ./line { Line }
+import ./notebook { has_no_double_fix }
 
 // Stations are numbered in the order in which the notebook first names them.
 pub type Network {
@@ -14,10 +15,16 @@ pub type Network {
   // The numbers of the legs that meet at each station.
   pub readonly legs_at: List<List<Size>> = [],
 }
+  claim @fixes.size == @names.size
+  claim every name, number in @numbers { number < @names.size and @names[number] == name }
 
 pub fn Network.of(lines: [Line]) -> Network {
+  claim if has_no_double_fix(lines) { result.has_fixes_of(lines) }
+
   var network = Network {}
   for at, line in lines {
+    invariant if has_no_double_fix(lines) { network.has_fixes_of(lines[..at]) }
+
     match line.entry {
       :shot(shot) => {
         from = network.station(shot.from)
@@ -33,6 +40,17 @@ pub fn Network.of(lines: [Line]) -> Network {
   }
 
   network
+}
+
+spec fn Network.has_fixes_of(self, lines: [Line]) -> Bool {
+  every line in lines {
+    if line.entry is :fix(fix) {
+      @numbers.get(fix.station) is some(station)
+        and station < @fixes.size
+        and @fixes[station] is some(point)
+        and identical(point, point_of(fix))
+    }
+  }
 }
 
 // Returns the station's number, and adds it if it's new.

@@ -1,0 +1,58 @@
+// All that's worked out from a notebook. It only reads the lines, so it can't alter a reading.
+import ./adjust
+import ./leg { Point, origin, point_of }
+import ./line { Line }
+import ./network { Network, pieces, tied_in }
+import ./notebook { has_no_double_fix }
+
+// Each list has an item for each station.
+pub type Survey {
+  pub readonly network: Network,
+  pub readonly pieces: List<Size>,
+  pub readonly is_tied_in: List<Bool>,
+  // An unconnected station's position is only relative to the first station of its piece.
+  pub readonly positions: List<Point>,
+}
+
+pub fn Survey.of(lines: [Line]) -> Survey {
+  // A fixed station is exactly where the caver put it.
+  claim if has_no_double_fix(lines) {
+    every line in lines {
+      if line.entry is :fix(fix) {
+        result.network.numbers.get(fix.station) is some(station)
+          and station < result.positions.size
+          and identical(result.positions[station], point_of(fix))
+      }
+    }
+  }
+
+  cave = Network.of(lines)
+  piece_of = pieces(cave.names.size, cave.legs)
+  Survey {
+    pieces: piece_of,
+    is_tied_in: tied_in(cave.anchors(), cave.legs),
+    positions: adjust.positions(held_stations(cave.fixes, piece_of), cave.legs),
+    network: cave,
+  }
+}
+
+// The fixed stations, and the first station of each piece that has none.
+fn held_stations(fixes: [Point?], piece_of: [Size]) -> List<Point?> {
+  claim result.size == fixes.size
+  claim every station, fix in fixes {
+    if fix is not none { identical(result[station], fix) }
+  }
+
+  var has_fix = List.filled(fixes.size, false)
+  for station, fix in fixes {
+    if fix is not none { has_fix[piece_of[station]] = true }
+  }
+
+  List.filled_by(fixes.size, station => {
+    if fixes[station] is none and piece_of[station] == station and not has_fix[station] {
+      origin
+    } else {
+      fixes[station]
+    }
+  })
+}

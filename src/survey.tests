@@ -1,0 +1,67 @@
+import vectors { vec3 }
+import ./notebook { Notebook }
+
+fn survey(text: Str) -> Survey { Survey.of(Notebook.parse(text).lines) }
+
+fn Survey.is_at(self, name: Str, east: F64, north: F64, up: F64) -> Bool {
+  (@positions[@network.numbers[name]] - vec3(east, north, up)).length() < 1e-6
+}
+
+test "without loops, the shots are just added up" {
+  cave = survey("a b 90 0 10\nc b 0 0 4\nb d - -90 7")
+  expect cave.is_at("a", 0.0, 0.0, 0.0) and cave.is_at("b", 10.0, 0.0, 0.0)
+  expect cave.is_at("c", 10.0, -4.0, 0.0) and cave.is_at("d", 10.0, 0.0, -7.0)
+}
+
+test "equal shots between two fixed stations share the error equally" {
+  cave = survey(
+    "fix a 400000 5000000 0\na b 90 0 10\nb c 90 0 10\nc d 90 0 10\nfix d 400030.3 5000000 0.6"
+  )
+  expect cave.is_at("a", 400000.0, 5000000.0, 0.0) and cave.is_at("d", 400030.3, 5000000.0, 0.6)
+  expect cave.is_at("b", 400010.1, 5000000.0, 0.2) and cave.is_at("c", 400020.2, 5000000.0, 0.4)
+}
+
+test "a long shot takes more of the error than a short one" {
+  // The variances are 0.0028046 and 0.2766557, so the short shot takes 1.00358% of the metre.
+  cave = survey("fix a 0 0 0\na b 0 0 1\nb c 0 0 30\nfix c 1 31 0")
+  expect cave.is_at("b", 0.0100358, 1.0, 0.0)
+}
+
+test "an unconnected piece is adjusted by itself" {
+  cave = survey("fix a 5 5 5\nx y 0 0 10\nx y 180 0 10")
+  expect cave.is_tied_in == [true, false, false] and cave.is_at("y", 0.0, 0.0, 0.0)
+}
+
+// There are few stations, so that loops and shots between fixed stations are common.
+type Name = Int where 0 <= it < 9
+
+test "no free station could move and make the squared error less" (
+  shots: List<(Name, Name, u16, u8, u16)>,
+  fixes: Map<Name, (i16, i16, i16)>,
+) {
+  var text = ""
+  for (from, to, compass, slope, tape) in shots {
+    if from != to {
+      text.add("{from} {to} {compass % 361} {Int(slope) % 181 - 90} {F64(tape) / 100.0}\n")
+    }
+  }
+
+  for name, (east, north, up) in fixes { text.add("fix {name} {east} {north} {up}\n") }
+  cave = survey(text)
+
+  // The error is a convex function of the positions, so it's least where its gradient is zero.
+  var gradient = List.filled(cave.positions.size, origin)
+  for leg in cave.network.legs {
+    error = cave.positions[leg.to] - cave.positions[leg.from] - leg.offset
+    gradient[leg.to] += error.scale(1.0 / leg.variance())
+    gradient[leg.from] -= error.scale(1.0 / leg.variance())
+  }
+
+  for station, name in cave.network.names {
+    if fixes.get(Name(name.to_int() else panic("names are numbers"))) is some((east, north, up)) {
+      expect cave.positions[station] == vec3(F64(east), F64(north), F64(up))
+    } else {
+      expect gradient[station].length() < 1e-4
+    }
+  }
+}
