@@ -2,16 +2,19 @@
 import ./adjust
 import ./leg { Point, origin, point_of }
 import ./line { Line }
+import ./loops { Loop }
 import ./network { Network, pieces, tied_in }
 import ./notebook { has_no_double_fix }
 
-// Each list has an item for each station.
 pub type Survey {
   pub readonly network: Network,
+  // These three have an item for each station.
   pub readonly pieces: List<Size>,
   pub readonly is_tied_in: List<Bool>,
   // An unconnected station's position is only relative to the first station of its piece.
   pub readonly positions: List<Point>,
+  // The worst is first.
+  pub readonly loops: List<Loop>,
 }
 
 pub fn Survey.of(lines: [Line]) -> Survey {
@@ -32,6 +35,7 @@ pub fn Survey.of(lines: [Line]) -> Survey {
     pieces: piece_of,
     is_tied_in: tied_in(cave.anchors(), cave.legs),
     positions: adjust.positions(held_stations(cave.fixes, piece_of), cave.legs),
+    loops: loops.ranked(cave),
     network: cave,
   }
 }
