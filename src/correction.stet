@@ -1,0 +1,106 @@
+// The ways in which a shot may have been misread or miscopied, and what it would then have been.
+import ./leg { Point }
+import ./line { Compass, Metres, Number, Shot, Slope, format }
+
+pub type Reading = compass | slope | tape | both_angles
+
+// A slip has one definite correction. Otherwise the reading is replaced by whatever fits best.
+pub table Mistake  | reading: Reading | is_slip: Bool | description: Str {
+  compass_backward | :compass         | true          | "compass read backward"
+  slope_sign       | :slope           | true          | "slope has the wrong sign"
+  shot_backward    | :both_angles     | true          | "stations the wrong way round"
+  compass_digits   | :compass         | true          | "compass digits swapped"
+  tape_digits      | :tape            | true          | "tape digits swapped"
+  tape_point       | :tape            | true          | "tape's decimal point misplaced"
+  compass_misread  | :compass         | false         | "compass misread"
+  slope_misread    | :slope           | false         | "slope misread"
+  tape_misread     | :tape            | false         | "tape misread"
+}
+
+pub data Correction { mistake: Mistake, shot: Shot }
+
+// Returns the corrections worth trying. `wanted` is where the shot would have to lead for its loops
+// to close. No two give the same readings.
+pub fn corrections(shot: Shot, wanted: Point) -> List<Correction> {
+  var found = List<Correction>()
+  for mistake in Mistake.all {
+    for corrected in undo(mistake, shot, wanted) {
+      if corrected != shot and not found.any(earlier => earlier.shot == corrected) {
+        found.push(Correction { mistake, shot: corrected })
+      }
+    }
+  }
+
+  found
+}
+
+// What the shot may have been before this mistake was made.
+fn undo(mistake: Mistake, shot: Shot, wanted: Point) -> List<Shot> {
+  match mistake {
+    :compass_backward => [Shot { ..shot, compass: opposite(shot.compass) }]
+    :slope_sign => [Shot { ..shot, slope: -shot.slope }]
+    :shot_backward => [Shot { ..shot, compass: opposite(shot.compass), slope: -shot.slope }]
+    :compass_digits => with_compasses(shot, digit_swaps(shot.compass, 3))
+    :tape_digits => with_tapes(shot, digit_swaps(shot.tape, 1))
+    :tape_point => with_tapes(shot, point_shifts(shot.tape))
+    :compass_misread => with_compasses(shot, rounded(bearing_of(wanted), 1))
+    :slope_misread => with_slopes(shot, rounded(best_slope(shot, wanted), 1))
+    :tape_misread =>
+      with_tapes(shot, rounded(wanted.dot(leg.offset_of(Shot { ..shot, tape: 1 })), 2))
+  }
+}
+
+// These three leave out any number that the instrument couldn't have shown.
+fn with_compasses(shot: Shot, numbers: [Number]) -> List<Shot> {
+  numbers.filter_map(number => Shot { ..shot, compass: try Compass.of(number) })
+}
+
+fn with_slopes(shot: Shot, numbers: [Number]) -> List<Shot> {
+  numbers.filter_map(number => Shot { ..shot, slope: try Slope.of(number) })
+}
+
+fn with_tapes(shot: Shot, numbers: [Number]) -> List<Shot> {
+  numbers.filter_map(number => Shot { ..shot, tape: try Metres.of(number) })
+}
+
+fn opposite(compass: Compass) -> Compass {
+  claim result - compass == 180 or compass - result == 180
+
+  if compass < 180 { compass + 180 } else { compass - 180 }
+}
+
+// The numbers that differ by a swap of two digits that are side by side. The whole part is written
+// with at least `width` digits, as in a compass reading of 045.
+fn digit_swaps(number: Number, width: Size) -> List<Number> {
+  text = format(number, 2)
+  digits = text.pad_start(text.size + max(width - text.cut('.').0.size, 0), '0')
+  var swapped = List<Number>()
+  for at in 1..digits.size {
+    if digits[at - 1] == '.' or digits[at] == '.' { continue }
+    var bytes = copy digits.bytes
+    bytes.swap(at - 1, at)
+    if Number.read(bytes.utf8() else panic("digits are ASCII")) is some(other) {
+      swapped.push(other)
+    }
+  }
+
+  swapped
+}
+
+fn point_shifts(tape: Metres) -> List<Number> {
+  [(1, 100), (1, 10), (10, 1)].filter_map(((times, over)) => tape.mul_div(times, over, :half_even))
+}
+
+// It's empty if the number is too large to write down.
+fn rounded(value: F64, places: Int) -> List<Number> {
+  exact = Number.from_float(value, :half_even) else return []
+  [exact.round(places, :half_even) else return []]
+}
+
+pub fn bearing_of(offset: Point) -> F64 { offset.x.atan2(offset.y).to_degrees().floor_mod(360.0) }
+
+// The slope that points nearest to `wanted` on the shot's own bearing. It can't go past vertical.
+fn best_slope(shot: Shot, wanted: Point) -> F64 {
+  ahead = wanted.dot(leg.offset_of(Shot { ..shot, slope: 0, tape: 1 }))
+  wanted.z.atan2(max(ahead, 0.0)).to_degrees()
+}

@@ -1,0 +1,49 @@
+import vectors { vec3 }
+
+fn readings_for(mistake: Mistake, compass: Compass, slope: Slope, tape: Metres) -> List<Text> {
+  shot = Shot { from: "a", to: "b", compass, slope, tape }
+  found = corrections(shot, vec3(6.0, 8.0, 0.0)).filter(one => one.mistake == mistake)
+  found.map(
+    one => "{format(one.shot.compass, 1)} {format(one.shot.slope, 1)} {format(one.shot.tape, 2)}"
+  )
+}
+
+test "each slip is undone" {
+  expect readings_for(:compass_backward, 190.5, 5, 3) == ["10.5 5.0 3.00"]
+  expect readings_for(:slope_sign, 10, 5, 3) == ["10.0 -5.0 3.00"]
+  expect readings_for(:shot_backward, 10, 5, 3) == ["190.0 -5.0 3.00"]
+  expect readings_for(:compass_digits, 45, 5, 3) == ["54.0 5.0 3.00"]
+  expect readings_for(:compass_digits, 12, 5, 3) == ["102.0 5.0 3.00", "21.0 5.0 3.00"]
+  expect readings_for(:tape_digits, 0, 0, 12.3) == ["0.0 0.0 21.30", "0.0 0.0 12.03"]
+  expect readings_for(:tape_point, 0, 0, 123)
+    == ["0.0 0.0 1.23", "0.0 0.0 12.30", "0.0 0.0 1230.00"]
+}
+
+test "a misread instrument gets the reading that leads nearest to the wanted place" {
+  expect readings_for(:compass_misread, 300, 0, 10) == ["36.9 0.0 10.00"]
+  expect readings_for(:slope_misread, 37, 40, 10) == ["37.0 0.0 10.00"]
+  expect readings_for(:tape_misread, 0, 0, 3) == ["0.0 0.0 8.00"]
+  expect readings_for(:tape_misread, 180, 0, 3).is_empty()
+}
+
+test "a level shot isn't offered the same correction twice" {
+  expect readings_for(each(:slope_sign, :shot_backward), 10, 0, 3).is_empty()
+}
+
+test "a correction changes only the reading that it names" (
+  shot: Shot,
+  east: F64,
+  north: F64,
+  up: F64,
+) {
+  for found in corrections(shot, vec3(east, north, up)) {
+    changed = found.shot
+    expect changed != shot
+    expect changed == match found.mistake.reading {
+      :compass => Shot { ..shot, compass: changed.compass }
+      :slope => Shot { ..shot, slope: changed.slope }
+      :tape => Shot { ..shot, tape: changed.tape }
+      :both_angles => Shot { ..shot, compass: changed.compass, slope: changed.slope }
+    }
+  }
+}
