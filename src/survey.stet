@@ -1,5 +1,6 @@
 // All that's worked out from a notebook. It only reads the lines, so it can't alter a reading.
 import ./adjust
+import ./blame { Inquiry, Suspect }
 import ./leg { Point, origin, point_of }
 import ./line { Line }
 import ./loops { Loop }
@@ -15,6 +16,8 @@ pub type Survey {
   pub readonly positions: List<Point>,
   // The worst is first.
   pub readonly loops: List<Loop>,
+  // For each loop, the corrections that would explain it equally well.
+  pub readonly suspects: List<List<Suspect>>,
 }
 
 pub fn Survey.of(lines: [Line]) -> Survey {
@@ -31,11 +34,14 @@ pub fn Survey.of(lines: [Line]) -> Survey {
 
   cave = Network.of(lines)
   piece_of = pieces(cave.names.size, cave.legs)
+  ranked = loops.ranked(cave)
+  inquiry = Inquiry.new(lines, cave, ranked)
   Survey {
     pieces: piece_of,
     is_tied_in: tied_in(cave.anchors(), cave.legs),
     positions: adjust.positions(held_stations(cave.fixes, piece_of), cave.legs),
-    loops: loops.ranked(cave),
+    suspects: List.filled_by(ranked.size, rank => inquiry.suspects(rank)),
+    loops: ranked,
     network: cave,
   }
 }

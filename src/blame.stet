@@ -1,0 +1,190 @@
+// Which corrections would close a bad loop. They're only proposed, and never made.
+import ./correction { Correction, corrections }
+import ./leg { Point, offset_of, origin, variance_of }
+import ./line { Line }
+import ./loops { Closure, Loop, Step }
+import ./network { Network }
+
+// What a correction would do to one of the loops that its shot is in.
+pub data Effect { before: Closure, after: Closure }
+
+// `on_loop` is the effect on the loop that's being explained, and `on_others` on the shot's others.
+pub data Suspect { leg: Size, correction: Correction, on_loop: Effect, on_others: List<Effect> }
+
+// Two fits are as good as each other if their chi-squares are this close. It's generous, since a
+// caver loses less by checking one more shot than by trusting the wrong one.
+const equal_fit_margin = 8.0
+
+pub fn Effect.closes(self) -> Bool {
+  @before.grade() == :bad
+    and @after.grade() != :bad
+    and @after.gap.length() <= @before.gap.length() / 2.0
+}
+
+// A longer tape excuses a wider gap, so a loop that's still bad is judged in metres.
+fn Effect.does_harm(self) -> Bool {
+  @after.grade() == :bad and (@before.grade() != :bad or @after.gap.length() > @before.gap.length())
+}
+
+fn Suspect.helps(self) -> Bool {
+  @on_loop.closes() and not @on_others.any(effect => effect.does_harm())
+}
+
+pub fn Suspect.closed_count(self) -> Int { 1 + @on_others.count(effect => effect.closes()) }
+
+fn Suspect.misfit(self) -> F64 { 3.0 * @on_loop.after.badness().powi(2) }
+
+// A loop that passes along a leg or through a fixed station. `sign` says which way.
+data Crossing { rank: Size, sign: F64 }
+
+// Indexes the loops by what they have in common.
+pub type Inquiry {
+  lines: [Line],
+  cave: read Network,
+  loops: [Loop],
+  at_leg: List<List<Crossing>>,
+  at_fix: List<List<Crossing>>,
+}
+
+pub fn Inquiry.new(lines: [Line], cave: Network, ranked: [Loop]) -> Inquiry {
+  var at_leg = List.filled(cave.legs.size, List<Crossing>())
+  var at_fix = List.filled(cave.names.size, List<Crossing>())
+  for rank, one in ranked {
+    for step in one.steps { at_leg[step.leg].push(Crossing { rank, sign: step.sign() }) }
+    for (station, sign) in fixed_ends(one) { at_fix[station].push(Crossing { rank, sign }) }
+  }
+
+  Inquiry { lines, cave, loops: ranked, at_leg, at_fix }
+}
+
+fn fixed_ends(one: Loop) -> List<(Size, F64)> {
+  if one.start == one.end { [] } else { [(one.start, -1.0), (one.end, 1.0)] }
+}
+
+// Returns every correction that explains this loop about as well as the best does, with the
+// definite slips first. If there are several, the loops can't tell them apart.
+pub fn Inquiry.suspects(self, rank: Size) -> List<Suspect> {
+  claim every suspect in result { suspect.helps() }
+
+  if @loops[rank].closure.grade() != :bad { return [] }
+  alibis = @alibis(rank)
+  candidates = @loops[rank].steps.flat_map(step => @candidates(rank, step, alibis))
+  best_fits(candidates.filter(suspect => suspect.helps()))
+}
+
+fn best_fits(helpful: [Suspect]) -> List<Suspect> {
+  claim every suspect in result {
+    any other in helpful { identical(suspect, other) }
+  }
+
+  // One blunder that explains two bad loops is likelier than a blunder in each.
+  most_closed = helpful.map(suspect => suspect.closed_count()).max() else return []
+  widest = helpful.filter(suspect => suspect.closed_count() == most_closed)
+  best = widest.min_by(suspect => suspect.misfit()) else panic("one closes the most")
+  tied = widest.filter(suspect => suspect.misfit() <= best.misfit() + equal_fit_margin)
+  distinct = tied.filter(suspect => not tied.any(other => other.is_slip_behind(suspect)))
+  distinct.sorted_by(suspect => (not suspect.correction.mistake.is_slip, suspect.misfit()))
+}
+
+// "Compass misread" adds nothing if "compass read backward" fits the same shot.
+fn Suspect.is_slip_behind(self, other: Suspect) -> Bool {
+  (mine, theirs) = (@correction.mistake, other.correction.mistake)
+  @leg == other.leg and mine.is_slip and not theirs.is_slip and mine.reading == theirs.reading
+}
+
+// The corrections to one shot that close the loop, and that no alibi rules out.
+fn Inquiry.candidates(self, rank: Size, step: Step, alibis: [Alibi]) -> List<Suspect> {
+  suspected = @cave.legs[step.leg]
+  :shot(shot) = @lines[suspected.line].entry else panic("a leg's line is a shot")
+  crossings = @at_leg[step.leg]
+  own = Crossing { rank, sign: step.sign() }
+  corrections(shot, suspected.offset + @wanted_shift(own, crossings)).filter_map(correction => {
+    change = Change {
+      shift: offset_of(correction.shot) - suspected.offset,
+      added_variance: variance_of(F64(correction.shot.tape)) - suspected.variance(),
+    }
+
+    on_loop = change.effect(@loops[rank].closure, own.sign)
+    if not on_loop.closes() { return none }
+    if alibis.any(alibi => alibi.rules_out(change, own.sign, crossings)) { return none }
+    others = crossings.filter(other => other.rank != rank)
+    on_others = others.map(other => change.effect(@loops[other.rank].closure, other.sign))
+    Suspect { leg: step.leg, correction, on_loop, on_others }
+  })
+}
+
+// What a correction does to its leg.
+data Change { shift: Point, added_variance: F64 }
+
+fn Change.effect(self, before: Closure, sign: F64) -> Effect {
+  after = Closure {
+    gap: before.gap + @shift.scale(sign),
+    variance: before.variance + @added_variance,
+  }
+
+  Effect { before, after }
+}
+
+// How far a leg's end should move: the weighted mean of what its loops ask for. A loop that
+// disagrees with `own` has some other trouble, and is left out.
+fn Inquiry.wanted_shift(self, own: Crossing, crossings: [Crossing]) -> Point {
+  var sum = origin, total_weight = 0.0
+  for other in crossings {
+    if other.rank != own.rank and @difference(own, other, 0.0).grade() == :bad { continue }
+    closure = @loops[other.rank].closure
+    sum -= closure.gap.scale(other.sign / closure.variance)
+    total_weight += 1.0 / closure.variance
+  }
+
+  sum.scale(1.0 / total_weight)
+}
+
+// The closure of the way round two loops that leaves out what they share.
+fn Inquiry.difference(self, first: Crossing, second: Crossing, shared_variance: F64) -> Closure {
+  (a, b) = (@loops[first.rank].closure, @loops[second.rank].closure)
+  Closure {
+    gap: a.gap - b.gap.scale(first.sign * second.sign),
+    variance: a.variance + b.variance - 2.0 * shared_variance,
+  }
+}
+
+// Two bad loops may close well when they're taken together, without what they share. The fault is
+// then in the shared part, and the rest has an alibi. `rank` is the second loop's.
+data Alibi { rank: Size, closure: Closure }
+
+fn Alibi.rules_out(self, change: Change, sign: F64, crossings: [Crossing]) -> Bool {
+  // Crossings are in order of rank.
+  is_shared = crossings.get(crossings.partition_point(other => other.rank < @rank))?.rank == @rank
+  not is_shared and change.effect(@closure, sign).does_harm()
+}
+
+// `direction` is 1 if two loops run the same way where they first meet, and -1 otherwise.
+data Overlap { direction: F64, variance: F64 = 0.0 }
+
+fn Inquiry.alibis(self, rank: Size) -> List<Alibi> {
+  var overlaps = Map<Size, Overlap>()
+  for step in @loops[rank].steps {
+    for other in @at_leg[step.leg] {
+      direction = step.sign() * other.sign
+      edit overlap = overlaps.get_or_insert(other.rank, Overlap { direction })
+      overlap.variance += direction * overlap.direction * @cave.legs[step.leg].variance()
+    }
+  }
+
+  // A fix may be at fault too, though it has no variance.
+  for (station, sign) in fixed_ends(@loops[rank]) {
+    for other in @at_fix[station] {
+      _ = overlaps.get_or_insert(other.rank, Overlap { direction: sign * other.sign })
+    }
+  }
+
+  overlaps.filter_map((other, overlap) => {
+    if other == rank or @loops[other].closure.grade() != :bad { return none }
+    closure = @difference(
+      Crossing { rank, sign: 1.0 },
+      Crossing { rank: other, sign: overlap.direction },
+      overlap.variance,
+    )
+    if closure.grade() == :bad { none } else { Alibi { rank: other, closure } }
+  })
+}

@@ -1,0 +1,75 @@
+import ./notebook { Notebook }
+import ./survey { Survey }
+
+// The suspects for each loop, in order of rank.
+fn verdicts(text: Str) -> List<List<Text>> {
+  Survey.of(Notebook.parse(text).lines).suspects.map(suspects => suspects.map(suspect => {
+    correction = suspect.correction
+    "{correction.shot.from} {correction.shot.to} {correction.mistake.name}"
+  }))
+}
+
+// A lopsided loop that closes to within a few centimetres, with its second shot left out.
+fn lopsided(second: Str) -> Text {
+  "a b 20 10 8\nb c {second}\nc d 190 -25 5\nd e 240 5 7\ne a 290.2 -21.7 7.59\n"
+}
+
+test "nothing is blamed in a loop that closes" { expect verdicts(lopsided("100 15 11.3")) == [[]] }
+
+test "each kind of blunder is pinned on its shot" {
+  (typed, mistake) = each(
+    ("280 15 11.3", "compass_backward"),
+    ("100 -15 11.3", "slope_sign"),
+    ("280 -15 11.3", "shot_backward"),
+    ("10 15 11.3", "compass_digits"),
+    ("100 15 113", "tape_point"),
+    ("143 15 11.3", "compass_misread"),
+    ("100 55 11.3", "slope_misread"),
+    ("100 15 17.3", "tape_misread"),
+  )
+
+  // No two sides of this triangle are alike in length, bearing or rise.
+  expect verdicts("a b 350 40 14\nb c {typed}\nc a 225.7 -43.8 17.21") == [["b c {mistake}"]]
+}
+
+test "a slope's sign can't be pinned down if another shot drops about as far" {
+  // b to c really rises 2.9 m, and e to a drops 2.8 m.
+  expect verdicts(lopsided("100 -15 11.3"))
+    == [["b c slope_sign", "e a slope_sign", "c d slope_misread"]]
+}
+
+test "nor can a misread compass, if turning another shot would close the gap too" {
+  expect verdicts(lopsided("143 15 11.3")) == [["b c compass_misread", "c d compass_misread"]]
+}
+
+test "parallel shots that fit equally well are all named" {
+  expect verdicts("a b 0 0 10\nb c 90 0 6\nc d 180 0 14\nd a 270 0 6").map(found => found.sorted())
+    == [["a b tape_misread", "c d tape_misread"]]
+}
+
+test "a loop that no single reading would close blames nothing" {
+  expect verdicts("a b 0 0 10\nb c 90 0 10\nc a 300 40 25") == [[]]
+}
+
+test "a shot isn't blamed if its other loop closes" {
+  square = "a b 0 0 10\nb c 90 0 6\nc d 180 0 14\nd a 270 0 6\n"
+  expect verdicts(square + "b x 270 0 5\nx a 153.4 0 11.18") == [["c d tape_misread"], []]
+}
+
+test "when two bad loops share a passage, the blunder is looked for there" {
+  around = "b c 90 0 6\nc d 180 0 10\nd a 270 0 6\nb x 270 0 5\nx y 180 0 10\ny a 90 0 5\n"
+  expect verdicts("a b 0 0 14\n{around}") == [["a b tape_misread"], ["a b tape_misread"]]
+}
+
+test "a shot isn't blamed if that would break a way round that isn't listed" {
+  // Two readings of a to b are wrong. Lengthening c to d would close the first loop, but the way
+  // round both loops closes already.
+  around = "b c 90 0 6\nc d 180 0 10\nd a 270 0 6\nb x 270 0 5\nx y 180 0 10\ny a 90 0 5\n"
+  expect verdicts("a m 45 0 10\nm b 315 0 10\n{around}") == [[], []]
+}
+
+test "a mistyped fix isn't blamed on shots that agree with each other" {
+  west = "a w 0 0 10\nw x 0 0 10\nx z 90 0 5\n"
+  east = "a e 90 0 5\ne z 0 0 20\n"
+  expect verdicts("fix a 0 0 0\nfix z 5 26 0\n{west}{east}") == [[], []]
+}

@@ -1,0 +1,123 @@
+// Plants blunders in made-up mazes, and judges the blame by editing the notebook and surveying it
+// again.
+import random { Rng }
+import vectors { vec3 }
+import ./correction { Correction, bearing_of }
+import ./loops { Loop }
+import ./notebook { Notebook }
+import ./survey { Survey }
+
+data Readings { from: Text, to: Text, compass: F64, slope: F64, tape: F64 }
+
+fn Readings.text(self) -> Text {
+  "{@from} {@to} {@compass.floor_mod(360.0).to_fixed(1)} {@slope.to_fixed(1)} {@tape.to_fixed(2)}"
+}
+
+// A crooked grid of 5 by 5 stations with some passages missing, shot in any order and direction.
+// `noise` is the instruments' standard error in degrees.
+fn maze(edit rng: Rng, noise: F64) -> List<Readings> {
+  places = List.filled_by(25, n => {
+    vec3(F64(n % 5), F64(n / 5), 0.0).scale(12.0)
+      + vec3(rng.float(), rng.float(), rng.float()).scale(7.0)
+  })
+
+  var shots = List<Readings>()
+  for n in 0..25 {
+    for next in [n + 1, n + 5] {
+      if next >= 25 or (next == n + 1 and next % 5 == 0) or rng.chance(0.2) { continue }
+      (from, to) = if rng.chance(0.5) { (n, next) } else { (next, n) }
+      way = places[to] - places[from]
+      shots.push(Readings {
+        from: "s{from}",
+        to: "s{to}",
+        compass: bearing_of(way) + rng.normal() * noise,
+        slope: (way.z / way.length()).asin().to_degrees() + rng.normal() * noise,
+        tape: way.length() + rng.normal() * noise * 0.05,
+      })
+    }
+  }
+
+  rng.shuffle(edit shots)
+  shots
+}
+
+// Returns which shot it spoiled.
+fn plant(edit rng: Rng, edit shots: [Readings]) -> Size {
+  at = rng.below(shots.size)
+  edit shot = shots[at]
+  match rng.below(6) {
+    0 => shot.compass += 180.0
+    1 => shot.slope = -shot.slope
+    2 => swap(edit shot.from, edit shot.to)
+    3 => shot.compass += 30.0 + 300.0 * rng.float()
+    4 => shot.tape *= 10.0
+    else => shot.tape += 3.0 + 10.0 * rng.float()
+  }
+
+  at
+}
+
+fn survey_of(lines: [Text]) -> Survey { Survey.of(Notebook.parse(lines.join("\n")).lines) }
+
+fn same_loop(other: Survey, wanted: Loop) -> Loop {
+  other.loops.first_where(one => one.steps == wanted.steps)
+    else panic("readings don't change the loops")
+}
+
+test "a blamed shot's correction closes its loop, and spoils no other" (seed: u32) {
+  var rng = random.new(seed), shots = maze(edit rng, 1.0)
+  for _ in 0..=rng.below(4) { _ = plant(edit rng, edit shots) }
+  typed = shots.map(shot => shot.text())
+  before = survey_of(typed)
+  for rank, suspects in before.suspects {
+    for suspect in suspects {
+      var lines = copy typed
+      shot = suspect.correction.shot
+      lines[suspect.leg] = "{shot.from} {shot.to} {shot.compass} {shot.slope} {shot.tape}"
+      after = survey_of(lines)
+      for other_rank, was in before.loops {
+        now = same_loop(after, was).closure
+        if other_rank == rank {
+          expect was.closure.badness() > 2.5 and now.badness() <= 2.5
+          expect now.gap.length() <= was.closure.gap.length() / 2.0
+        } else if now.badness() > 2.5 {
+          expect was.closure.badness() > 2.5 and now.gap.length() <= was.closure.gap.length()
+        }
+      }
+    }
+  }
+}
+
+test "with perfect instruments, a lone blunder is a suspect in every loop that it spoils" (
+  seed: u32,
+) {
+  var rng = random.new(seed), shots = maze(edit rng, 0.0)
+  spoiled = plant(edit rng, edit shots)
+  cave = survey_of(shots.map(shot => shot.text()))
+  for rank, one in cave.loops {
+    expect (one.closure.grade() == :bad)
+      == cave.suspects[rank].any(suspect => suspect.leg == spoiled)
+  }
+}
+
+test "with real instruments, a lone blunder is nearly always found, and clean mazes are left alone" {
+  var noticed = 0, found = 0, alone = 0, false_alarms = 0
+  for seed in 0..500 {
+    var rng = random.new(seed), shots = maze(edit rng, 1.0)
+    if survey_of(shots.map(shot => shot.text())).suspects.any(list => not list.is_empty()) {
+      false_alarms += 1
+    }
+
+    spoiled = plant(edit rng, edit shots)
+    cave = survey_of(shots.map(shot => shot.text()))
+    if cave.loops.is_empty() or cave.loops[0].closure.grade() != :bad { continue }
+    noticed += 1
+    if cave.suspects[0].any(suspect => suspect.leg == spoiled) { found += 1 }
+    if cave.suspects[0].all(suspect => suspect.leg == spoiled) { alone += 1 }
+  }
+
+  expect noticed >= 350
+    and found * 100 >= noticed * 98
+    and alone * 100 >= noticed * 75
+    and false_alarms <= 2
+}
