@@ -1,4 +1,4 @@
-// cave FILE
+// cave [FILE]
 //
 // A cave survey notebook that fills the terminal.
 import cli
@@ -7,11 +7,12 @@ import screen_io { ScreenIo }
 import terminal
 import extra/term_ui as ui
 import ./app { App }
+import ./demo
 import ./notebook { Notebook }
 import ./view
 
-// Shows the cave survey in FILE.
-data Options { file: cli.File }
+// Shows the cave survey in FILE, or a made-up cave if there's no FILE.
+data Options { file: cli.File? }
 
 Options is cli.Cli { file as "FILE" }
 
@@ -41,7 +42,7 @@ fn open(path: Path) -> Notebook {
 }
 
 fn run(options: Options) -> ui.Ending {
-  var app = App.new(open(options.file.path()))
+  var app = App.new(if options.file is some(file) { open(file.path()) } else { demo.lantern_pot() })
   run_on_screen(edit app) catch e { fail Failure { message: "can't use the terminal: {e}" } }
 }
 

@@ -31,6 +31,15 @@ test "it shows the file until q or Ctrl-C" with scenarios {
   })
 }
 
+test "with no file, it shows the made-up cave" with scenarios {
+  scenarios.run(main, autostart: false, () => {
+    cave = start("")
+    press(cave, "", "Lantern Pot")
+    cave.type_text("q")
+    expect cave.wait_for_exit(5s) == 0
+  })
+}
+
 test "it says which line of a file it can't read" with scenarios {
   scenarios.run(main, autostart: false, () => {
     write_file("pot.cave", "A0 A1 45 -5 12.3\nA1 A2 45 -95 3\n")
