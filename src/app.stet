@@ -1,9 +1,11 @@
 // The state of the editor, and what the caver can do to it. There are no ports here.
 import ./camera { Camera }
 import ./dots { Spot }
+import ./loops { Step }
 import ./notebook { Notebook }
 import ./sheet { Projection, Sheet }
 import ./survey { Survey }
+import ./walk
 
 // How far one key turns a section, in degrees.
 const section_turn = 15
@@ -16,7 +18,11 @@ pub type App {
   pub readonly sheet: Frozen<Sheet>,
   pub readonly camera: Camera = Camera.whole_cave(),
   // A line of the notebook, or 0 if it has none.
-  pub selected: Size = 0,
+  pub readonly selected: Size = 0,
+  // Whether the caver stands at the selected shot's first station, or at its second looking back.
+  is_facing_forward: Bool = true,
+  // The steps that have been walked, for retracing.
+  trail: List<Step> = [],
   // It's remembered while the plan is shown.
   section_bearing: Int = 0,
 }
@@ -27,8 +33,56 @@ pub fn App.new(take notebook: Notebook) -> App {
   App { notebook, survey: Frozen.of(survey), sheet: Frozen.of(sheet) }
 }
 
+// The step that the caver faces, if a shot is selected.
+pub fn App.facing(self) -> Step? {
+  Step { leg: try @survey.network.leg_on(@selected), is_forward: @is_facing_forward }
+}
+
+// Where the caver stands, if a shot or a fix is selected.
+pub fn App.station(self) -> Size? {
+  if @facing() is some(step) { return step.start(@survey.network.legs) }
+  :fix(fix) = (try @notebook.lines.get(@selected)).entry else return none
+  @survey.network.numbers[fix.station]
+}
+
+pub fn App.select(edit self, line: Size) {
+  @trail.clear()
+  @stand(line, true)
+}
+
+fn App.stand(edit self, line: Size, is_facing_forward: Bool) {
+  (@selected, @is_facing_forward) = (line, is_facing_forward)
+  if @station() is not none { @camera.follow(@focus()) }
+}
+
+fn App.face(edit self, step: Step) { @stand(@survey.network.legs[step.leg].line, step.is_forward) }
+
+// From a line that isn't a shot, this goes to the nearest thing to one: a way on from a fixed
+// station, or else the next shot in the notebook.
+pub fn App.walk_on(edit self) {
+  cave = @survey.network
+  if @facing() is some(step) {
+    @trail.push(step)
+    @face(walk.ahead(cave, step))
+  } else if @station() is some(station) and walk.ways_from(cave, station).first() is some(way) {
+    @face(way)
+  } else if cave.legs.find_where(leg => leg.line > @selected) is some(leg) {
+    @face(Step { leg, is_forward: true })
+  }
+}
+
+// Retraces the last step. If there's none, it backs along the straightest way behind.
+pub fn App.walk_back(edit self) {
+  if @trail.pop() is some(last) { return @face(last) }
+  @face(walk.behind(@survey.network, @facing() else return))
+}
+
+pub fn App.turn(edit self) { @face(walk.turned(@survey.network, @facing() else return)) }
+
 // The spot that the camera keeps in sight.
-fn App.focus(self) -> Spot { @sheet.bounds.centre() }
+fn App.focus(self) -> Spot {
+  if @station() is some(station) { @sheet.spots[station] } else { @sheet.bounds.centre() }
+}
 
 fn App.project(edit self, projection: Projection) {
   @sheet = Frozen.of(Sheet.of(@notebook.lines, @survey, projection))

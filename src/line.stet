@@ -118,6 +118,9 @@ fn parse_slope(word: Str) -> Slope? { Slope.of(try Number.read(word)) }
 
 fn parse_metres(word: Str) -> Metres? { Metres.of(try Number.read(word)) }
 
+// The words before any comment, as they were typed.
+pub fn Line.words(self) -> List<Str> { @text.cut('#').0.words().list() }
+
 // What follows the #, if there is one.
 pub fn Line.comment(self) -> Str { (@text.cut('#').1 else "").trim() }
 

@@ -118,8 +118,7 @@ fn measure(cave: Network, take steps: List<Step>) -> Loop {
   }
 
   start = steps[0].start(cave.legs)
-  last = steps[steps.size - 1]
-  end = cave.legs[last.leg].other_end(last.start(cave.legs))
+  end = steps[steps.size - 1].end(cave.legs)
   if cave.fixes[start] is some(from) and cave.fixes[end] is some(to) { gap -= to - from }
   Loop { steps, start, end, length, closure: Closure { gap, variance } }
 }
@@ -128,3 +127,7 @@ fn measure(cave: Network, take steps: List<Step>) -> Loop {
 pub fn Step.start(self, legs: [Leg]) -> Size {
   if @is_forward { legs[@leg].from } else { legs[@leg].to }
 }
+
+pub fn Step.end(self, legs: [Leg]) -> Size { legs[@leg].other_end(@start(legs)) }
+
+pub fn Step.reversed(self) -> Step { Step { leg: @leg, is_forward: not @is_forward } }

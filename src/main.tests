@@ -25,7 +25,7 @@ test "it shows the file until q or Ctrl-C" with scenarios {
   scenarios.run(main, autostart: false, () => {
     write_file("pot.cave", "A0 A1 45 -5 12.3\n")
     cave = start("pot.cave")
-    press(cave, "", "12.30")
+    press(cave, "", "12.3")
     cave.type_text(key)
     expect cave.wait_for_exit(5s) == exit_code
   })

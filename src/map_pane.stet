@@ -67,6 +67,7 @@ fn leg_inks(app: App) -> List<Ink> {
     }
   }
 
+  if app.facing() is some(step) { inks[step.leg] = :chosen }
   inks
 }
 
@@ -120,6 +121,12 @@ fn mark_stations(app: App, dots: Dots, lens: Lens, edit frame: Frame) {
     lettering.mark(edit frame, cell, "▲", Style { color: :green })
   }
 
+  here = app.station()
+  if here is some(station) and dots.cell_at(lens.spot(app.sheet.spots[station])) is some(cell) {
+    lettering.mark(edit frame, cell, "●", Ink.chosen.style)
+    lettering.write_near(edit frame, cell, cave.names[station], Ink.chosen.style)
+  }
+
   for island in app.sheet.islands {
     edge = dots.cell_at(lens.spot(vec2(island.high.x, island.centre().y))) else continue
     lettering.write_near(edit frame, edge, "unconnected", Ink.unconnected.style)
@@ -127,6 +134,7 @@ fn mark_stations(app: App, dots: Dots, lens: Lens, edit frame: Frame) {
 
   has_room_for_all = in_sight.size * cells_per_name <= dots.columns * dots.rows
   for (station, cell) in in_sight {
+    if station == here { continue }
     if cave.fixes[station] is not none {
       lettering.write_near(edit frame, cell, cave.names[station], Style { color: :green })
     } else if has_room_for_all {

@@ -70,6 +70,12 @@ fn Network.add_leg(edit self, leg: Leg) {
   @legs.push(leg)
 }
 
+// The number of the leg that's on this line of the notebook, if there is one.
+pub fn Network.leg_on(self, line: Size) -> Size? {
+  number = @legs.partition_point(leg => leg.line < line)
+  if @legs.get(number)?.line == line { number } else { none }
+}
+
 // A piece is a set of stations that legs join. Returns the lowest station of each station's piece.
 pub fn pieces(count: Size, legs: [Leg]) -> List<Size> {
   require every leg in legs { leg.from < count and leg.to < count }

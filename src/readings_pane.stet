@@ -2,28 +2,36 @@
 import extra/term_ui as ui
 import extra/tui { Style }
 import ./app { App }
-import ./line { Line, Shot, format }
+import ./dots { Ink }
+import ./line { Line }
 
 pub fn show(edit app: App) {
   shot_row(["From", "To", "Comp", "Slope", "Tape"], Style { dim: true })
   lines = app.notebook.lines
-  app.selected = ui.list("readings", lines.size, app.selected, at => line_row(lines[at]))
+  selected =
+    ui.list("readings", lines.size, app.selected, at => line_row(lines[at], style_of(app, at)))
+  if selected != app.selected { app.select(selected) }
 }
 
-fn line_row(line: Line) {
+fn style_of(app: App, line: Size) -> Style {
+  leg = app.survey.network.leg_on(line) else return Style {}
+  if app.survey.is_tied_in[app.survey.network.legs[leg].from] {
+    Style {}
+  } else {
+    Ink.unconnected.style
+  }
+}
+
+fn line_row(line: Line, style: Style) {
   match line.entry {
-    :shot(shot) => shot_row(cells(shot), Style {})
+    :shot(_) => shot_row(line.words(), style)
     :fix(_) => ui.label(line.text, style: Style { color: :green })
     :trip(title) => ui.label("Trip {title}", style: Style { bold: true })
     :remark => ui.label(line.text, style: Style { dim: true })
   }
 }
 
-fn cells(shot: Shot) -> [Text; 5] {
-  [shot.from, shot.to, format(shot.compass, 1), format(shot.slope, 1), format(shot.tape, 2)]
-}
-
-fn shot_row(texts: [Text; 5], style: Style) {
+fn shot_row(texts: [Str], style: Style) {
   ui.row(gap: 1, () => {
     for name in texts[..2] { ui.label(name, style: style, width: :fill) }
     for angle in texts[2..4] {

@@ -66,3 +66,16 @@ fn held_stations(fixes: [Point?], piece_of: [Size]) -> List<Point?> {
     }
   })
 }
+
+// The length of all the shots, whether or not they're tied in.
+pub fn Survey.length(self) -> F64 { @network.legs.sum(leg => leg.length) }
+
+// From the highest station that's tied in to the lowest.
+pub fn Survey.depth(self) -> F64 {
+  var low = F64.infinity(), high = -F64.infinity()
+  for station, position in @positions {
+    if @is_tied_in[station] { (low, high) = (min(low, position.z), max(high, position.z)) }
+  }
+
+  if @positions.is_empty() { 0.0 } else { high - low }
+}

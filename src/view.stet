@@ -4,11 +4,13 @@ import extra/tui { Key }
 import ./app { App }
 import ./map_pane
 import ./readings_pane
+import ./status
 
 const side_width = 39
 
 // This runs again after every key, so it changes the state only inside a handler.
 pub fn show(edit app: App) {
+  status.show_totals(app)
   ui.row(height: :fill, () => {
     ui.panel(
       "Readings",
@@ -19,12 +21,20 @@ pub fn show(edit app: App) {
     map_pane.show(app)
   })
 
+  status.show_place(app)
+  walking_keys(edit app)
   map_keys(edit app)
   if is_typed('q') { ui.quit() }
-  ui.label("hjkl pan  +- zoom  v plan/section  q quit")
+  ui.label("←→ walk  t turn  hjkl pan  +- zoom  v plan/section  q quit")
 }
 
 fn is_typed(letter: Char) -> Bool { ui.is_pressed(:char(letter)) }
+
+fn walking_keys(edit app: App) {
+  if ui.is_pressed(:right) { app.walk_on() }
+  if ui.is_pressed(:left) { app.walk_back() }
+  if is_typed('t') { app.turn() }
+}
 
 const pans: [(Char, Key, Int, Int); 4] = [
   ('h', :left, -1, 0),

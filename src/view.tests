@@ -2,6 +2,11 @@
 import extra/tui { Frame }
 import ./notebook { Notebook }
 
+const up = "\x1b[A"
+const down = "\x1b[B"
+const right = "\x1b[C"
+const left = "\x1b[D"
+
 type Editor { app: App, session: ui.Session }
 
 fn open(text: Str, size: (Int, Int) = (100, 30)) -> Editor {
@@ -21,7 +26,7 @@ fn Editor.press(edit self, keys: Str) -> ignorable Text {
 test "the readings are listed" {
   var editor = open("trip Easter\nfix A0 1 2 3\nA0 A1 45 -5 12.3\n# muddy")
   screen = editor.press("")
-  expect screen.contains(each("Trip Easter", "fix A0 1 2 3", "A0 A1 45.0 -5.0 12.30", "# muddy"))
+  expect screen.contains(each("Trip Easter", "fix A0 1 2 3", "A0 A1 45 -5 12.3", "# muddy"))
 }
 
 // The column and row at which a symbol is drawn.
@@ -34,7 +39,7 @@ fn Editor.place_of(edit self, symbol: Char) -> (Int, Int)? {
 }
 
 test "the map has the stations, a scale, and any unconnected passage" {
-  var editor = open("fix A0 0 0 0\nA0 A1 90 0 40\nX1 X2 0 0 10")
+  var editor = open("# top\nfix A0 0 0 0\nA0 A1 90 0 40\nX1 X2 0 0 10")
   screen = editor.press("")
   expect screen.contains(each("Plan, north at the top", "▲", "━ 10 m", "unconnected"))
 }
@@ -57,4 +62,44 @@ test "keys pan and zoom, and 0 shows the whole cave again" {
   expect editor.place_of('▲') == (column, row)
   expect editor.press("++++").contains("━ 2 m") and editor.press("------").contains("━ 20 m")
   expect editor.press("0") == whole
+}
+
+const fork = "fix a 100 200 50\na b 0 0 10\nb c 80 0 5\nd b 190 0 5 # boulders\nx y 0 -90 30"
+
+test "the top line sums up the cave" {
+  var editor = open("{fork}\nc e - -90 7\ne c - 90 9")
+  expect editor.press("").contains("2 stations unconnected 1 bad loop 66 m long, 8 m deep")
+}
+
+test "walking takes the straightest way on, and can be retraced" {
+  var editor = open(fork)
+  expect editor.press(right)
+    .contains("At a east 100.00 north 200.00 altitude 50.00 fixed Ways on: [b]")
+  expect editor.press(right)
+    .contains("At b east 100.00 north 210.00 altitude 50.00 Ways on: a c [d] boulders")
+  expect editor.press("tt").contains("Ways on: a [c] d")
+  expect editor.press(right).contains("At c") and editor.press("").contains("Ways on: [b]")
+  expect editor.press(left).contains("Ways on: a [c] d")
+  expect editor.press("{left}{left}").contains("At a")
+}
+
+test "choosing a line goes to its station, and the caver can walk back from there" {
+  var editor = open(fork)
+  expect editor.press("{down}{down}{down}{up}").contains("At b")
+  expect editor.press(left).contains("At a")
+}
+
+test "an unconnected station is given no position" {
+  var editor = open(fork)
+  screen = editor.press(down.repeat(4))
+  expect screen.contains("At x unconnected, so its position isn't known")
+    and not screen.contains("east")
+}
+
+test "a zoomed map follows the walker" {
+  var editor = open(fork)
+  editor.press("{right}++++++")
+  middle = editor.place_of('●')
+  editor.press("{right}{right}v")
+  expect middle is not none and editor.place_of('●') == middle
 }

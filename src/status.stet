@@ -1,0 +1,88 @@
+// The lines above and below the panes, which sum up the cave and say where the caver is.
+import extra/term_ui as ui
+import extra/tui { Run, Style }
+import ./app { App }
+import ./dots { Ink }
+import ./walk
+
+const dim = Style { dim: true }
+
+// The warnings come first, so that a narrow terminal doesn't cut them off.
+pub fn show_totals(app: App) {
+  cave = app.survey
+  var runs = List<Run>()
+  unconnected = cave.is_tied_in.count(is_tied => not is_tied)
+  if unconnected > 0 {
+    runs.push(Run {
+      text: "{unconnected.with_noun("station", "stations")} unconnected  ",
+      style: Ink.unconnected.style,
+    })
+  }
+
+  bad = cave.loops.count(one => one.closure.grade() == :bad)
+  if bad > 0 {
+    runs.push(Run { text: "{bad.with_noun("bad loop", "bad loops")}  ", style: Ink.bad_loop.style })
+  }
+
+  runs.push(Run { text: "{cave.length().to_fixed(0)} m long, {cave.depth().to_fixed(0)} m deep" })
+  ui.styled_text(runs, wraps: false, width: :fill)
+}
+
+// Takes two rows.
+pub fn show_place(app: App) {
+  ui.column(height: :fixed(2), () => {
+    if app.station() is some(station) {
+      ui.styled_text(position(app, station), wraps: false)
+      ui.styled_text(ways_on(app, station), wraps: false)
+    } else if app.notebook.lines.get(app.selected) is some(line) {
+      ui.text(line.text, style: dim)
+    }
+  })
+}
+
+fn position(app: App, station: Size) -> List<Run> {
+  cave = app.survey
+  name = Run { text: "At {cave.network.names[station]}  ", style: Style { bold: true } }
+  if not cave.is_tied_in[station] {
+    return [
+      name,
+      Run { text: "unconnected, so its position isn't known", style: Ink.unconnected.style },
+    ]
+  }
+
+  point = cave.positions[station]
+  text = "east {metres(point.x)}  north {metres(point.y)}  altitude {metres(point.z)}"
+  [
+    name,
+    Run { text },
+    Run {
+      text: if cave.network.fixes[station] is none { "" } else { "  fixed" },
+      style: Style { color: :green },
+    },
+  ]
+}
+
+// Adding 0 turns -0 into 0.
+fn metres(value: F64) -> Text { (value.round_to(2) + 0.0).to_fixed(2) }
+
+fn ways_on(app: App, station: Size) -> List<Run> {
+  cave = app.survey.network
+  var runs: List<Run> = [Run { text: "Ways on:", style: dim }]
+  for way in walk.ways_from(cave, station) {
+    name = cave.names[way.end(cave.legs)]
+    runs.push(
+      if way == app.facing() {
+        Run { text: " [{name}]", style: Ink.chosen.style }
+      } else {
+        Run { text: " {name}" }
+      }
+    )
+  }
+
+  runs.push(Run {
+    text: "   {app.notebook.lines[app.selected].comment()}",
+    style: Style { italic: true },
+  })
+
+  runs
+}
