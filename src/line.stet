@@ -50,10 +50,16 @@ pub table Problem | message: LogLine {
   fixed_twice     | "another line already fixes that station"
 }
 
+// One at the start of a file isn't read back.
+const byte_order_mark = '\u{feff}'
+
 pub fn Line.parse(text: Str) -> Line {
   claim if succeeds { result.text == text }
 
-  if text.chars.any(c => c.is_unsafe_to_print() and c != '\t') { fail Problem.unprintable }
+  if text.chars.any(c => (c.is_unsafe_to_print() and c != '\t') or c == byte_order_mark) {
+    fail Problem.unprintable
+  }
+
   Line { text, entry: parse_entry(text.cut('#').0) }
 }
 

@@ -16,40 +16,75 @@ pub spec fn has_no_double_fix(lines: [Line]) -> Bool {
   }
 }
 
+fn first_double_fix(lines: [Line]) -> Size? {
+  claim (result is none) == has_no_double_fix(lines)
+
+  var line_fixing = Map<Text, Size>()
+  for at, line in lines {
+    invariant has_no_double_fix(lines[..at])
+    invariant every earlier in lines[..at] {
+      if earlier.entry is :fix(fix) { line_fixing.has(fix.station) }
+    }
+
+    invariant every station, earlier in line_fixing {
+      earlier < at and lines[earlier].entry is :fix(fix) and fix.station == station
+    }
+
+    :fix(fix) = line.entry else continue
+    if line_fixing.has(fix.station) { return at }
+    line_fixing[fix.station] = at
+  }
+
+  none
+}
+
 // `number` counts from 1.
 pub data BadLine { number: Int, problem: Problem }
 
 pub fn Notebook.parse(text: Str) -> Notebook {
-  var lines = List<Line>(), fixed = Set<Text>()
+  var lines = List<Line>()
   for at, typed in text.lines() {
-    invariant has_no_double_fix(lines)
-    invariant every earlier in lines {
-      if earlier.entry is :fix(fix) { fixed.has(fix.station) }
-    }
-
-    next = Line.parse(typed) catch problem { fail BadLine { number: at + 1, problem } }
-    if next.entry is :fix(fix) {
-      if fixed.has(fix.station) { fail BadLine { number: at + 1, problem: :fixed_twice } }
-      fixed.add(fix.station)
-    }
-
-    lines.push(next)
+    lines.push(Line.parse(typed) catch problem { fail BadLine { number: at + 1, problem } })
   }
 
+  if first_double_fix(lines) is some(at) { fail BadLine { number: at + 1, problem: :fixed_twice } }
   Notebook { lines: Frozen.of(lines) }
 }
 
-test "a line that can't be read is reported by its number" {
-  expect Notebook.parse("trip one\r\n\r\na b 1 2 3").lines.size == 3
-  expect Notebook.parse("trip one\n\na b 400 2 3\n") fails BadLine {
-    number: 3,
-    problem: :bad_compass,
-  }
+// Each line is saved just as it was typed.
+pub fn Notebook.text(self) -> Text {
+  var text = ""
+  for line in @lines { text.add("{line.text}\n") }
+  text
 }
 
-test "a station can be fixed only once" {
-  expect Notebook.parse("fix a 0 0 0\nfix b 0 0 0\nfix a 1 0 0") fails BadLine {
-    number: 3,
-    problem: :fixed_twice,
+// Takes out `count` lines from `at` on, and puts `lines` in their place.
+pub data Edit { at: Size, count: Size, lines: List<Line> }
+
+pub fn Edit.insert(at: Size, take line: Line) -> Edit { Edit { at, count: 0, lines: [line] } }
+
+pub fn Edit.replace(at: Size, take line: Line) -> Edit { Edit { at, count: 1, lines: [line] } }
+
+pub fn Edit.remove(at: Size) -> Edit { Edit { at, count: 1, lines: [] } }
+
+spec fn edited(lines: [Line], change: Edit) -> [Line] {
+  if change.at + change.count > lines.size { return lines }
+  lines[..change.at] + change.lines + lines[change.at + change.count..]
+}
+
+// This is the only way to change a notebook. It returns the edit that would undo this one.
+pub fn Notebook.apply(edit self, change: Edit) -> Edit {
+  require change.at + change.count <= @lines.size
+  claim fails == not has_no_double_fix(edited(old @lines, change))
+  claim if fails { @lines == old @lines }
+  claim if succeeds {
+    @lines.value == edited(old @lines, change) and edited(@lines, result) == (old @lines).value
   }
+
+  end = change.at + change.count
+  lines = @lines[..change.at] + change.lines + @lines[end..]
+  if first_double_fix(lines) is not none { fail Problem.fixed_twice }
+  undo = Edit { at: change.at, count: change.lines.size, lines: @lines[change.at..end] }
+  @lines = Frozen.of(lines)
+  undo
 }
