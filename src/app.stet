@@ -1,8 +1,11 @@
 // The state of the editor, and what the caver can do to it. There are no ports here.
+part app_editing
+
 import ./camera { Camera }
 import ./dots { Spot }
+import ./line { Line }
 import ./loops { Step }
-import ./notebook { Notebook }
+import ./notebook { Edit, Notebook }
 import ./sheet { Projection, Sheet }
 import ./survey { Survey }
 import ./walk
@@ -25,6 +28,12 @@ pub type App {
   trail: List<Step> = [],
   // It's remembered while the plan is shown.
   section_bearing: Int = 0,
+  pub readonly prompt: Purpose? = none,
+  pub typed: Text = "",
+  // It's shown until the next key.
+  pub readonly notice: Text = "",
+  undos: Frozen<List<Edit>> = Frozen.of([]),
+  redos: Frozen<List<Edit>> = Frozen.of([]),
 }
 
 pub fn App.new(take notebook: Notebook) -> App {

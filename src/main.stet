@@ -21,10 +21,13 @@ type Failure { message: LogLine }
 // How long the program has to finish after a signal such as SIGTERM.
 const time_to_stop = 5s
 
+// Esc and a quick second key are two keys, since nothing here uses Alt.
+const screen_options = ui.Options { uses_alt: false }
+
 // Takes over the terminal, runs the view until it ends, and then puts the terminal back.
 fn run_on_screen(edit app: App) -> ui.Ending {
   (ending, received) = terminal.full_screen(time_to_stop, screen => with ScreenIo = screen.io() {
-    ui.run(edit app, (edit draft, edit provider) => with ui.View = edit provider {
+    ui.run(edit app, screen_options, (edit draft, edit provider) => with ui.View = edit provider {
       view.show(edit draft)
     })
   })

@@ -76,6 +76,25 @@ pub fn Network.leg_on(self, line: Size) -> Size? {
   if @legs.get(number)?.line == line { number } else { none }
 }
 
+// The first name that's free in the same series, such as B8 after B7.
+pub fn Network.unused_name_after(self, name: Str) -> Text {
+  var next = name_after(name)
+  while @numbers.has(next) { next = name_after(next) }
+  next
+}
+
+// Counts up in the digits at the end of the name, which may be of any length.
+fn name_after(name: Str) -> Text {
+  var end = name.size
+  while end > 0 and name[end - 1] == '9' { end -= 1 }
+  zeros = "0".repeat(name.size - end)
+  if end > 0 and name[end - 1].is_digit() {
+    return "{name[..end - 1]}{Char(name[end - 1] + 1)}{zeros}"
+  }
+
+  "{name[..end]}1{zeros}"
+}
+
 // A piece is a set of stations that legs join. Returns the lowest station of each station's piece.
 pub fn pieces(count: Size, legs: [Leg]) -> List<Size> {
   require every leg in legs { leg.from < count and leg.to < count }

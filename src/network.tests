@@ -29,3 +29,10 @@ test "each piece is known by its lowest station" {
   cave = network("a b 0 0 1\nc d 0 0 1\ne b 0 0 1\nfix f 0 0 0")
   expect pieces(cave.names.size, cave.legs) == [0, 0, 2, 2, 0, 5]
 }
+
+test "a new name carries on its series" {
+  cave = network("B7 B8 0 0 1")
+  (name, next) =
+    each(("B6", "B9"), ("B9", "B10"), ("1.099", "1.100"), ("café", "café1"), ("99", "100"))
+  expect cave.unused_name_after(name) == next
+}

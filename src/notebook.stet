@@ -51,6 +51,10 @@ pub fn Notebook.parse(text: Str) -> Notebook {
   Notebook { lines: Frozen.of(lines) }
 }
 
+pub fn Notebook.line_fixing(self, station: Str) -> Size? {
+  @lines.find_where(line => line.entry is :fix(fix) and fix.station == station)
+}
+
 // Each line is saved just as it was typed.
 pub fn Notebook.text(self) -> Text {
   var text = ""

@@ -6,10 +6,19 @@ import ./dots { Ink }
 import ./line { Line }
 
 pub fn show(edit app: App) {
+  if app.notebook.lines.is_empty() {
+    return ui.text("The notebook is empty. Press n to start a trip, or a to add a shot.")
+  }
+
   shot_row(["From", "To", "Comp", "Slope", "Tape"], Style { dim: true })
   lines = app.notebook.lines
-  selected =
-    ui.list("readings", lines.size, app.selected, at => line_row(lines[at], style_of(app, at)))
+  selected = ui.list(
+    "readings",
+    lines.size,
+    app.selected,
+    takes_focus: false,
+    at => line_row(lines[at], style_of(app, at)),
+  )
   if selected != app.selected { app.select(selected) }
 }
 

@@ -31,7 +31,9 @@ pub fn show_totals(app: App) {
 // Takes two rows.
 pub fn show_place(app: App) {
   ui.column(height: :fixed(2), () => {
-    if app.station() is some(station) {
+    if not app.notice.is_empty() {
+      ui.text(app.notice)
+    } else if app.station() is some(station) {
       ui.styled_text(position(app, station), wraps: false)
       ui.styled_text(ways_on(app, station), wraps: false)
     } else if app.notebook.lines.get(app.selected) is some(line) {

@@ -6,6 +6,8 @@ const up = "\x1b[A"
 const down = "\x1b[B"
 const right = "\x1b[C"
 const left = "\x1b[D"
+const escape = "\x1b"
+const erase_line = "\x15"
 
 type Editor { app: App, session: ui.Session }
 
@@ -19,7 +21,7 @@ fn Editor.render(edit self) -> Frame {
 
 // Returns what's on the screen afterwards, with each run of spaces cut down to one.
 fn Editor.press(edit self, keys: Str) -> ignorable Text {
-  @session.send_keys(keys)
+  @session.send_keys(keys, uses_alt: false)
   @render().text().words().list().join(" ")
 }
 
@@ -102,4 +104,59 @@ test "a zoomed map follows the walker" {
   middle = editor.place_of('●')
   editor.press("{right}{right}v")
   expect middle is not none and editor.place_of('●') == middle
+}
+
+test "a trip is typed in line by line, and Tab supplies the names" {
+  var editor = open("")
+  expect editor.press("").contains("The notebook is empty")
+  expect editor.press("nEaster\rA0 A1 90 0 10\r").contains("Tab types A1 A2")
+  editor.press("\t0 0 5 # quiet\r\r")
+  expect editor.app.notebook.text() == "trip Easter\nA0 A1 90 0 10\nA1 A2 0 0 5 # quiet\n"
+  expect editor.press("").contains("At A2 east 10.00 north 5.00") and not editor.session.has_quit()
+}
+
+test "a side passage starts from where the caver stands" {
+  var editor = open("A0 A1 90 0 10\nA1 A2 0 0 5")
+  expect editor.press("{right}a").contains("Tab types A1 A3")
+}
+
+test "a line that's refused stays to be corrected" {
+  var editor = open("")
+  screen = editor.press("aa b 400 0 5\r")
+  expect screen.contains("Add: a b 400 0 5 Not accepted: the compass is 0 to 360 degrees")
+  expect not editor.press("\x7f").contains("Not accepted")
+  editor.press(escape)
+  expect editor.app.notebook.text() == "" and editor.app.prompt is none
+}
+
+test "lines can be changed, inserted and removed, and all of it undone and redone" {
+  before = "a b 0 0 1\nb c 0 0 2\n"
+  after = "# one\n# two\nb c 0 0 25\n"
+  var editor = open(before)
+  editor.press("{down}e5\ri# one\r# two\r\r{up}{up}")
+  expect editor.press("x").contains("Removed (u undoes it): a b 0 0 1")
+  expect editor.app.notebook.text() == after
+  expect editor.press("uuuuu").contains("nothing to undo") and editor.app.notebook.text() == before
+  expect editor.press("rrrrr").contains("nothing to redo") and editor.app.notebook.text() == after
+  expect editor.press("uxr").contains("nothing to redo")
+}
+
+test "f fixes the station that the caver is at, or changes its fix" {
+  var editor = open("a b 0 0 10")
+  expect editor.press("{right}f5 5 5\r\r/a\r").contains("At a east 5.00 north -5.00")
+  expect editor.press("/b\rf").contains("Line 2: fix b 5 5 5")
+  expect editor.press("{escape}afix b 1 1 1\r").contains("already fixes that station")
+}
+
+test "a station can be found by its name" {
+  var editor = open("{fork}\nfix lone 1 2 3")
+  expect editor.press("/d\r").contains("At d") and editor.press("/lone\r").contains("At lone")
+  expect editor.press("/D\r").contains("There's no station D.")
+  expect editor.press("{erase_line}c\r").contains("At c")
+}
+
+test "tying a passage in connects it" {
+  var editor = open(fork)
+  expect editor.press("").contains("unconnected")
+  expect not editor.press("ac x 0 0 1\r").contains("unconnected")
 }

@@ -1,0 +1,117 @@
+part of app
+
+// What the typed line is for. The numbers are places in the notebook.
+pub type Purpose = add | insert(Size) | change(Size) | find
+
+pub fn App.open_prompt(edit self, purpose: Purpose, typed: Str = "") {
+  (@prompt, @typed) = (purpose, typed)
+  @notice.clear()
+}
+
+pub fn App.close_prompt(edit self) {
+  @prompt = none
+  @notice.clear()
+}
+
+fn App.notify(edit self, notice: Str) { @notice = notice }
+
+pub fn App.clear_notice(edit self) { @notice.clear() }
+
+pub fn App.start_change(edit self) {
+  line = copy (@notebook.lines.get(@selected) else return)
+  @open_prompt(:change(@selected), line.text)
+}
+
+// Fixes the station that the caver is at, or changes its fix if it has one.
+pub fn App.start_fix(edit self) {
+  name = copy @survey.network.names[@station() else return @open_prompt(:add, "fix ")]
+  if @notebook.line_fixing(name) is some(at) {
+    @select(at)
+    @start_change()
+  } else {
+    @open_prompt(:add, "fix {name} ")
+  }
+}
+
+// The names that the next shot is likely to have: from where the caver is, or else from the end of
+// the last shot, to the next name in that series. There are none once typing has begun.
+pub fn App.suggested_names(self) -> Text? {
+  if not @typed.is_empty() or @prompt is :find { return none }
+  cave = @survey.network
+  from = cave.names[@station() else (try cave.legs.last()).to]
+  "{from} {cave.unused_name_after(from)} "
+}
+
+pub fn App.fill_in_names(edit self) { @typed = @suggested_names() else return }
+
+// If the line is refused, it stays in the prompt with the reason.
+pub fn App.submit(edit self) {
+  @accept(@prompt else return) catch problem { @notice = "Not accepted: {problem.message}" }
+}
+
+fn App.accept(edit self, purpose: Purpose) {
+  if @typed.is_blank() and purpose is not :change(_) { return @close_prompt() }
+  match purpose {
+    :add => {
+      @record(Edit.insert(@notebook.lines.size, Line.parse(@typed)))
+      @open_prompt(:add)
+    }
+    :insert(at) => {
+      @record(Edit.insert(at, Line.parse(@typed)))
+      @open_prompt(:insert(at + 1))
+    }
+    :change(at) => {
+      @record(Edit.replace(at, Line.parse(@typed)))
+      @close_prompt()
+    }
+    :find => @go_to(copy @typed.trim())
+  }
+}
+
+fn App.go_to(edit self, name: Str) {
+  cave = @survey.network
+  station = cave.numbers.get(name) else return @notify("There's no station {name}.")
+  @trail.clear()
+  if walk.ways_from(cave, station).first() is some(way) {
+    @face(way)
+  } else {
+    @select(@notebook.line_fixing(name) else panic("a station with no shots has a fix"))
+  }
+
+  @close_prompt()
+}
+
+pub fn App.remove_line(edit self) {
+  line = copy (@notebook.lines.get(@selected) else return)
+  @record(Edit.remove(@selected)) catch _ { panic("a removal can't fix a station twice") }
+  @notice = "Removed (u undoes it): {line.text}"
+}
+
+fn App.record(edit self, change: Edit) {
+  undo = @apply(change)
+  @undos.edit_value(undos => undos.push(undo))
+  @redos = Frozen.of([])
+}
+
+pub fn App.undo(edit self) {
+  change = @undos.edit_value(undos => undos.pop()) else return @notify("There's nothing to undo.")
+  redo = @apply(change) catch _ { panic("an undo restores an earlier notebook") }
+  @redos.edit_value(redos => redos.push(redo))
+}
+
+pub fn App.redo(edit self) {
+  change = @redos.edit_value(redos => redos.pop()) else return @notify("There's nothing to redo.")
+  undo = @apply(change) catch _ { panic("a redo restores an earlier notebook") }
+  @undos.edit_value(undos => undos.push(undo))
+}
+
+// Returns the edit that undoes this one. It leaves the caver at the far end of the line that
+// changed.
+fn App.apply(edit self, change: Edit) -> Edit {
+  undo = @notebook.apply(change)
+  @survey = Frozen.of(Survey.of(@notebook.lines))
+  @sheet = Frozen.of(Sheet.of(@notebook.lines, @survey, @sheet.projection))
+  @trail.clear()
+  @stand(min(change.at, max(@notebook.lines.size - 1, 0)), false)
+  undo
+}

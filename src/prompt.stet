@@ -1,0 +1,47 @@
+// The line at the bottom of the screen, where the caver types.
+import extra/term_ui as ui
+import extra/tui { Style }
+import ./app { App, Purpose }
+
+// Takes three rows.
+pub fn show(edit app: App, purpose: Purpose) {
+  ui.intercept_keys(event => {
+    match event {
+      :key(:escape, :plain) => app.close_prompt()
+      :key(:tab, :plain) => app.fill_in_names()
+      else => return false
+    }
+
+    true
+  })
+
+  ui.row(gap: 1, () => {
+    ui.label(title(purpose), style: Style { bold: true })
+    if ui.text_input("typed", edit app.typed) { app.submit() }
+  })
+
+  if app.notice.is_empty() {
+    ui.label(hint(purpose, app.typed), style: Style { dim: true })
+  } else {
+    ui.label(app.notice, style: Style { color: :red })
+  }
+
+  names = if app.suggested_names() is some(both) { "Tab types {both} " } else { "" }
+  ui.label("{names}Enter accepts  Esc closes")
+}
+
+fn title(purpose: Purpose) -> Text {
+  match purpose {
+    :add => "Add:"
+    :insert(at) => "New line {at + 1}:"
+    :change(at) => "Line {at + 1}:"
+    :find => "Go to station:"
+  }
+}
+
+fn hint(purpose: Purpose, typed: Str) -> Str {
+  if purpose is :find { return "" }
+  if typed.starts_with("fix ") { return "fix  station  east  north  altitude" }
+  if typed.starts_with("trip ") { return "trip  date, place and team" }
+  "from  to  compass  slope  tape  [left right up down]  [# comment]"
+}
