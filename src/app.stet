@@ -13,10 +13,14 @@ import ./walk
 // How far one key turns a section, in degrees.
 const section_turn = 15
 
+// Whether the notebook's file is up to date. It's main that does the saving.
+pub type Saving = no_file | saved | due | failed(Text)
+
 // The survey and the sheet are worked out from the notebook. They're Frozen because the screen
 // copies this state for every key.
 pub type App {
   pub readonly notebook: Notebook,
+  pub saving: Saving,
   pub readonly survey: Frozen<Survey>,
   pub readonly sheet: Frozen<Sheet>,
   pub readonly camera: Camera = Camera.whole_cave(),
@@ -36,10 +40,10 @@ pub type App {
   redos: Frozen<List<Edit>> = Frozen.of([]),
 }
 
-pub fn App.new(take notebook: Notebook) -> App {
+pub fn App.new(take notebook: Notebook, take saving: Saving) -> App {
   survey = Survey.of(notebook.lines)
   sheet = Sheet.of(notebook.lines, survey, :plan)
-  App { notebook, survey: Frozen.of(survey), sheet: Frozen.of(sheet) }
+  App { notebook, saving, survey: Frozen.of(survey), sheet: Frozen.of(sheet) }
 }
 
 // The step that the caver faces, if a shot is selected.

@@ -109,6 +109,7 @@ pub fn App.redo(edit self) {
 // changed.
 fn App.apply(edit self, change: Edit) -> Edit {
   undo = @notebook.apply(change)
+  if @saving is not :no_file { @saving = :due }
   @survey = Frozen.of(Survey.of(@notebook.lines))
   @sheet = Frozen.of(Sheet.of(@notebook.lines, @survey, @sheet.projection))
   @trail.clear()

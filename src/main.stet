@@ -4,31 +4,85 @@
 import cli
 import io
 import screen_io { ScreenIo }
+import system
 import terminal
 import extra/term_ui as ui
 import ./app { App }
 import ./demo
-import ./notebook { Notebook }
+import ./notebook { BadLine }
+import ./storage { SurveyFile }
 import ./view
 
-// Shows the cave survey in FILE, or a made-up cave if there's no FILE.
+// Edits the cave survey in FILE, and saves each change. With no FILE, shows a made-up cave.
 data Options { file: cli.File? }
 
 Options is cli.Cli { file as "FILE" }
 
 type Failure { message: LogLine }
 
+// The made-up cave has no file.
+type State { app: App, file: SurveyFile? = none }
+
 // How long the program has to finish after a signal such as SIGTERM.
 const time_to_stop = 5s
+
+const retry_interval = 3s
 
 // Esc and a quick second key are two keys, since nothing here uses Alt.
 const screen_options = ui.Options { uses_alt: false }
 
+fn open(path: Path) -> State {
+  (notebook, file) = storage.open(path) catch e {
+    fail Failure {
+      message: match e {
+        io.Error(reason) => "{reason}"
+        BadLine(bad) => "line {bad.number}: {bad.problem.message}"
+      },
+    }
+  }
+
+  State { app: App.new(notebook, :saved), file }
+}
+
+fn save(path: Path, edit state: State) {
+  edit file = state.file else panic("a notebook that has a path has a file")
+  file.save(path, state.app.notebook) catch e {
+    state.app.saving = :failed("{e}")
+    return
+  }
+
+  state.app.saving = :saved
+}
+
+fn autosave(path: Path, edit state: State) {
+  is_due = match state.app.saving {
+    :due => true
+    :failed(_) => ui.every("retry", retry_interval)
+    :saved | :no_file => false
+  }
+
+  if is_due { save(path, edit state) }
+}
+
+// Makes sure that the caver's work is somewhere, however the program ends.
+fn save_at_exit(path: Path, edit state: State) {
+  if state.app.saving is not :saved { save(path, edit state) }
+  :failed(reason) = state.app.saving else return
+  why = system.unquoted_line(reason)
+  name = storage.rescue(state.app.notebook) catch _ {
+    Console.print(state.app.notebook.text())
+    fail Failure { message: "can't save: {why}. Your notebook is printed above." }
+  }
+
+  fail Failure { message: "can't save: {why}. Your notebook is in {name} instead." }
+}
+
 // Takes over the terminal, runs the view until it ends, and then puts the terminal back.
-fn run_on_screen(edit app: App) -> ui.Ending {
+fn run_on_screen(path: Path?, edit state: State) -> ui.Ending {
   (ending, received) = terminal.full_screen(time_to_stop, screen => with ScreenIo = screen.io() {
-    ui.run(edit app, screen_options, (edit draft, edit provider) => with ui.View = edit provider {
-      view.show(edit draft)
+    ui.run(edit state, screen_options, (edit draft, edit provider) => with ui.View = edit provider {
+      view.show(edit draft.app)
+      if path is some(named) { autosave(named, edit draft) }
     })
   })
 
@@ -37,21 +91,28 @@ fn run_on_screen(edit app: App) -> ui.Ending {
   ending
 }
 
-fn open(path: Path) -> Notebook {
-  text = io.read_text(path) catch e { fail Failure { message: "{e}" } }
-  Notebook.parse(text) catch bad {
-    fail Failure { message: "line {bad.number}: {bad.problem.message}" }
+fn run(path: Path?) -> ui.Ending {
+  var state = if path is some(named) {
+    open(named)
+  } else {
+    State { app: App.new(demo.lantern_pot(), :no_file) }
   }
-}
 
-fn run(options: Options) -> ui.Ending {
-  var app = App.new(if options.file is some(file) { open(file.path()) } else { demo.lantern_pot() })
-  run_on_screen(edit app) catch e { fail Failure { message: "can't use the terminal: {e}" } }
+  ending = run_on_screen(path, edit state) catch e {
+    if path is some(named) { save_at_exit(named, edit state) }
+    fail Failure { message: "can't use the terminal: {e}" }
+  }
+
+  if path is some(named) { save_at_exit(named, edit state) }
+  ending
 }
 
 fn main() -> u8 {
   options = cli.read<Options>("cave") catch e { return cli.report(e) }
-  ending = run(options) catch failure { return io.report(1, "cave: {failure.message}") }
+  ending = run(options.file?.path()) catch failure {
+    return io.report(1, "cave: {failure.message}")
+  }
+
   match ending {
     :quit => 0
     :interrupted => 130  // as a shell reports Ctrl-C

@@ -1,6 +1,9 @@
 // These tests run the real main on a simulated machine, with a terminal of 80 by 24.
 import extra/tui
-import server/scenarios { HostProcess, becomes_true, run_command, start_command, write_file }
+import server/scenarios {
+  HostProcess, becomes_true, power_loss, read_file, set_disk_fault, run_command, start_command,
+  write_file,
+}
 
 fn screen(cave: HostProcess) -> Text {
   var pane = tui.Pane.new(80, 24, 0)
@@ -54,5 +57,99 @@ test "it says so if there's no terminal" with scenarios {
     write_file("pot.cave", "")
     outcome = run_command("pot.cave")
     expect outcome.exit_code == 1 and outcome.stderr.contains("can't use the terminal")
+  })
+}
+
+const first_trip = "trip one\nA0 A1 045 -5 12.30  # wet\n"
+
+fn quit(cave: HostProcess, exit_code: Int = 0) {
+  cave.type_text("q")
+  expect cave.wait_for_exit(5s) == exit_code
+}
+
+test "a survey is started, saved, and extended on the next trip" with scenarios {
+  scenarios.run(main, autostart: false, () => {
+    first = start("pot.cave")
+    press(first, "none\rA0 A1 045 -5 12.30  # wet\r\r", "At A1")
+    quit(first)
+    expect read_file("pot.cave") == first_trip
+
+    second = start("pot.cave")
+    press(second, "ntwo\r\t90 0 7\r\r", "At A2")
+    quit(second)
+    expect read_file("pot.cave") == "{first_trip}trip two\nA1 A2 90 0 7\n"
+  })
+}
+
+test "looking at a survey doesn't touch its file" with scenarios {
+  scenarios.run(main, autostart: false, () => {
+    written = "a b 0 0 10\r\nb a 0 0 10"
+    write_file("pot.cave", written)
+    cave = start("pot.cave")
+    press(cave, "\x1b[Ct+lv", "Section")
+    quit(cave)
+    expect read_file("pot.cave") == written
+  })
+}
+
+test "a line that's shown as saved survives a power cut" with scenarios {
+  scenarios.run(main, autostart: false, () => {
+    cave = start("pot.cave")
+    press(cave, "aa b 0 0 10\r", "10 m long")
+    press(cave, "", "Saved")
+    power_loss()
+    expect read_file("pot.cave") == "a b 0 0 10\n"
+  })
+}
+
+test "when two copies change one file, neither caver's work is lost" with scenarios {
+  scenarios.run(main, autostart: false, () => {
+    write_file("pot.cave", first_trip)
+    write_file("unsaved-1.cave", "# from last week\n")
+    (ann, bo) = (start("pot.cave"), start("pot.cave"))
+    ann.type_text("a# Ann\r\rq")
+    bo.type_text("a# Bo\r\rq")
+    expect [ann.wait_for_exit(9s), bo.wait_for_exit(9s)].count(code => code == 0) == 1
+    expect [read_file("pot.cave") else "", read_file("unsaved-2.cave") else ""].sorted()
+      == ["{first_trip}# Ann\n", "{first_trip}# Bo\n"]
+    expect read_file("unsaved-1.cave") == "# from last week\n"
+  })
+}
+
+test "a save that fails is shown, and is tried again" with scenarios {
+  scenarios.run(main, autostart: false, () => {
+    write_file("pot.cave", first_trip)
+    cave = start("pot.cave")
+    set_disk_fault(:full)
+    press(cave, "a# more\r\r", "NOT SAVED")
+    expect read_file("pot.cave") == first_trip
+    set_disk_fault(:ok)
+    press(cave, "", "Saved")
+    quit(cave)
+    expect read_file("pot.cave") == "{first_trip}# more\n"
+  })
+}
+
+test "a notebook that can't be saved anywhere is printed at the end" with scenarios {
+  scenarios.run(main, autostart: false, () => {
+    cave = start("pot.cave")
+    set_disk_fault(:full)
+    press(cave, "aa b 0 0 10\r\r", "NOT SAVED")
+    quit(cave, exit_code: 1)
+    expect screen(cave).contains("a b 0 0 10") and screen(cave).contains("can't save")
+  })
+}
+
+test "whatever fails during a save, the file has the old notebook or the new" with scenarios {
+  scenarios.run(main, autostart: false, () => {
+    write_file("pot.cave", first_trip)
+    cave = start("pot.cave")
+    simulate(() => {
+      cave.type_text("a# more\r\rq")
+      _ = cave.wait_for_exit(30s)
+    })
+
+    saved = read_file("pot.cave")
+    expect saved == "{first_trip}# more\n" or (saved == first_trip and cave.exit_code() != 0)
   })
 }

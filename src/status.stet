@@ -1,7 +1,7 @@
 // The lines above and below the panes, which sum up the cave and say where the caver is.
 import extra/term_ui as ui
 import extra/tui { Run, Style }
-import ./app { App }
+import ./app { App, Saving }
 import ./dots { Ink }
 import ./walk
 
@@ -10,7 +10,7 @@ const dim = Style { dim: true }
 // The warnings come first, so that a narrow terminal doesn't cut them off.
 pub fn show_totals(app: App) {
   cave = app.survey
-  var runs = List<Run>()
+  var runs: List<Run> = [saving(app.saving)]
   unconnected = cave.is_tied_in.count(is_tied => not is_tied)
   if unconnected > 0 {
     runs.push(Run {
@@ -26,6 +26,18 @@ pub fn show_totals(app: App) {
 
   runs.push(Run { text: "{cave.length().to_fixed(0)} m long, {cave.depth().to_fixed(0)} m deep" })
   ui.styled_text(runs, wraps: false, width: :fill)
+}
+
+fn saving(state: Saving) -> Run {
+  match state {
+    :no_file => Run { text: "Practice cave, not saved  ", style: dim }
+    :saved => Run { text: "Saved  ", style: dim }
+    :due => Run { text: "Saving  ", style: dim }
+    :failed(reason) => Run {
+      text: "NOT SAVED: {reason}  ",
+      style: Style { color: :red, reverse: true },
+    }
+  }
 }
 
 // Takes two rows.

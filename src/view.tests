@@ -12,7 +12,7 @@ const erase_line = "\x15"
 type Editor { app: App, session: ui.Session }
 
 fn open(text: Str, size: (Int, Int) = (100, 30)) -> Editor {
-  Editor { app: App.new(Notebook.parse(text)), session: ui.Session.new(size) }
+  Editor { app: App.new(Notebook.parse(text), :no_file), session: ui.Session.new(size) }
 }
 
 fn Editor.render(edit self) -> Frame {

@@ -1,0 +1,53 @@
+// Reading and saving a notebook's file, which another program may change meanwhile.
+import io
+import sha256
+import ./notebook { Notebook }
+
+pub type SurveyFile {
+  // Digests of what the file may hold without anyone else's work being in it. There are several
+  // after a failed save, since that may have been written anyway.
+  own_versions: List<[u8; 32]>,
+}
+
+pub data ChangedElsewhere {}
+
+ChangedElsewhere is Shown {
+  fn text(self) -> LogLine { "something else has changed the file" }
+}
+
+// How long the screen may freeze while another copy of the program saves the same file.
+const max_wait = 2s
+
+// A file that isn't there yet is an empty notebook.
+pub fn open(path: Path) -> (Notebook, SurveyFile) {
+  text = io.read_text(path) catch io.Error { reason: :missing, .. } { "" }
+  (Notebook.parse(text), SurveyFile { own_versions: [sha256.sha256(text)] })
+}
+
+pub fn SurveyFile.save(edit self, path: Path, notebook: Notebook) {
+  text = notebook.text()
+  digest = sha256.sha256(text)
+  @own_versions.push_unique(digest)
+  io.update(path, wait: max_wait, found => {
+    if found is some(bytes) and not @own_versions.has(sha256.sha256(bytes)) {
+      fail ChangedElsewhere {}
+    }
+
+    copy text.bytes
+  })
+
+  @own_versions = [digest]
+}
+
+// Saves the notebook under a new name in the working folder, and returns the name.
+pub fn rescue(notebook: Notebook) -> Text {
+  var number = 1
+  loop {
+    io.save_new("./unsaved-{number}.cave", notebook.text()) catch io.Error { reason: :exists, .. } {
+      number += 1
+      continue
+    }
+
+    return "unsaved-{number}.cave"
+  }
+}
