@@ -1,6 +1,7 @@
 // The state of the editor, and what the caver can do to it. There are no ports here.
-part app_editing
+part app_editing, app_loops
 
+import ./blame { Suspect }
 import ./camera { Camera }
 import ./dots { Spot }
 import ./line { Line }
@@ -32,6 +33,10 @@ pub type App {
   trail: List<Step> = [],
   // It's remembered while the plan is shown.
   section_bearing: Int = 0,
+  pub readonly pane: Pane = :readings,
+  // A loop's rank, and a place among its suspects. Each is 0 if there are none.
+  pub readonly chosen_loop: Size = 0,
+  pub readonly chosen_suspect: Size = 0,
   pub readonly prompt: Purpose? = none,
   pub typed: Text = "",
   // It's shown until the next key.

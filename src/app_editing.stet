@@ -114,5 +114,6 @@ fn App.apply(edit self, change: Edit) -> Edit {
   @sheet = Frozen.of(Sheet.of(@notebook.lines, @survey, @sheet.projection))
   @trail.clear()
   @stand(min(change.at, max(@notebook.lines.size - 1, 0)), false)
+  @choose_loop_through_selection()
   undo
 }

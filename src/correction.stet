@@ -8,10 +8,10 @@ pub type Reading = compass | slope | tape | both_angles
 pub table Mistake  | reading: Reading | is_slip: Bool | description: Str {
   compass_backward | :compass         | true          | "compass read backward"
   slope_sign       | :slope           | true          | "slope has the wrong sign"
-  shot_backward    | :both_angles     | true          | "stations the wrong way round"
+  shot_backward    | :both_angles     | true          | "whole shot backward"
   compass_digits   | :compass         | true          | "compass digits swapped"
   tape_digits      | :tape            | true          | "tape digits swapped"
-  tape_point       | :tape            | true          | "tape's decimal point misplaced"
+  tape_point       | :tape            | true          | "tape's point misplaced"
   compass_misread  | :compass         | false         | "compass misread"
   slope_misread    | :slope           | false         | "slope misread"
   tape_misread     | :tape            | false         | "tape misread"
@@ -24,6 +24,9 @@ pub data Correction { mistake: Mistake, shot: Shot }
 pub fn corrections(shot: Shot, wanted: Point) -> List<Correction> {
   var found = List<Correction>()
   for mistake in Mistake.all {
+    // A vertical shot's compass means nothing, so turning it round is the same as changing its
+    // sign.
+    if mistake == :shot_backward and (shot.slope == 90 or shot.slope == -90) { continue }
     for corrected in undo(mistake, shot, wanted) {
       if corrected != shot and not found.any(earlier => earlier.shot == corrected) {
         found.push(Correction { mistake, shot: corrected })

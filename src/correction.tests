@@ -26,7 +26,8 @@ test "a misread instrument gets the reading that leads nearest to the wanted pla
   expect readings_for(:tape_misread, 180, 0, 3).is_empty()
 }
 
-test "a level shot isn't offered the same correction twice" {
+test "a level or vertical shot isn't offered the same correction twice" {
+  expect readings_for(:shot_backward, 0, -90, 3).is_empty()
   expect readings_for(each(:slope_sign, :shot_backward), 10, 0, 3).is_empty()
 }
 

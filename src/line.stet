@@ -130,6 +130,21 @@ pub fn Line.words(self) -> List<Str> { @text.cut('#').0.words().list() }
 // What follows the #, if there is one.
 pub fn Line.comment(self) -> Str { (@text.cut('#').1 else "").trim() }
 
+// The text of a shot's line with other readings. The old ones are kept in its comment.
+pub fn Line.with_readings_of(self, corrected: Shot) -> Text {
+  :shot(shot) = @entry else panic("only a shot has readings")
+  typed = @words()
+  var words: List<Text> = typed.map(word => "{word}")
+  if parse_compass(typed[2], corrected.slope) != corrected.compass {
+    words[2] = format(corrected.compass, 1)
+  }
+
+  if corrected.slope != shot.slope { words[3] = format(corrected.slope, 1) }
+  if corrected.tape != shot.tape { words[4] = format(corrected.tape, 2) }
+  earlier = if @comment().is_empty() { "" } else { "; {@comment()}" }
+  "{words.join(" ")}  # was {typed[2..5].join(" ")}{earlier}"
+}
+
 // Writes all of a number's digits, with at least `places` of them after the point.
 pub fn format(number: Number, places: Size) -> Text {
   text = number.text().without_trailing_zeros()

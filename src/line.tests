@@ -43,3 +43,19 @@ expect format(12.3, 2) == "12.30" and format(-5, 1) == "-5.0" and format(100.125
 test "a number that's shown is never rounded" (number: Number) {
   expect Number.read(format(number, 2)) == number
 }
+
+test "a corrected line remembers its old readings" {
+  shot = Shot { from: "a", to: "b", compass: 45, slope: 5, tape: 21.3 }
+  expect Line.parse("a  b 045 +5 12.3 1 1 1 1 # wet").with_readings_of(shot)
+    == "a b 045 +5 21.30 1 1 1 1  # was 045 +5 12.3; wet"
+}
+
+test "a corrected line reads back as the correction" (
+  compass: Compass,
+  slope: Slope,
+  tape: Metres,
+) {
+  shot = Shot { from: "a", to: "b", compass, slope, tape }
+  expect entry(Line.parse(each("a b - -90 3", "a b 0 0 0 # x")).with_readings_of(shot))
+    == :shot(shot)
+}

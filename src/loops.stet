@@ -35,6 +35,11 @@ pub fn Closure.grade(self) -> Grade {
   }
 }
 
+// The last of its legs in the notebook.
+pub fn Loop.closing_leg(self) -> Size {
+  @steps.map(step => step.leg).max() else panic("a loop has a step")
+}
+
 // 1 if the loop follows the leg forward, and -1 otherwise.
 pub fn Step.sign(self) -> F64 {
   if @is_forward { 1.0 } else { -1.0 }

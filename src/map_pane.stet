@@ -67,6 +67,14 @@ fn leg_inks(app: App) -> List<Ink> {
     }
   }
 
+  if app.pane is :loops and cave.loops.get(app.chosen_loop) is some(chosen) {
+    for step in chosen.steps {
+      if inks[step.leg] != :unconnected { inks[step.leg] = :chosen_loop }
+    }
+
+    for suspect in app.suspects() { inks[suspect.leg] = :suspect }
+  }
+
   if app.facing() is some(step) { inks[step.leg] = :chosen }
   inks
 }

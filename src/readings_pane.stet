@@ -24,6 +24,7 @@ pub fn show(edit app: App) {
 
 fn style_of(app: App, line: Size) -> Style {
   leg = app.survey.network.leg_on(line) else return Style {}
+  if app.survey.is_suspect(leg) { return Ink.suspect.style }
   if app.survey.is_tied_in[app.survey.network.legs[leg].from] {
     Style {}
   } else {

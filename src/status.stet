@@ -30,7 +30,7 @@ pub fn show_totals(app: App) {
 
 fn saving(state: Saving) -> Run {
   match state {
-    :no_file => Run { text: "Practice cave, not saved  ", style: dim }
+    :no_file => Run { text: "Demo, not saved  ", style: dim }
     :saved => Run { text: "Saved  ", style: dim }
     :due => Run { text: "Saving  ", style: dim }
     :failed(reason) => Run {

@@ -79,3 +79,7 @@ pub fn Survey.depth(self) -> F64 {
 
   if @positions.is_empty() { 0.0 } else { high - low }
 }
+
+pub fn Survey.is_suspect(self, leg: Size) -> Bool {
+  @suspects.any(suspects => suspects.any(suspect => suspect.leg == leg))
+}

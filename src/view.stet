@@ -2,6 +2,7 @@
 import extra/term_ui as ui
 import extra/tui { Key }
 import ./app { App }
+import ./loops_pane
 import ./map_pane
 import ./prompt
 import ./readings_pane
@@ -18,35 +19,58 @@ pub fn show(edit app: App) {
 
   status.show_totals(app)
   ui.row(height: :fill, () => {
-    ui.panel(
-      "Readings",
-      width: :fixed(side_width),
-      height: :fill,
-      () => readings_pane.show(edit app),
-    )
+    show_side(edit app)
     map_pane.show(app)
   })
 
   if app.prompt is some(purpose) { return prompt.show(edit app, purpose) }
   status.show_place(app)
-  ui.label("a add  e edit  ←→ walk  t turn  hjkl pan  +- zoom  v plan/section  q quit")
-  editing_keys(edit app)
-  walking_keys(edit app)
+  match app.pane {
+    :readings => {
+      ui.label("a add  e edit  Tab loops  ←→ walk  t turn  hjkl pan  +- zoom  v view  q quit")
+      readings_keys(edit app)
+      walking_keys(edit app)
+    }
+    :loops => {
+      ui.label("↑↓ loop  ←→ suspect  c correct  e edit  Tab readings  v view  q quit")
+      loops_keys(edit app)
+    }
+  }
+
+  shared_keys(edit app)
   map_keys(edit app)
-  if is_typed('q') { ui.quit() }
+}
+
+fn show_side(edit app: App) {
+  title = if app.pane is :readings { "Readings" } else { "Loops, worst first" }
+  ui.panel(title, width: :fixed(side_width), height: :fill, () => match app.pane {
+    :readings => readings_pane.show(edit app)
+    :loops => loops_pane.show(edit app)
+  })
 }
 
 fn is_typed(letter: Char) -> Bool { ui.is_pressed(:char(letter)) }
 
-fn editing_keys(edit app: App) {
+fn readings_keys(edit app: App) {
   if is_typed('a') { app.open_prompt(:add) }
   if is_typed('n') { app.open_prompt(:add, "trip ") }
   if is_typed('f') { app.start_fix() }
   if is_typed('i') { app.open_prompt(:insert(app.selected)) }
-  if is_typed('e') or ui.is_pressed(:enter) { app.start_change() }
   if is_typed('x') or ui.is_pressed(:delete) { app.remove_line() }
+}
+
+fn loops_keys(edit app: App) {
+  if ui.is_pressed(:right) { app.next_suspect(1) }
+  if ui.is_pressed(:left) { app.next_suspect(-1) }
+  if is_typed('c') { app.offer_correction() }
+}
+
+fn shared_keys(edit app: App) {
+  if ui.is_pressed(:tab) { app.switch_pane() }
+  if is_typed('e') or ui.is_pressed(:enter) { app.start_change() }
   if is_typed('u') { app.undo() }
   if is_typed('r') { app.redo() }
+  if is_typed('q') { ui.quit() }
 }
 
 fn walking_keys(edit app: App) {

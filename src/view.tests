@@ -1,5 +1,6 @@
 // A Session runs the view with no terminal.
 import extra/tui { Frame }
+import ./demo
 import ./notebook { Notebook }
 
 const up = "\x1b[A"
@@ -159,4 +160,43 @@ test "tying a passage in connects it" {
   var editor = open(fork)
   expect editor.press("").contains("unconnected")
   expect not editor.press("ac x 0 0 1\r").contains("unconnected")
+}
+
+fn open_demo(size: (Int, Int) = (80, 24)) -> Editor { open(demo.lantern_pot().text(), size) }
+
+test "the loops are ranked, and the worst one's blunder is pointed out" {
+  var editor = open_demo()
+  screen = editor.press("\t")
+  expect screen.contains(
+    each("1 D8-B1", "2 E6-E1", "Likely blunder:", "> D3-D4 compass read backward", "340.5 → 160.5")
+  )
+  expect editor.press("{down}{down}").contains("It closes, so nothing is blamed.")
+  expect editor.press("c").contains("Nothing is blamed for this loop.")
+}
+
+test "corrections that fit equally well are all shown" {
+  var editor = open_demo()
+  screen = editor.press("\t{down}")
+  expect screen.contains("4 corrections fit equally well:")
+  shot = each("E1-E2", "E2-E3", "E3-E4", "E4-E5")
+  expect screen.contains(shot)
+  expect [right, right, right, right].any(key => editor.press(key).contains("> {shot}"))
+}
+
+test "a correction is made only when the caver accepts it, and keeps the old readings" {
+  var editor = open_demo()
+  before = editor.app.notebook.text()
+  expect editor.press("\tc")
+    .contains("D3 D4 160.5 -8.0 14.07 2.6 3.4 3.5 1.5 # was 340.5 -8.0 14.07")
+  editor.press(escape)
+  expect editor.app.notebook.text() == before
+  screen = editor.press("c\r")
+  expect screen.contains("1 bad loop") and screen.contains("It closes, so nothing is blamed.")
+  expect editor.press("u").contains("2 bad loops") and editor.app.notebook.text() == before
+}
+
+test "the loops pane says when it has nothing to offer" {
+  var editor = open("a b 0 0 10\nb c 90 0 10")
+  expect editor.press("\t{right}c").contains("No passages join into a loop yet.")
+  expect editor.press("\tac a 300 40 25\r\r\t").contains("No one reading explains it.")
 }

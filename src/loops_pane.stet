@@ -1,0 +1,125 @@
+// The loops in order of rank, and what may be wrong with the chosen one.
+import extra/term_ui as ui
+import extra/tui { Style }
+import ./app { App }
+import ./blame { Suspect }
+import ./dots { Ink }
+import ./line { format }
+import ./loops { Grade, Loop }
+
+const rows_per_suspect = 2
+
+pub fn show(edit app: App) {
+  cave = copy app.survey
+  ranked = cave.loops
+  if ranked.is_empty() { return ui.text("No passages join into a loop yet.") }
+  loop_row(["Loop", "Gap", "Ratio", ""], Style { dim: true })
+  ui.with_size((_, rows) => {
+    height = min(ranked.size, max(rows / 3, 1))
+    chosen = ui.list(
+      "loops",
+      ranked.size,
+      app.chosen_loop,
+      takes_focus: false,
+      height: :fixed(height),
+      rank => {
+        closure = ranked[rank].closure
+        cells: [Text; 4] = [
+          "{rank + 1} {name(app, ranked[rank])}",
+          "{closure.gap.length().to_fixed(2)} m",
+          "{closure.badness().to_fixed(1)}×",
+          closure.grade().name,
+        ]
+        loop_row(cells, style_of(closure.grade()))
+      },
+    )
+
+    if chosen != app.chosen_loop { app.choose_loop(chosen) }
+    ui.separator()
+    ui.text(summary(app, ranked[app.chosen_loop]))
+    ui.text(verdict(ranked[app.chosen_loop], app.suspects().size), style: Style { bold: true })
+    show_suspects(app)
+  })
+}
+
+table style_of(grade: Grade) -> Style {
+  :good => Style {}
+  :fair => Style { color: :yellow }
+  :bad  => Style { color: :red }
+}
+
+fn loop_row(cells: [Text], style: Style) {
+  ui.row(gap: 1, () => {
+    ui.label(cells[0], style: style, width: :fill)
+    ui.label(cells[1], style: style, align: :right, width: :fixed(9))
+    ui.label(cells[2], style: style, align: :right, width: :fixed(6))
+    ui.label(cells[3], style: style, width: :fixed(4))
+  })
+}
+
+// A loop is known by the shot that closed it, or by the fixed stations that it runs between.
+fn name(app: App, one: Loop) -> Text {
+  cave = app.survey.network
+  if one.start != one.end { return "{cave.names[one.start]} to {cave.names[one.end]}" }
+  closing = cave.legs[one.closing_leg()]
+  "{cave.names[closing.from]}-{cave.names[closing.to]}"
+}
+
+fn summary(app: App, one: Loop) -> Text {
+  kind = if one.start != one.end {
+    " between fixes"
+  } else if app.survey.is_tied_in[one.start] {
+    ""
+  } else {
+    ", unconnected"
+  }
+
+  "{one.steps.size.with_noun("shot", "shots")}, {one.length.to_fixed(0)} m{kind}. "
+    + "Ordinary errors would leave a gap of {one.closure.expected_gap().to_fixed(2)} m."
+}
+
+fn verdict(one: Loop, suspect_count: Size) -> Text {
+  if one.closure.grade() != :bad { return "It closes, so nothing is blamed." }
+  places = if one.start == one.end { "the station names" } else { "the station names and fixes" }
+  match suspect_count {
+    0 => "No one reading explains it. Check {places}, or look for two mistakes."
+    1 => "Likely blunder:"
+    else => "{suspect_count} corrections fit equally well:"
+  }
+}
+
+// Shows them a page at a time.
+fn show_suspects(app: App) {
+  suspects = app.suspects()
+  ui.with_size((_, rows) => {
+    page_size = max(rows / rows_per_suspect, 1)
+    first = app.chosen_suspect / page_size * page_size
+    for at in first..min(first + page_size, suspects.size) {
+      correction = suspects[at].correction
+      (marker, style) = if at == app.chosen_suspect {
+        (">", Ink.chosen.style)
+      } else {
+        (" ", Style {})
+      }
+
+      ui.label(
+        "{marker} {correction.shot.from}-{correction.shot.to} {correction.mistake.description}",
+        style: style,
+      )
+      ui.label("  {outcome(app, suspects[at])}", style: Style { dim: true })
+    }
+  })
+}
+
+fn outcome(app: App, suspect: Suspect) -> Text {
+  typed = app.notebook.lines[app.survey.network.legs[suspect.leg].line].words()
+  shot = suspect.correction.shot
+  change = match suspect.correction.mistake.reading {
+    :compass => "{typed[2]} → {format(shot.compass, 1)}"
+    :slope => "{typed[3]} → {format(shot.slope, 1)}"
+    :tape => "{typed[4]} → {format(shot.tape, 2)}"
+    :both_angles => "→ {format(shot.compass, 1)} {format(shot.slope, 1)}"
+  }
+
+  "{change} leaves {suspect.on_loop.after.gap.length().to_fixed(2)} m"
+}
