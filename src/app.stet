@@ -37,6 +37,7 @@ pub type App {
   // A loop's rank, and a place among its suspects. Each is 0 if there are none.
   pub readonly chosen_loop: Size = 0,
   pub readonly chosen_suspect: Size = 0,
+  pub is_showing_help: Bool = false,
   pub readonly prompt: Purpose? = none,
   pub typed: Text = "",
   // It's shown until the next key.

@@ -2,6 +2,7 @@
 import extra/term_ui as ui
 import extra/tui { Key }
 import ./app { App }
+import ./help
 import ./loops_pane
 import ./map_pane
 import ./prompt
@@ -27,18 +28,19 @@ pub fn show(edit app: App) {
   status.show_place(app)
   match app.pane {
     :readings => {
-      ui.label("a add  e edit  Tab loops  ←→ walk  t turn  hjkl pan  +- zoom  v view  q quit")
+      ui.label("? help  a add  e edit  Tab loops  ←→ walk  hjkl pan  +- zoom  v view  q quit")
       readings_keys(edit app)
       walking_keys(edit app)
     }
     :loops => {
-      ui.label("↑↓ loop  ←→ suspect  c correct  e edit  Tab readings  v view  q quit")
+      ui.label("? help  ↑↓ loop  ←→ suspect  c correct  e edit  Tab readings  v view  q quit")
       loops_keys(edit app)
     }
   }
 
   shared_keys(edit app)
   map_keys(edit app)
+  if app.is_showing_help and help.show() { app.is_showing_help = false }
 }
 
 fn show_side(edit app: App) {
@@ -70,6 +72,7 @@ fn shared_keys(edit app: App) {
   if is_typed('e') or ui.is_pressed(:enter) { app.start_change() }
   if is_typed('u') { app.undo() }
   if is_typed('r') { app.redo() }
+  if is_typed('?') { app.is_showing_help = true }
   if is_typed('q') { ui.quit() }
 }
 

@@ -200,3 +200,13 @@ test "the loops pane says when it has nothing to offer" {
   expect editor.press("\t{right}c").contains("No passages join into a loop yet.")
   expect editor.press("\tac a 300 40 25\r\r\t").contains("No one reading explains it.")
 }
+
+test "? lists the keys, which do nothing until it's closed" {
+  var editor = open_demo()
+  expect editor.press("?v").contains("undo and redo")
+    and editor.press("").contains("the chosen loop")
+  screen = editor.press("q")
+  expect screen.contains("Plan")
+    and not screen.contains("undo and redo")
+    and not editor.session.has_quit()
+}
