@@ -210,3 +210,73 @@ test "? lists the keys, which do nothing until it's closed" {
     and not screen.contains("undo and redo")
     and not editor.session.has_quit()
 }
+
+// The keys that only look at the cave. The correction is offered, but not accepted.
+const looking_keys: [Str; 22] = [
+  up,
+  down,
+  left,
+  right,
+  "\x1b[F",
+  "\x1b[6~",
+  "\t",
+  "t",
+  "h",
+  "j",
+  "k",
+  "l",
+  "+",
+  "-",
+  "0",
+  "v",
+  "[",
+  "]",
+  "c\x1b",
+  "e\x1b",
+  "/B3\r\x1b",
+  "?\x1b",
+]
+
+const editing_keys: [Str; 12] = [
+  "x",
+  "u",
+  "r",
+  "c\r",
+  "e0\r",
+  "a\t10 5 7\r",
+  "i\t0 0 0 1 1 1 1\r",
+  "aB3 G1 0 0 9\r",
+  "f1 2 3\r",
+  "n\r",
+  "a",
+  escape,
+]
+
+test "no amount of looking changes a reading" (choices: [u8; 30]) {
+  var editor = open_demo()
+  for choice in choices { editor.press(looking_keys[choice % looking_keys.size]) }
+  expect editor.app.notebook.text() == demo.lantern_pot().text()
+}
+
+test "any keys work on a screen of any size, and can all be undone" (
+  choices: [u8; 30],
+  columns: u8,
+  rows: u8,
+  is_empty: Bool,
+) {
+  before = if is_empty { "" } else { demo.lantern_pot().text() }
+  keys = (copy looking_keys[..]) + editing_keys
+  var editor = open(before, (columns % 120, rows % 40))
+  for choice in choices { editor.press(keys[choice % keys.size]) }
+  editor.press(escape + escape + "u".repeat(choices.size * 2))
+  expect editor.app.notebook.text() == before
+}
+
+test "the largest and smallest readings can be drawn at any zoom" {
+  huge = "9000000000000"
+  var editor = open(
+    "fix a {huge} -{huge} {huge}\na b 10 10 {huge} {huge} 0 {huge} 0\nb c 0 0 0\nc a 0 0 0.000001\nb c 0 0 {huge}"
+  )
+  editor.press("\t{each("+", "-").repeat(50)}{each("", "v")}c\r{down}")
+  expect not editor.press("").contains(each("NaN", "inf"))
+}
