@@ -79,28 +79,55 @@ fn Junctions.of(cave: Network) -> Junctions {
   Junctions { ends, legs_at }
 }
 
-// Returns the fewest steps from the end of the `closing` leg to its start, along earlier legs.
+// A breadth-first search. Each station that it has reached has a step back toward its root.
+type Search { root: Size, frontier: List<Size>, step_from: Map<Size, Step> = Map() }
+
+fn Search.new(root: Size) -> Search { Search { root, frontier: [root] } }
+
+fn Search.has_reached(self, station: Size) -> Bool { station == @root or @step_from.has(station) }
+
+// Returns the fewest steps from the end of the `closing` leg to its start, along earlier legs. It
+// searches from both ends, which in a large branching cave visits far fewer stations.
 fn Junctions.way_back(self, closing: Size) -> List<Step> {
   (goal, start) = @ends[closing]
+  var near = Search.new(start), far = Search.new(goal)
+  var meeting: Size? = if start == goal { start } else { none }
+  loop {
+    if meeting is some(station) {
+      return @way_to_root(near, station).reversed().map(step => step.reversed())
+        + @way_to_root(far, station)
+    }
 
-  // The search runs from the goal, so each station's step leads toward it.
-  var step_from = Map<Size, Step>(), waiting = Deque<Size>()
-  waiting.push_back(goal)
-  while start != goal and not step_from.has(start) {
-    station = waiting.pop_front() else panic("earlier legs join the two ends")
+    meeting = if near.frontier.size <= far.frontier.size {
+      @widen(edit near, far, closing)
+    } else {
+      @widen(edit far, near, closing)
+    }
+  }
+}
+
+// Takes the search one leg further, and returns a station at which it meets the other.
+fn Junctions.widen(self, edit search: Search, other: Search, closing: Size) -> Size? {
+  if search.frontier.is_empty() { panic("earlier legs join the two ends") }
+  for station in replace(edit search.frontier, []) {
     for number in @legs_at[station] {
       if number >= closing { break }
       (from, to) = @ends[number]
       neighbour = if to == station { from } else { to }
-      if neighbour == goal or step_from.has(neighbour) { continue }
-      step_from[neighbour] = Step { leg: number, is_forward: to == station }
-      waiting.push_back(neighbour)
+      if search.has_reached(neighbour) { continue }
+      search.step_from[neighbour] = Step { leg: number, is_forward: to == station }
+      if other.has_reached(neighbour) { return neighbour }
+      search.frontier.push(neighbour)
     }
   }
 
-  var steps = List<Step>(), at = start
-  while at != goal {
-    step = step_from[at]
+  none
+}
+
+fn Junctions.way_to_root(self, search: Search, station: Size) -> List<Step> {
+  var steps = List<Step>(), at = station
+  while at != search.root {
+    step = search.step_from[at]
     steps.push(step)
     at = if step.is_forward { @ends[step.leg].1 } else { @ends[step.leg].0 }
   }
