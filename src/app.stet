@@ -45,6 +45,8 @@ pub type App {
   undos: Frozen<List<Edit>> = Frozen.of([]),
   redos: Frozen<List<Edit>> = Frozen.of([]),
 }
+  // What's shown is never out of date.
+  claim identical(@survey.value, Survey.of(@notebook.lines))
 
 pub fn App.new(take notebook: Notebook, take saving: Saving) -> App {
   survey = Survey.of(notebook.lines)

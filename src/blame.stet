@@ -73,17 +73,43 @@ pub fn Inquiry.suspects(self, rank: Size) -> List<Suspect> {
 }
 
 fn best_fits(helpful: [Suspect]) -> List<Suspect> {
-  claim every suspect in result {
-    any other in helpful { identical(suspect, other) }
+  claim every suspect in result { is_among(suspect, helpful) }
+
+  // No suspect is dropped for a rival that fits only as well as it does.
+  claim every suspect in helpful {
+    is_among(suspect, result) or any rival in helpful { is_outdone(suspect, rival) }
   }
 
   // One blunder that explains two bad loops is likelier than a blunder in each.
   most_closed = helpful.map(suspect => suspect.closed_count()).max() else return []
+  prove any rival in helpful { rival.closed_count() == most_closed }
   widest = helpful.filter(suspect => suspect.closed_count() == most_closed)
   best = widest.min_by(suspect => suspect.misfit()) else panic("one closes the most")
+  prove is_among(best, helpful)
   tied = widest.filter(suspect => suspect.misfit() <= best.misfit() + equal_fit_margin)
   distinct = tied.filter(suspect => not tied.any(other => other.is_slip_behind(suspect)))
+  prove every suspect in helpful { is_among(suspect, widest) or is_outdone(suspect, best) }
+  prove every suspect in widest { is_among(suspect, tied) or is_outdone(suspect, best) }
+  prove every suspect in tied { is_among(suspect, helpful) }
+  prove every suspect in tied {
+    is_among(suspect, distinct) or any rival in helpful { is_outdone(suspect, rival) }
+  }
+
+  prove every suspect in helpful {
+    is_among(suspect, distinct) or any rival in helpful { is_outdone(suspect, rival) }
+  }
+
   distinct.sorted_by(suspect => (not suspect.correction.mistake.is_slip, suspect.misfit()))
+}
+
+spec fn is_among(suspect: Suspect, suspects: [Suspect]) -> Bool {
+  any other in suspects { identical(suspect, other) }
+}
+
+spec fn is_outdone(suspect: Suspect, rival: Suspect) -> Bool {
+  rival.closed_count() > suspect.closed_count()
+    or not (suspect.misfit() <= rival.misfit() + equal_fit_margin)
+    or rival.is_slip_behind(suspect)
 }
 
 // "Compass misread" adds nothing if "compass read backward" fits the same shot.

@@ -62,6 +62,8 @@ fn readings_keys(edit app: App) {
 }
 
 fn loops_keys(edit app: App) {
+  claim identical(app.notebook, old app.notebook)
+
   if ui.is_pressed(:right) { app.next_suspect(1) }
   if ui.is_pressed(:left) { app.next_suspect(-1) }
   if is_typed('c') { app.offer_correction() }
@@ -77,6 +79,8 @@ fn shared_keys(edit app: App) {
 }
 
 fn walking_keys(edit app: App) {
+  claim identical(app.notebook, old app.notebook)
+
   if ui.is_pressed(:right) { app.walk_on() }
   if ui.is_pressed(:left) { app.walk_back() }
   if is_typed('/') { app.open_prompt(:find) }
@@ -91,6 +95,8 @@ const pans: [(Char, Key, Int, Int); 4] = [
 ]
 
 fn map_keys(edit app: App) {
+  claim identical(app.notebook, old app.notebook)
+
   for (letter, arrow, right, down) in pans {
     if is_typed(letter) or ui.is_pressed(arrow, mods: :shift) { app.pan(right, down) }
   }
