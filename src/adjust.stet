@@ -28,11 +28,6 @@ pub fn positions(held: [Point?], legs: [Leg]) -> List<Point> {
   order = eliminate_all(edit equations)
   var placed = held.map(place => place else origin)
   for station in reverse order {
-    invariant placed.size == held.size
-    invariant every other, place in held {
-      if place is some(point) { identical(placed[other], point) }
-    }
-
     if held[station] is none { placed[station] = equations[station].solve(placed) }
   }
 

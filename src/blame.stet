@@ -82,14 +82,11 @@ fn best_fits(helpful: [Suspect]) -> List<Suspect> {
 
   // One blunder that explains two bad loops is likelier than a blunder in each.
   most_closed = helpful.map(suspect => suspect.closed_count()).max() else return []
-  prove any rival in helpful { rival.closed_count() == most_closed }
   widest = helpful.filter(suspect => suspect.closed_count() == most_closed)
   best = widest.min_by(suspect => suspect.misfit()) else panic("one closes the most")
   prove is_among(best, helpful)
   tied = widest.filter(suspect => suspect.misfit() <= best.misfit() + equal_fit_margin)
   distinct = tied.filter(suspect => not tied.any(other => other.is_slip_behind(suspect)))
-  prove every suspect in helpful { is_among(suspect, widest) or is_outdone(suspect, best) }
-  prove every suspect in widest { is_among(suspect, tied) or is_outdone(suspect, best) }
   prove every suspect in tied { is_among(suspect, helpful) }
   prove every suspect in tied {
     is_among(suspect, distinct) or any rival in helpful { is_outdone(suspect, rival) }

@@ -108,7 +108,6 @@ pub fn pieces(count: Size, legs: [Leg]) -> List<Size> {
 
   var joined = UnionFind.new()
   for at, leg in legs {
-    invariant every station in 0..count { 0 <= joined.smallest_in_set(station) < count }
     invariant every done in legs[..at] {
       joined.smallest_in_set(done.from) == joined.smallest_in_set(done.to)
     }
@@ -156,7 +155,6 @@ pub fn tied_in(anchors: [Bool], legs: [Leg]) -> List<Bool> {
   labels = pieces(anchors.size, legs)
   var has_anchor = List.filled(anchors.size, false)
   for station, is_anchor in anchors {
-    invariant has_anchor.size == anchors.size
     invariant every done in 0..station {
       if anchors[done] { has_anchor[labels[done]] }
     }

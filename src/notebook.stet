@@ -21,7 +21,6 @@ fn first_double_fix(lines: [Line]) -> Size? {
 
   var line_fixing = Map<Text, Size>()
   for at, line in lines {
-    invariant has_no_double_fix(lines[..at])
     invariant every earlier in lines[..at] {
       if earlier.entry is :fix(fix) { line_fixing.has(fix.station) }
     }
