@@ -1,0 +1,79 @@
+#!/usr/bin/env python3
+"""Opens a cave as long as the longest real ones in $PROGRAM, finds its blunder and corrects it."""
+import fcntl
+import math
+import os
+import pty
+import random
+import select
+import struct
+import subprocess
+import termios
+
+PASSAGES = 1000
+SHOTS_PER_PASSAGE = 100
+
+
+def shot(places, start, end, compass_error=0):
+    east, north, up = (b - a for a, b in zip(places[start], places[end]))
+    tape = math.hypot(east, north, up)
+    compass = (math.degrees(math.atan2(east, north)) + compass_error) % 360
+    return f"{start} {end} {compass:.1f} {math.degrees(math.asin(up / tape)):.1f} {tape:.2f} 1 1 1 1"
+
+
+def made_up_cave():
+    """Each passage branches from an earlier station, and rejoins itself near its end."""
+    rng = random.Random(1)
+    places, lines = [(0, 0, 0)], []
+    for passage in range(PASSAGES):
+        at = rng.randrange(len(places))
+        for _ in range(SHOTS_PER_PASSAGE):
+            places.append(tuple(c + rng.uniform(-8, 8) for c in places[at]))
+            lines.append(shot(places, at, len(places) - 1))
+            at = len(places) - 1
+        lines.append(shot(places, at, at - 5, compass_error=180 if passage == 500 else 0))
+    return lines
+
+
+def press(keys, expected):
+    # Ctrl-L has the whole screen sent again.
+    os.write(keyboard, keys + b"\x0c")
+    output = b""
+    while expected.encode() not in output:
+        assert select.select([keyboard], [], [], 60)[0], f"it didn't show {expected}"
+        output += os.read(keyboard, 65536)
+
+
+# The file is outside the working folder, as it may be for a caver.
+os.mkdir("elsewhere")
+before = made_up_cave()
+with open("big.cave", "w") as file:
+    file.write("\n".join(before) + "\n")
+
+keyboard, terminal = pty.openpty()
+fcntl.ioctl(terminal, termios.TIOCSWINSZ, struct.pack("4H", 50, 200, 0, 0))
+program = subprocess.Popen(
+    [os.environ["PROGRAM"], "../big.cave"], stdin=terminal, stdout=terminal, cwd="elsewhere"
+)
+os.close(terminal)
+try:
+    assert select.select([keyboard], [], [], 60)[0], "it didn't start"
+    press(b"", "1 bad loop")
+    press(b"/90000\r++++++v", "Section")
+    press(b"\t", "compass read backward")
+    press(b"c\r", "nothing is blamed")
+    os.write(keyboard, b"q")
+    try:
+        while os.read(keyboard, 65536):
+            pass
+    except OSError:
+        pass  # On Linux, this is how a read says that the program has closed the terminal.
+    assert program.wait() == 0
+finally:
+    program.kill()
+
+with open("big.cave") as file:
+    after = file.read().splitlines()
+changed = [new for old, new in zip(before, after) if old != new]
+assert len(after) == len(before) and len(changed) == 1, changed
+assert changed[0].startswith("50100 50095 ") and "# was" in changed[0], changed
