@@ -13,3 +13,24 @@
 5. If several corrections fit equally well, I'm told so, and shown them all.
 6. A passage that isn't tied in is shown as unconnected, and one that is tied in never is.
 7. What I've entered is still there next time, and saving never wipes out someone else's work.
+
+## Other rules
+- Station names are case-sensitive, have no spaces or `#`, and can't be `fix` or `trip`.
+- A number may have up to six decimal places. One with more is refused, and not rounded.
+- A file with a line that can't be read isn't opened, and the message gives the line's number.
+- A file is created or rewritten only once something changes. It then has LF line endings.
+- If something else has changed the file, it isn't overwritten, and the top line says NOT SAVED. Any
+  save that fails is tried again every three seconds. If it's still failing at exit, the notebook goes
+  to `unsaved-N.cave` in the working folder, or failing that is printed, and the exit code is 1.
+- An accepted correction keeps the old readings in the line's comment.
+- A suspected blunder still takes part in the adjustment until the caver corrects it.
+- Each shot that closes a loop lists one loop: the way round with the fewest shots among those above it.
+- Corrections fit equally well if they close as many loops, and their chi-squares on the loop are
+  within 8 of the best. Definite slips, such as a backward compass, are listed before misreadings.
+- If two bad loops close well when what they share is left out, no shot is blamed whose correction
+  would spoil that way round.
+- Only readings are blamed. A wrong station name or fix shows as a bad loop that nothing explains,
+  unless a reading happens to fit.
+- An unconnected piece is adjusted by itself, drawn dashed below the cave, and given no coordinates.
+  It counts toward the cave's length, but not its depth.
+- A section is a projection onto an upright plane, and isn't unrolled along the passage.
