@@ -171,8 +171,9 @@ fn Inquiry.difference(self, first: Crossing, second: Crossing, shared_variance: 
   }
 }
 
-// Two bad loops may close well when they're taken together, without what they share. The fault is
-// then in the shared part, and the rest has an alibi. `rank` is the second loop's.
+// A bad loop may close well when it's taken together with another, without what they share. The
+// fault is then in the shared part, and the rest has an alibi. The second loop needn't be bad
+// itself, since a longer one can hide the same gap. `rank` is the second loop's.
 data Alibi { rank: Size, closure: Closure }
 
 fn Alibi.rules_out(self, change: Change, sign: F64, crossings: [Crossing]) -> Bool {
@@ -202,7 +203,7 @@ fn Inquiry.alibis(self, rank: Size) -> List<Alibi> {
   }
 
   overlaps.filter_map((other, overlap) => {
-    if other == rank or @loops[other].closure.grade() != :bad { return none }
+    if other == rank { return none }
     closure = @difference(
       Crossing { rank, sign: 1.0 },
       Crossing { rank: other, sign: overlap.direction },

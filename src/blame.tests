@@ -73,3 +73,24 @@ test "a mistyped fix isn't blamed on shots that agree with each other" {
   east = "a e 90 0 5\ne z 0 0 20\n"
   expect verdicts("fix a 0 0 0\nfix z 5 26 0\n{west}{east}") == [[], []]
 }
+
+// Shots that lead 30 m north from `from` to `to`, by a way that lies along `bearing` from them.
+// `last` is the tape of the last of the six that run north, which is really 5 m.
+fn side_passage(from: Str, to: Str, name: Str, bearing: Int, last: Str) -> List<Text> {
+  north =
+    List.filled_by(6, n => "{name}{n + 1} {name}{n + 2} 0 0 {if n == 5 { last } else { "5" }}")
+  ["{from} {name}1 {bearing} 0 2"] + north + ["{name}7 {to} {360 - bearing} 0 2"]
+}
+
+fn blamed_shots(lines: [Text]) -> List<Text> {
+  suspects = Survey.of(Notebook.parse(lines.join("\n")).lines).suspects.flatten()
+  shots = suspects.map(suspect => suspect.correction.shot)
+  Set.of(shots.map(shot => "{shot.from} {shot.to}")).keys()
+}
+
+test "a shot isn't blamed if that would break the way round its bad loop and a fair one" {
+  // The way round by p and q is good, but isn't listed if a to z comes early enough.
+  var lines = side_passage("a", "z", "p", 90, "5") + side_passage("a", "z", "q", 270, "5.5")
+  lines.insert(each(0..=16), "a z 0 0 33.0")
+  expect blamed_shots(lines) == ["a z"]
+}
