@@ -27,8 +27,11 @@
 - Each shot that closes a loop lists one loop: the way round with the fewest shots among those above it.
 - Corrections fit equally well if they close as many loops, and their chi-squares on the loop are
   within 8 of the best. Definite slips, such as a backward compass, are listed before misreadings.
+- No shot is blamed whose correction would make a way round bad, even one that isn't listed. Where
+  more than six loops interlock, only the tightest ways round are tried: up to 32, in a search of
+  limited size. An unlisted way round that's bad already may get worse.
 - If a bad loop and another close well when what they share is left out, no shot is blamed for the
-  bad one whose correction would spoil that way round.
+  bad one whose correction would spoil that way round, however large the cave is.
 - Only readings are blamed. A wrong station name or fix shows as a bad loop that nothing explains,
   unless a reading happens to fit.
 - An unconnected piece is adjusted by itself, drawn dashed below the cave, and given no coordinates.

@@ -4,12 +4,19 @@ import ./leg { Point, offset_of, origin, variance_of }
 import ./line { Line }
 import ./loops { Closure, Loop, Step }
 import ./network { Network }
+import ./ways_round { Maze }
 
 // What a correction would do to one of the loops that its shot is in.
 pub data Effect { before: Closure, after: Closure }
 
 // `on_loop` is the effect on the loop that's being explained, and `on_others` on the shot's others.
-pub data Suspect { leg: Size, correction: Correction, on_loop: Effect, on_others: List<Effect> }
+pub data Suspect {
+  leg: Size,
+  correction: Correction,
+  change: Change,
+  on_loop: Effect,
+  on_others: List<Effect>,
+}
 
 // Two fits are as good as each other if their chi-squares are this close. It's generous, since a
 // caver loses less by checking one more shot than by trusting the wrong one.
@@ -21,9 +28,11 @@ pub fn Effect.closes(self) -> Bool {
     and @after.gap.length() <= @before.gap.length() / 2.0
 }
 
+fn Effect.spoils(self) -> Bool { @before.grade() != :bad and @after.grade() == :bad }
+
 // A longer tape excuses a wider gap, so a loop that's still bad is judged in metres.
 fn Effect.does_harm(self) -> Bool {
-  @after.grade() == :bad and (@before.grade() != :bad or @after.gap.length() > @before.gap.length())
+  @spoils() or (@after.grade() == :bad and @after.gap.length() > @before.gap.length())
 }
 
 fn Suspect.helps(self) -> Bool {
@@ -42,6 +51,7 @@ pub type Inquiry {
   lines: [Line],
   cave: read Network,
   loops: [Loop],
+  maze: Maze,
   at_leg: List<List<Crossing>>,
   at_fix: List<List<Crossing>>,
 }
@@ -54,7 +64,7 @@ pub fn Inquiry.new(lines: [Line], cave: Network, ranked: [Loop]) -> Inquiry {
     for (station, sign) in fixed_ends(one) { at_fix[station].push(Crossing { rank, sign }) }
   }
 
-  Inquiry { lines, cave, loops: ranked, at_leg, at_fix }
+  Inquiry { lines, cave, loops: ranked, maze: Maze.of(cave, ranked), at_leg, at_fix }
 }
 
 fn fixed_ends(one: Loop) -> List<(Size, F64)> {
@@ -69,7 +79,19 @@ pub fn Inquiry.suspects(self, rank: Size) -> List<Suspect> {
   if @loops[rank].closure.grade() != :bad { return [] }
   alibis = @alibis(rank)
   candidates = @loops[rank].steps.flat_map(step => @candidates(rank, step, alibis))
-  best_fits(candidates.filter(suspect => suspect.helps()))
+  best_fits(spoiling_no_way_round(candidates.filter(suspect => suspect.helps()), @maze))
+}
+
+// A way round that's bad already may get worse. With two blunders in a maze, some way passes both
+// in the direction in which they partly cancel, and then neither could be blamed.
+fn spoiling_no_way_round(suspects: [Suspect], maze: Maze) -> List<Suspect> {
+  // The shots of one passage share a search.
+  var ways_along = Map<Size, List<Closure>>()
+  suspects.filter(suspect => {
+    place = maze.place_of(suspect.leg)
+    ways = ways_along.get_or_insert_by(place.passage, () => maze.ways_round(place.passage))
+    not ways.any(way => suspect.change.effect(way, place.sign).spoils())
+  })
 }
 
 fn best_fits(helpful: [Suspect]) -> List<Suspect> {
@@ -132,12 +154,12 @@ fn Inquiry.candidates(self, rank: Size, step: Step, alibis: [Alibi]) -> List<Sus
     if alibis.any(alibi => alibi.rules_out(change, own.sign, crossings)) { return none }
     others = crossings.filter(other => other.rank != rank)
     on_others = others.map(other => change.effect(@loops[other.rank].closure, other.sign))
-    Suspect { leg: step.leg, correction, on_loop, on_others }
+    Suspect { leg: step.leg, correction, change, on_loop, on_others }
   })
 }
 
 // What a correction does to its leg.
-data Change { shift: Point, added_variance: F64 }
+pub data Change { shift: Point, added_variance: F64 }
 
 fn Change.effect(self, before: Closure, sign: F64) -> Effect {
   after = Closure {

@@ -19,6 +19,11 @@ pub type Grade = good | fair | bad
 pub const max_fair_badness = 2.5
 const max_good_badness = 1.5
 
+// Carries on along another way, which `sign` says to follow forward or backward.
+pub fn Closure.then(self, next: Closure, sign: F64) -> Closure {
+  Closure { gap: @gap + next.gap.scale(sign), variance: @variance + next.variance }
+}
+
 // The size of gap that ordinary errors leave, as a root mean square.
 pub fn Closure.expected_gap(self) -> F64 { (3.0 * @variance).sqrt() }
 

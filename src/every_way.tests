@@ -1,0 +1,141 @@
+// Judges the blame against every way round a small cave, whether or not it's a listed loop. The
+// ways are found by brute force, and the geometry and limits are README.md's and not the program's.
+import random { Rng }
+import vectors { Vec3, vec3 }
+import ./line { Fix, Shot }
+import ./notebook { Notebook }
+import ./survey { Survey }
+
+type Place = Vec3<F64>
+
+fn scattered(edit rng: Rng, size: F64) -> Place {
+  vec3(rng.float(), rng.float(), rng.float() / 4.0).scale(size)
+}
+
+// The error is a few metres at most, which spoils a short loop but can hide in a long one.
+fn shot_line(edit rng: Rng, places: [Place], from: Size, to: Size, has_blunder: Bool) -> Text {
+  way = places[to] - places[from]
+  compass = way.x.atan2(way.y).to_degrees() + rng.normal()
+  slope = ((way.z / way.length()).asin().to_degrees() + rng.normal()).clamp(-90.0, 90.0)
+  tape = way.length() + if has_blunder { 1.0 + 4.0 * rng.float() } else { 0.0 }
+  "s{from} s{to} {compass.floor_mod(360.0).to_fixed(1)} {slope.to_fixed(1)} {tape.to_fixed(2)}"
+}
+
+// Seven passages of up to six shots join four junctions, of which up to three are fixed. That makes
+// at most six loops if they're all joined up. The lines are in any order.
+fn small_cave(edit rng: Rng) -> List<Text> {
+  var places = List.filled_by(4, _ => scattered(edit rng, 40.0)), lines = List<Text>()
+  for junction, place in places[..rng.below(4)] {
+    lines.push("fix s{junction} {place.x.to_fixed(2)} {place.y.to_fixed(2)} {place.z.to_fixed(2)}")
+  }
+
+  for passage in 0..7 {
+    start = if passage < 4 { passage } else { rng.below(4) }
+    end = (start + 1 + if passage < 4 { 0 } else { rng.below(3) }) % 4
+    var stations: List<Size> = [start]
+    count = 1 + rng.below(6)
+    for n in 1..count {
+      stations.push(places.size)
+      places.push(places[start].mix(places[end], F64(n) / F64(count)) + scattered(edit rng, 3.0))
+    }
+
+    stations.push(end)
+    for n in 0..count {
+      (from, to) = if rng.chance(0.5) { (n, n + 1) } else { (n + 1, n) }
+      has_blunder = rng.chance(0.07)
+      lines.push(shot_line(edit rng, places, stations[from], stations[to], has_blunder))
+    }
+  }
+
+  rng.shuffle(edit lines)
+  lines
+}
+
+// Where some shots lead, and the square of the gap that ordinary errors would leave.
+data Total { offset: Place, expected_squared: F64 }
+
+fn Total.plus(self, shot: Shot, sign: F64) -> Total {
+  (compass, slope) = (F64(shot.compass).to_radians(), F64(shot.slope).to_radians())
+  (tape, level) = (F64(shot.tape), F64(shot.tape) * slope.cos())
+  offset = vec3(level * compass.sin(), level * compass.cos(), tape * slope.sin())
+  Total {
+    offset: @offset + offset.scale(sign),
+    expected_squared: @expected_squared + 3.0 * (0.05.powi(2) + tape.to_radians().powi(2)),
+  }
+}
+
+fn Total.is_bad(self) -> Bool { @offset.length() > 2.5 * @expected_squared.sqrt() }
+
+// Each fixed station is joined to the surface, which is "", by a link that has no error.
+data Cave { shots: List<Shot>, fixes: List<Fix> }
+
+// Adds the total of each way to `goal` that carries on from the last station of `visited`.
+fn Cave.explore(self, visited: [Text], total: Total, goal: Str, edit found: List<Total>) {
+  here = visited[visited.size - 1]
+  if here == goal { return found.push(total) }
+  var onward = List<(Text, Total)>()
+  for shot in @shots {
+    if shot.from == here { onward.push((shot.to, total.plus(shot, 1.0))) }
+    if shot.to == here { onward.push((shot.from, total.plus(shot, -1.0))) }
+  }
+
+  for fix in @fixes {
+    place = vec3(F64(fix.east), F64(fix.north), F64(fix.altitude))
+    if here == "" {
+      onward.push((fix.station, Total { ..total, offset: total.offset + place }))
+    }
+
+    if here == fix.station {
+      onward.push(("", Total { ..total, offset: total.offset - place }))
+    }
+  }
+
+  for (next, longer) in onward {
+    if not visited.has(next) { @explore(visited + [next], longer, goal, edit found) }
+  }
+}
+
+// Every way from the far end of a shot back to its start.
+fn Cave.ways_back(self, at: Size) -> List<Total> {
+  others = Cave { shots: @shots[..at] + @shots[at + 1..], fixes: @fixes }
+  var found = List<Total>()
+  nothing = Total { offset: vec3(0.0, 0.0, 0.0), expected_squared: 0.0 }
+  others.explore([@shots[at].to], nothing, @shots[at].from, edit found)
+  found
+}
+
+// Returns how many suspects it judged.
+fn judge_suspects(seed: Int) -> ignorable Int {
+  var rng = random.new(seed)
+  lines = Notebook.parse(small_cave(edit rng).join("\n")).lines
+  cave = Cave {
+    shots: lines.filter_map(line => if line.entry is :shot(shot) { shot } else { none }),
+    fixes: lines.filter_map(line => if line.entry is :fix(fix) { fix } else { none }),
+  }
+
+  suspects = Survey.of(lines).suspects.flatten()
+  for suspect in suspects {
+    effects = cave.ways_back(suspect.leg).map(way => {
+      (way.plus(cave.shots[suspect.leg], 1.0), way.plus(suspect.correction.shot, 1.0))
+    })
+
+    expect effects.any(((before, after)) => {
+      before.is_bad()
+        and not after.is_bad()
+        and after.offset.length() <= before.offset.length() / 2.0
+    })
+
+    expect effects.all(((before, after)) => before.is_bad() or not after.is_bad())
+  }
+
+  suspects.size
+}
+
+test "a blamed shot's correction closes a way round, and makes none bad" {
+  // The count shows that this doesn't pass by blaming nothing.
+  var judged = 0
+  for seed in 0..400 { judged += judge_suspects(seed) }
+  expect judged >= 1000
+}
+
+test "the same goes for any other small cave" (seed: u32) { judge_suspects(seed) }
