@@ -88,27 +88,28 @@ fn verdict(one: Loop, suspect_count: Size) -> Text {
   }
 }
 
-// Shows them a page at a time.
+// Shows them a page at a time, and says so if there's more than one page.
 fn show_suspects(app: App) {
-  suspects = app.suspects()
-  ui.with_size((_, rows) => {
-    page_size = max(rows / rows_per_suspect, 1)
+  count = app.suspects().size
+  ui.with_size((columns, rows) => {
+    is_paged = count * rows_per_suspect > rows
+    page_size = max((rows - Int(is_paged)) / rows_per_suspect, 1)
     first = app.chosen_suspect / page_size * page_size
-    for at in first..min(first + page_size, suspects.size) {
-      correction = suspects[at].correction
-      (marker, style) = if at == app.chosen_suspect {
-        (">", Ink.chosen.style)
-      } else {
-        (" ", Style {})
-      }
-
-      ui.label(
-        "{marker} {correction.shot.from}-{correction.shot.to} {correction.mistake.description}",
-        style: style,
-      )
-      ui.label("  {outcome(app, suspects[at])}", style: Style { dim: true })
-    }
+    end = min(first + page_size, count)
+    for at in first..end { show_suspect(app, at, columns) }
+    if is_paged { ui.label("{first + 1} to {end} of {count}, ←→ for the rest") }
   })
+}
+
+// It's the names that are cut short, since the status line has the chosen suspect's in full.
+fn show_suspect(app: App, at: Size, columns: Size) {
+  suspect = app.suspects()[at]
+  (shot, mistake) = (suspect.correction.shot, suspect.correction.mistake)
+  (marker, style) = if at == app.chosen_suspect { (">", Ink.chosen.style) } else { (" ", Style {}) }
+  room = max(columns - tui.display_width(mistake.description) - 1, 0)
+  names = tui.truncate("{marker} {shot.from}-{shot.to}", room)
+  ui.label("{names} {mistake.description}", style: style)
+  ui.label("  {outcome(app, suspect)}", style: Style { dim: true })
 }
 
 fn outcome(app: App, suspect: Suspect) -> Text {

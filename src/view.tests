@@ -1,6 +1,7 @@
 // A Session runs the view with no terminal.
 import extra/tui { Frame }
 import ./demo
+import ./line { format }
 import ./notebook { Notebook }
 
 const up = "\x1b[A"
@@ -177,10 +178,60 @@ test "the loops are ranked, and the worst one's blunder is pointed out" {
 test "corrections that fit equally well are all shown" {
   var editor = open_demo()
   screen = editor.press("\t{down}")
-  expect screen.contains("4 corrections fit equally well:")
+  expect screen.contains("4 corrections fit equally well:") and not screen.contains("for the rest")
   shot = each("E1-E2", "E2-E3", "E3-E4", "E4-E5")
   expect screen.contains(shot)
   expect [right, right, right, right].any(key => editor.press(key).contains("> {shot}"))
+}
+
+// A long, narrow loop of 60 shots, whose eighth is 4 m too long. Any shot along it could be to
+// blame.
+fn long_loop(series: Str) -> Text {
+  var text = ""
+  for n in 0..60 {
+    compass = if n < 25 { 0 } else if n < 30 { 90 } else if n < 55 { 180 } else { 270 }
+    text.add("{series}{n} {series}{(n + 1) % 60} {compass} 0 {if n == 7 { 9 } else { 5 }}\n")
+  }
+
+  text
+}
+
+test "however many corrections fit equally well, the arrows show each in turn" {
+  // Other loops leave less room for the suspects.
+  (size, other_loops) = each(((80, 24), 0), ((80, 24), 9), ((80, 25), 9), ((90, 41), 9))
+  var editor = open(long_loop("s") + "x y 0 0 1\n".repeat(other_loops), size)
+  var screen = editor.press("\t")
+  suspects = copy editor.app.survey.suspects[0]
+  expect Set.of(suspects.map(suspect => suspect.leg)).size >= 50
+  for suspect in suspects {
+    (shot, mistake) = (suspect.correction.shot, suspect.correction.mistake)
+    expect screen.contains("{suspects.size} corrections fit equally well:")
+    expect screen.contains("of {suspects.size}, ←→ for the rest")
+
+    // The row below the chosen one has its new reading.
+    reading = if mistake.reading is :tape { format(shot.tape, 2) } else { format(shot.compass, 1) }
+    below = screen.cut_text("> {shot.from}-{shot.to} {mistake.description} ").1 else ""
+    expect (below.cut_text("→ ").1 else "").starts_with("{reading} leaves")
+    screen = editor.press(right)
+  }
+
+  expect screen.contains("1 to ") and editor.press(left).contains("to {suspects.size} of")
+}
+
+test "the correction that's offered is the chosen one, on any page" {
+  var editor = open(long_loop("s"), (80, 24))
+  at = each(1, 5, 40)
+  suspect = copy editor.app.survey.suspects[0][at]
+  editor.press("\t{right.repeat(at)}c\r")
+  expect editor.app.notebook.lines[suspect.leg].entry == :shot(suspect.correction.shot)
+}
+
+test "long station names don't hide what the mistake is" {
+  var editor = open(long_loop("entrance_series.upper."), (80, 24))
+  screen = editor.press("\t")
+  expect screen.contains("> entrance_se… tape's point misplaced")
+  expect screen.contains("At entrance_series.upper.0 ")
+    and screen.contains("[entrance_series.upper.1]")
 }
 
 test "a correction is made only when the caver accepts it, and keeps the old readings" {
