@@ -48,8 +48,7 @@ fn undo(mistake: Mistake, shot: Shot, wanted: Point) -> List<Shot> {
     :tape_point => with_tapes(shot, point_shifts(shot.tape))
     :compass_misread => with_compasses(shot, rounded(bearing_of(wanted), 1))
     :slope_misread => with_slopes(shot, rounded(best_slope(shot, wanted), 1))
-    :tape_misread =>
-      with_tapes(shot, rounded(wanted.dot(leg.offset_of(Shot { ..shot, tape: 1 })), 2))
+    :tape_misread => with_tapes(shot, rounded(best_tape(shot, wanted), 2))
   }
 }
 
@@ -106,4 +105,10 @@ pub fn bearing_of(offset: Point) -> F64 { offset.x.atan2(offset.y).to_degrees().
 fn best_slope(shot: Shot, wanted: Point) -> F64 {
   ahead = wanted.dot(leg.offset_of(Shot { ..shot, slope: 0, tape: 1 }))
   wanted.z.atan2(max(ahead, 0.0)).to_degrees()
+}
+
+// The tape that leads nearest to `wanted` in the shot's own direction. It can't go below nothing,
+// though ordinary errors may ask for that of a shot that's really very short.
+fn best_tape(shot: Shot, wanted: Point) -> F64 {
+  max(wanted.dot(leg.offset_of(Shot { ..shot, tape: 1 })), 0.0)
 }

@@ -23,7 +23,7 @@ test "a misread instrument gets the reading that leads nearest to the wanted pla
   expect readings_for(:compass_misread, 300, 0, 10) == ["36.9 0.0 10.00"]
   expect readings_for(:slope_misread, 37, 40, 10) == ["37.0 0.0 10.00"]
   expect readings_for(:tape_misread, 0, 0, 3) == ["0.0 0.0 8.00"]
-  expect readings_for(:tape_misread, 180, 0, 3).is_empty()
+  expect readings_for(:tape_misread, 180, 0, 3) == ["180.0 0.0 0.00"]
 }
 
 test "a level or vertical shot isn't offered the same correction twice" {
