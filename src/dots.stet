@@ -7,14 +7,14 @@ pub type Spot = Vec2<F64>
 pub data Disc { centre: Spot, radius: F64 }
 
 // A cell has one colour, so it takes that of the latest of these that's in it.
-pub table Ink | style: Style                         | is_dashed: Bool {
-  wall        | Style { dim: true }                  | false
-  passage     | Style { color: :cyan }               | false
-  unconnected | Style { color: :magenta }            | true
-  bad_loop    | Style { color: :red }                | false
-  chosen_loop | Style { color: :blue, bold: true }   | false
-  suspect     | Style { color: :red, bold: true }    | false
-  chosen      | Style { color: :yellow, bold: true } | false
+pub table Ink | style: Style {
+  wall        | Style { dim: true }
+  passage     | Style { color: :cyan }
+  unconnected | Style { color: :magenta }
+  bad_loop    | Style { color: :red }
+  chosen_loop | Style { color: :blue, bold: true }
+  suspect     | Style { color: :red, bold: true }
+  chosen      | Style { color: :yellow, bold: true }
 }
 
 data Cell { bits: u8 = 0, ink: Ink = :wall }
@@ -66,14 +66,14 @@ fn Dots.set(edit self, x: Int, y: Int, ink: Ink) {
   if Int(ink) > Int(cell.ink) { cell.ink = ink }
 }
 
-pub fn Dots.line(edit self, from: Spot, to: Spot, ink: Ink) {
+pub fn Dots.line(edit self, from: Spot, to: Spot, ink: Ink, is_dashed: Bool = false) {
   way = to - from
   is_steep = way.y.abs() > way.x.abs()
 
   // This steps along the longer axis, and only within the picture, however long the line is.
   (start, end, size) = if is_steep { (from.y, to.y, @height()) } else { (from.x, to.x, @width()) }
   for step in dot_at(min(start, end), size)..=dot_at(max(start, end), size) {
-    if ink.is_dashed and step.floor_mod(3) == 2 { continue }
+    if is_dashed and step.floor_mod(3) == 2 { continue }
     share = if start == end {
       0.0
     } else {

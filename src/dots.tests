@@ -4,9 +4,9 @@ fn Dots.text(self) -> Text {
   frame.text().trim_end()
 }
 
-fn line_text(from: Spot, to: Spot, ink: Ink = :passage) -> Text {
+fn line_text(from: Spot, to: Spot, is_dashed: Bool = false) -> Text {
   var dots = Dots.new(3, 1)
-  dots.line(from, to, ink)
+  dots.line(from, to, :passage, is_dashed)
   dots.text()
 }
 
@@ -17,8 +17,8 @@ test "lines are drawn in braille" {
   expect line_text(vec2(0.5, 0.5), vec2(0.5, 0.5)) == "⠁"
 }
 
-test "an unconnected passage is dashed, so it shows without colour" {
-  expect line_text(vec2(0.5, 0.5), vec2(5.5, 0.5), :unconnected) == "⠉⠈⠁"
+test "a line can be dashed, which shows without colour" {
+  expect line_text(vec2(0.5, 0.5), vec2(5.5, 0.5), is_dashed: true) == "⠉⠈⠁"
 }
 
 test "a line may run far outside the picture" {
@@ -39,9 +39,14 @@ test "passages that meet have no wall between them" {
   expect dots.text() == "⠒⠒⠒⠒\n⠤⠤⠤⠤"
 }
 
-test "anything can be drawn on a picture of any size" (from: Disc, to: Disc, ink: Ink) {
+test "anything can be drawn on a picture of any size" (
+  from: Disc,
+  to: Disc,
+  ink: Ink,
+  is_dashed: Bool,
+) {
   var dots = Dots.new(each(0, 1, 7), each(0, 3))
-  dots.line(from.centre, to.centre, ink)
+  dots.line(from.centre, to.centre, ink, is_dashed)
   dots.hollow(from, to)
   dots.draw_walls()
   expect dots.text().lines().size <= dots.rows

@@ -44,7 +44,12 @@ fn draw(app: App, edit frame: Frame) {
   spots = app.sheet.spots.map(spot => lens.spot(spot))
   inks = leg_inks(app)
   for number, leg in app.survey.network.legs {
-    dots.line(spots[leg.from], spots[leg.to], inks[number])
+    dots.line(
+      spots[leg.from],
+      spots[leg.to],
+      inks[number],
+      is_dashed: not app.survey.is_tied_in[leg.from],
+    )
   }
 
   dots.paint(edit frame)

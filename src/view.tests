@@ -163,6 +163,65 @@ test "tying a passage in connects it" {
   expect not editor.press("ac x 0 0 1\r").contains("unconnected")
 }
 
+// Whether the map has a long, unbroken line from left to right.
+fn has_solid_line(screen: Str) -> Bool {
+  ["⠉", "⠒", "⠤", "⣀"].any(dots => screen.contains(dots.repeat(4)))
+}
+
+test "an unconnected shot is dashed even when it's chosen, in a bad loop or a suspect" {
+  keys = each("", down, "\t", "\t{right}")
+  text = "a b 0 0 10\nx y 90 0 10\nx y 90 0 14\n"
+  var apart = open(text), joined = open("{text}a x 0 0 1")
+  expect not has_solid_line(apart.press(keys)) and has_solid_line(joined.press(keys))
+}
+
+// With so few names, passages often join up.
+type Name = Int where 0 <= it < 7
+type Typing = shot(Name, Name) | fix(Name) | remove(u8) | undo
+type Typings = List<Typing> where it.size <= 12
+
+// Works from the saved text alone. It returns each station's name, and whether it's tied in.
+fn flood(text: Str) -> Map<Text, Bool> {
+  rows = text.lines().map(row => row.words().list())
+  (fixes, shots) = (rows.filter(row => row[0] == "fix"), rows.filter(row => row[0] != "fix"))
+  var is_tied = Map<Text, Bool>()
+  for shot in shots {
+    for name in shot[..2] { is_tied[name] = fixes.is_empty() and name == shots[0][0] }
+  }
+
+  for fix in fixes { is_tied[fix[1]] = true }
+  for _ in shots {
+    for shot in shots {
+      if is_tied[shot[0]] or is_tied[shot[1]] {
+        (is_tied[shot[0]], is_tied[shot[1]]) = (true, true)
+      }
+    }
+  }
+
+  is_tied
+}
+
+test "after any edits, the screen calls just the right stations unconnected" (typings: Typings) {
+  var editor = open("", (80, 24))
+  for typing in typings {
+    screen = editor.press(match typing {
+      :shot(from, to) => "as{from} s{to} {from * 50} 0 {to + 1}\r{escape}"
+      :fix(name) => "afix s{name} {name} 0 0\r{escape}"
+      :remove(above) => "{up.repeat(above % 4)}x"
+      :undo => "u"
+    })
+
+    count = flood(editor.app.notebook.text()).count((_, is_tied) => not is_tied)
+    expect screen.contains("unconnected") == (count > 0)
+    expect count == 0 or screen.contains(" {count.with_noun("station", "stations")} unconnected")
+  }
+
+  for name, is_tied in flood(editor.app.notebook.text()) {
+    expect editor.press("/{name}\r")
+      .contains("At {name} {if is_tied { "east" } else { "unconnected" }}")
+  }
+}
+
 fn open_demo(size: (Int, Int) = (80, 24)) -> Editor { open(demo.lantern_pot().text(), size) }
 
 test "the loops are ranked, and the worst one's blunder is pointed out" {
