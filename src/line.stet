@@ -35,6 +35,49 @@ pub type Entry = shot(Shot) | fix(Fix) | trip(Text) | remark
 
 // `text` is what the caver typed, and is what gets saved.
 pub type Line { pub readonly text: Text, pub readonly entry: Entry }
+  // The readings in use are the ones that the text gives.
+  claim spells(words_of(@text), @entry)
+
+// What the words before any comment mean. This is the syntax above, apart from a trip's title.
+spec fn spells(words: [Str], entry: Entry) -> Bool {
+  match entry {
+    :remark => words.size == 0
+    :trip(_) => words.size > 0 and words[0] == "trip"
+    :fix(fix) => words.size > 0 and words[0] == "fix" and spells_fix(words[1..], fix)
+    :shot(shot) => spells_shot(words, shot)
+  }
+}
+
+spec fn spells_fix(words: [Str], fix: Fix) -> Bool {
+  words.size == 4
+    and words[0] == fix.station
+    and spells_number(words[1], fix.east)
+    and spells_number(words[2], fix.north)
+    and spells_number(words[3], fix.altitude)
+}
+
+spec fn spells_shot(words: [Str], shot: Shot) -> Bool {
+  is_vertical = shot.slope == 90 or shot.slope == -90
+  words.size >= 5
+    and words[0] != "fix"
+    and words[0] != "trip"
+    and words[0] == shot.from
+    and words[1] == shot.to
+    and (spells_number(words[2], shot.compass) or (words[2] == "-" and is_vertical))
+    and spells_number(words[3], shot.slope)
+    and spells_number(words[4], shot.tape)
+    and if shot.walls is some(walls) { spells_walls(words[5..], walls) } else { words.size == 5 }
+}
+
+spec fn spells_walls(words: [Str], walls: Walls) -> Bool {
+  words.size == 4
+    and spells_number(words[0], walls.left)
+    and spells_number(words[1], walls.right)
+    and spells_number(words[2], walls.up)
+    and spells_number(words[3], walls.down)
+}
+
+spec fn spells_number(word: Str, number: Number) -> Bool { Number.read(word) == number }
 
 pub table Problem | message: LogLine {
   unprintable     | "a line can't hold control characters"
@@ -60,11 +103,12 @@ pub fn Line.parse(text: Str) -> Line {
     fail Problem.unprintable
   }
 
-  Line { text, entry: parse_entry(text.cut('#').0) }
+  Line { text, entry: parse_entry(words_of(text)) }
 }
 
-fn parse_entry(text: Str) -> Entry {
-  words = text.words().list()
+fn parse_entry(words: [Str]) -> Entry {
+  claim if succeeds { spells(words, result) }
+
   match words {
     [] => :remark
     ["trip", ..] => :trip(words[1..].join(" "))
@@ -125,7 +169,13 @@ fn parse_slope(word: Str) -> Slope? { Slope.of(try Number.read(word)) }
 fn parse_metres(word: Str) -> Metres? { Metres.of(try Number.read(word)) }
 
 // The words before any comment, as they were typed.
-pub fn Line.words(self) -> List<Str> { @text.cut('#').0.words().list() }
+pub fn Line.words(self) -> List<Str> { words_of(@text) }
+
+fn words_of(text: Str) -> List<Str> {
+  claim result.map(word => word.bytes) == text.bytes.cut('#').0.word_list()
+
+  text.cut('#').0.words().list()
+}
 
 // What follows the #, if there is one.
 pub fn Line.comment(self) -> Str { (@text.cut('#').1 else "").trim() }

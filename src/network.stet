@@ -1,7 +1,7 @@
 // The notebook as a graph of numbered stations, and which of them are tied in.
 import graph { UnionFind }
 import ./leg { Leg, Point, offset_of, point_of }
-import ./line { Line }
+import ./line { Line, Shot }
 import ./notebook { has_no_double_fix }
 
 // Stations are numbered in the order in which the notebook first names them.
@@ -20,10 +20,12 @@ pub type Network {
 
 pub fn Network.of(lines: [Line]) -> Network {
   claim if has_no_double_fix(lines) { result.has_fixes_of(lines) }
+  claim result.has_legs_of(lines)
 
   var network = Network {}
   for at, line in lines {
     invariant if has_no_double_fix(lines) { network.has_fixes_of(lines[..at]) }
+    invariant network.has_legs_of(lines[..at])
 
     match line.entry {
       :shot(shot) => {
@@ -51,6 +53,26 @@ spec fn Network.has_fixes_of(self, lines: [Line]) -> Bool {
         and identical(point, point_of(fix))
     }
   }
+}
+
+// Each shot is one leg, with that shot's stations and readings, and there are no other legs.
+pub spec fn Network.has_legs_of(self, lines: [Line]) -> Bool {
+  (every at, line in lines {
+    if line.entry is :shot(_) {
+      any leg in @legs { leg.line == at }
+    }
+  })
+    and (every leg in @legs {
+      lines.get(leg.line) is some(line) and line.entry is :shot(shot) and @is_leg_of(leg, shot)
+    })
+    and every number in 1..@legs.size { @legs[number - 1].line < @legs[number].line }
+}
+
+spec fn Network.is_leg_of(self, leg: Leg, shot: Shot) -> Bool {
+  @numbers.get(shot.from) == leg.from
+    and @numbers.get(shot.to) == leg.to
+    and identical(leg.offset, offset_of(shot))
+    and identical(leg.length, F64(shot.tape))
 }
 
 // Returns the station's number, and adds it if it's new.

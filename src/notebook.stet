@@ -41,6 +41,12 @@ fn first_double_fix(lines: [Line]) -> Size? {
 pub data BadLine { number: Int, problem: Problem }
 
 pub fn Notebook.parse(text: Str) -> Notebook {
+  // Every line is kept as it's written, and in its place.
+  claim if succeeds {
+    result.lines.size == text.lines().size
+      and every at, line in result.lines { line.text == text.lines()[at] }
+  }
+
   var lines = List<Line>()
   for at, typed in text.lines() {
     lines.push(Line.parse(typed) catch problem { fail BadLine { number: at + 1, problem } })
@@ -56,6 +62,8 @@ pub fn Notebook.line_fixing(self, station: Str) -> Size? {
 
 // Each line is saved just as it was typed.
 pub fn Notebook.text(self) -> Text {
+  claim result == @lines.flat_map(line => line.text.bytes + ['\n'])
+
   var text = ""
   for line in @lines { text.add("{line.text}\n") }
   text

@@ -1,7 +1,8 @@
 // All that's worked out from a notebook. It only reads the lines, so it can't alter a reading.
+import vectors { vec3 }
 import ./adjust
 import ./blame { Inquiry, Suspect }
-import ./leg { Point, origin, point_of }
+import ./leg { Point, origin }
 import ./line { Line }
 import ./loops { Loop }
 import ./network { Network, pieces, tied_in }
@@ -21,13 +22,19 @@ pub type Survey {
 }
 
 pub fn Survey.of(lines: [Line]) -> Survey {
+  // What's adjusted is the caver's shots, with the readings on their lines.
+  claim result.network.has_legs_of(lines)
+
   // A fixed station is exactly where the caver put it.
   claim if has_no_double_fix(lines) {
     every line in lines {
       if line.entry is :fix(fix) {
         result.network.numbers.get(fix.station) is some(station)
           and station < result.positions.size
-          and identical(result.positions[station], point_of(fix))
+          and identical(
+            result.positions[station],
+            vec3(F64(fix.east), F64(fix.north), F64(fix.altitude)),
+          )
       }
     }
   }
