@@ -47,6 +47,7 @@ pub type App {
 }
   // What's shown is never out of date.
   claim identical(@survey.value, Survey.of(@notebook.lines))
+  claim identical(@sheet.value, Sheet.of(@notebook.lines, @survey, @sheet.projection))
 
 pub fn App.new(take notebook: Notebook, take saving: Saving) -> App {
   survey = Survey.of(notebook.lines)

@@ -1,4 +1,6 @@
 // The notebook as a graph of numbered stations, and which of them are tied in.
+part network_rules
+
 import graph { UnionFind }
 import ./leg { Leg, Point, offset_of, point_of }
 import ./line { Line, Shot }
@@ -17,15 +19,18 @@ pub type Network {
 }
   claim @fixes.size == @names.size
   claim every name, number in @numbers { number < @names.size and @names[number] == name }
+  claim every number, name in @names { @numbers.get(name) == number }
 
 pub fn Network.of(lines: [Line]) -> Network {
   claim if has_no_double_fix(lines) { result.has_fixes_of(lines) }
   claim result.has_legs_of(lines)
+  claim result.has_stations_of(lines)
 
   var network = Network {}
   for at, line in lines {
     invariant if has_no_double_fix(lines) { network.has_fixes_of(lines[..at]) }
     invariant network.has_legs_of(lines[..at])
+    invariant network.has_stations_of(lines[..at])
 
     match line.entry {
       :shot(shot) => {
@@ -42,37 +47,6 @@ pub fn Network.of(lines: [Line]) -> Network {
   }
 
   network
-}
-
-spec fn Network.has_fixes_of(self, lines: [Line]) -> Bool {
-  every line in lines {
-    if line.entry is :fix(fix) {
-      @numbers.get(fix.station) is some(station)
-        and station < @fixes.size
-        and @fixes[station] is some(point)
-        and identical(point, point_of(fix))
-    }
-  }
-}
-
-// Each shot is one leg, with that shot's stations and readings, and there are no other legs.
-pub spec fn Network.has_legs_of(self, lines: [Line]) -> Bool {
-  (every at, line in lines {
-    if line.entry is :shot(_) {
-      any leg in @legs { leg.line == at }
-    }
-  })
-    and (every leg in @legs {
-      lines.get(leg.line) is some(line) and line.entry is :shot(shot) and @is_leg_of(leg, shot)
-    })
-    and every number in 1..@legs.size { @legs[number - 1].line < @legs[number].line }
-}
-
-spec fn Network.is_leg_of(self, leg: Leg, shot: Shot) -> Bool {
-  @numbers.get(shot.from) == leg.from
-    and @numbers.get(shot.to) == leg.to
-    and identical(leg.offset, offset_of(shot))
-    and identical(leg.length, F64(shot.tape))
 }
 
 // Returns the station's number, and adds it if it's new.
@@ -165,13 +139,7 @@ pub fn tied_in(anchors: [Bool], legs: [Leg]) -> List<Bool> {
   claim is_closed(result, anchors, legs)
 
   // Nothing else is: any other set of stations that's closed in that way has all of these.
-  claim every other: List<Bool> {
-    if is_closed(other, anchors, legs) {
-      every station in 0..anchors.size {
-        if result[station] { other[station] }
-      }
-    }
-  }
+  claim is_in_every_closed_set(result, anchors, legs)
 
   // A piece is tied in if it has an anchor.
   labels = pieces(anchors.size, legs)
@@ -200,6 +168,16 @@ spec fn is_closed(marked: [Bool], anchors: [Bool], legs: [Leg]) -> Bool {
       if anchors[station] { marked[station] }
     })
     and no_leg_leaves(marked, legs)
+}
+
+spec fn is_in_every_closed_set(marked: [Bool], anchors: [Bool], legs: [Leg]) -> Bool {
+  marked.size == anchors.size and every other: List<Bool> {
+    if is_closed(other, anchors, legs) {
+      every station in 0..anchors.size {
+        if marked[station] { other[station] }
+      }
+    }
+  }
 }
 
 spec fn no_leg_leaves(marked: [Bool], legs: [Leg]) -> Bool {

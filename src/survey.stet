@@ -5,7 +5,10 @@ import ./blame { Inquiry, Suspect }
 import ./leg { Point, origin }
 import ./line { Line }
 import ./loops { Loop }
-import ./network { Network, pieces, tied_in }
+import ./network {
+  Network, anchors_are_the_notebooks, cut_off_is_unconnected, is_anchor, is_cut_off, pieces,
+  tied_in,
+}
 import ./notebook { has_no_double_fix }
 
 pub type Survey {
@@ -39,18 +42,52 @@ pub fn Survey.of(lines: [Line]) -> Survey {
     }
   }
 
+  // An anchor is tied in, and so is whatever a shot joins to a station that's tied in.
+  claim every name: Text {
+    if is_anchor(lines, name) { result.ties_in(name) }
+  }
+
+  claim every line in lines {
+    if line.entry is :shot(shot) { result.ties_in(shot.from) == result.ties_in(shot.to) }
+  }
+
+  // Nothing else is: a station is unconnected if it's in some part that's cut off.
+  claim every part: Set<Text> {
+    if is_cut_off(part, lines) {
+      every name in result.network.names {
+        if part.has(name) { not result.ties_in(name) }
+      }
+    }
+  }
+
   cave = Network.of(lines)
+  is_tied_in = tied_in(cave.anchors(), cave.legs)
+  proof anchors_are_the_notebooks(cave, lines)
+  prove every part: Set<Text> {
+    if is_cut_off(part, lines) {
+      every station, name in cave.names {
+        if part.has(name) { not is_tied_in[station] }
+      }
+    }
+  } by {
+    cut_off_is_unconnected(cave, lines, is_tied_in, part)
+  }
+
   piece_of = pieces(cave.names.size, cave.legs)
   ranked = loops.ranked(cave)
   inquiry = Inquiry.new(lines, cave, ranked)
   Survey {
     pieces: piece_of,
-    is_tied_in: tied_in(cave.anchors(), cave.legs),
+    is_tied_in,
     positions: adjust.positions(held_stations(cave.fixes, piece_of), cave.legs),
     suspects: List.filled_by(ranked.size, rank => inquiry.suspects(rank)),
     loops: ranked,
     network: cave,
   }
+}
+
+spec fn Survey.ties_in(self, name: Str) -> Bool {
+  @network.numbers.get(name) is some(station) and @is_tied_in.get(station) == true
 }
 
 // The fixed stations, and the first station of each piece that has none.
