@@ -6,7 +6,7 @@ import ./camera { Camera }
 import ./dots { Spot }
 import ./line { Line }
 import ./loops { Step }
-import ./notebook { Edit, Notebook }
+import ./notebook { Edit, Notebook, edited }
 import ./sheet { Projection, Sheet }
 import ./survey { Survey }
 import ./walk
@@ -48,6 +48,13 @@ pub type App {
   // What's shown is never out of date.
   claim identical(@survey.value, Survey.of(@notebook.lines))
   claim identical(@sheet.value, Sheet.of(@notebook.lines, @survey, @sheet.projection))
+
+  // Only the methods that edit touch the notebook or its history.
+  claim every method except [submit, accept, remove_line, undo, redo, record, apply] {
+    identical(@notebook, old @notebook)
+      and identical(@undos, old @undos)
+      and identical(@redos, old @redos)
+  }
 
 pub fn App.new(take notebook: Notebook, take saving: Saving) -> App {
   survey = Survey.of(notebook.lines)

@@ -46,7 +46,26 @@ pub fn App.fill_in_names(edit self) { @typed = @suggested_names() else return }
 
 // If the line is refused, it stays in the prompt with the reason.
 pub fn App.submit(edit self) {
+  // The typed line goes where the prompt says, and no other line changes.
+  claim identical(@notebook, old @notebook) or @has_entered(old self)
+
   @accept(@prompt else return) catch problem { @notice = "Not accepted: {problem.message}" }
+}
+
+spec fn App.has_entered(self, before: App) -> Bool {
+  purpose = before.prompt else return false
+  (was, now) = (before.notebook.lines.value, @notebook.lines.value)
+  (at, replaced) = match purpose {
+    :add => (was.size, 0)
+    :insert(place) => (place, 0)
+    :change(place) => (place, 1)
+    :find => return false
+  }
+
+  at + replaced <= was.size
+    and at < now.size
+    and now[at].text == before.typed
+    and now == was[..at] + [now[at]] + was[at + replaced..]
 }
 
 fn App.accept(edit self, purpose: Purpose) {
@@ -82,6 +101,12 @@ fn App.go_to(edit self, name: Str) {
 }
 
 pub fn App.remove_line(edit self) {
+  claim if old @selected < (old @notebook).lines.size {
+    @notebook.lines.value == (old @notebook).lines.without(old @selected)
+  } else {
+    identical(@notebook, old @notebook)
+  }
+
   line = copy (@notebook.lines.get(@selected) else return)
   @record(Edit.remove(@selected)) catch _ { panic("a removal can't fix a station twice") }
   @notice = "Removed (u undoes it): {line.text}"

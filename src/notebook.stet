@@ -78,7 +78,7 @@ pub fn Edit.replace(at: Size, take line: Line) -> Edit { Edit { at, count: 1, li
 
 pub fn Edit.remove(at: Size) -> Edit { Edit { at, count: 1, lines: [] } }
 
-spec fn edited(lines: [Line], change: Edit) -> [Line] {
+pub spec fn edited(lines: [Line], change: Edit) -> [Line] {
   if change.at + change.count > lines.size { return lines }
   lines[..change.at] + change.lines + lines[change.at + change.count..]
 }

@@ -13,6 +13,17 @@ const side_width = 39
 
 // This runs again after every key, so it changes the state only inside a handler.
 pub fn show(edit app: App) {
+  // Only these four change the notebook, and each waits for its own key.
+  claim identical(app.notebook, old app.notebook)
+    or App.submit called
+    or App.remove_line called
+    or App.undo called
+    or App.redo called
+  claim before App.submit(_) { last ui.text_input returned true }
+  claim before App.remove_line(_) { was_pressed(:char('x')) or was_pressed(:delete) }
+  claim before App.undo(_) { was_pressed(:char('u')) }
+  claim before App.redo(_) { was_pressed(:char('r')) }
+
   ui.intercept_keys(_ => {
     app.clear_notice()
     false
@@ -41,6 +52,10 @@ pub fn show(edit app: App) {
   shared_keys(edit app)
   map_keys(edit app)
   if app.is_showing_help and help.show() { app.is_showing_help = false }
+}
+
+spec fn was_pressed(wanted: Key) -> Bool {
+  last ui.is_pressed(key, _, _) returned true and key == wanted
 }
 
 fn show_side(edit app: App) {
