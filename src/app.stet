@@ -1,5 +1,5 @@
 // The state of the editor, and what the caver can do to it. There are no ports here.
-part app_editing, app_loops
+part app_editing, app_loops, app_rules
 
 import ./blame { Suspect }
 import ./camera { Camera }

@@ -48,24 +48,9 @@ pub fn App.fill_in_names(edit self) { @typed = @suggested_names() else return }
 pub fn App.submit(edit self) {
   // The typed line goes where the prompt says, and no other line changes.
   claim identical(@notebook, old @notebook) or @has_entered(old self)
+  claim @is_one_change_after(old self) or @has_history_of(old self)
 
   @accept(@prompt else return) catch problem { @notice = "Not accepted: {problem.message}" }
-}
-
-spec fn App.has_entered(self, before: App) -> Bool {
-  purpose = before.prompt else return false
-  (was, now) = (before.notebook.lines.value, @notebook.lines.value)
-  (at, replaced) = match purpose {
-    :add => (was.size, 0)
-    :insert(place) => (place, 0)
-    :change(place) => (place, 1)
-    :find => return false
-  }
-
-  at + replaced <= was.size
-    and at < now.size
-    and now[at].text == before.typed
-    and now == was[..at] + [now[at]] + was[at + replaced..]
 }
 
 fn App.accept(edit self, purpose: Purpose) {
@@ -101,6 +86,7 @@ fn App.go_to(edit self, name: Str) {
 }
 
 pub fn App.remove_line(edit self) {
+  claim @is_one_change_after(old self) or @has_history_of(old self)
   claim if old @selected < (old @notebook).lines.size {
     @notebook.lines.value == (old @notebook).lines.without(old @selected)
   } else {
@@ -119,12 +105,24 @@ fn App.record(edit self, change: Edit) {
 }
 
 pub fn App.undo(edit self) {
+  claim if (old self).past().size == 0 {
+    @has_history_of(old self)
+  } else {
+    @is_one_undo_after(old self)
+  }
+
   change = @undos.edit_value(undos => undos.pop()) else return @notify("There's nothing to undo.")
   redo = @apply(change) catch _ { panic("an undo restores an earlier notebook") }
   @redos.edit_value(redos => redos.push(redo))
 }
 
 pub fn App.redo(edit self) {
+  claim if (old self).future().size == 0 {
+    @has_history_of(old self)
+  } else {
+    (old self).is_one_undo_after(self)
+  }
+
   change = @redos.edit_value(redos => redos.pop()) else return @notify("There's nothing to redo.")
   undo = @apply(change) catch _ { panic("a redo restores an earlier notebook") }
   @undos.edit_value(undos => undos.push(undo))
