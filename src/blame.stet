@@ -47,7 +47,7 @@ fn Suspect.misfit(self) -> F64 { 3.0 * @on_loop.after.badness().powi(2) }
 data Crossing { rank: Size, sign: F64 }
 
 // Indexes the loops by what they have in common.
-pub type Inquiry {
+type Inquiry {
   lines: [Line],
   cave: read Network,
   loops: [Loop],
@@ -56,7 +56,9 @@ pub type Inquiry {
   at_fix: List<List<Crossing>>,
 }
 
-pub fn Inquiry.new(lines: [Line], cave: Network, ranked: [Loop]) -> Inquiry {
+fn Inquiry.new(lines: [Line], cave: Network, ranked: [Loop]) -> Inquiry {
+  claim identical(result.loops, ranked)
+
   var at_leg = List.filled(cave.legs.size, List<Crossing>())
   var at_fix = List.filled(cave.names.size, List<Crossing>())
   for rank, one in ranked {
@@ -71,27 +73,118 @@ fn fixed_ends(one: Loop) -> List<(Size, F64)> {
   if one.start == one.end { [] } else { [(one.start, -1.0), (one.end, 1.0)] }
 }
 
+// The suspects for each loop.
+pub fn suspects_of(lines: [Line], cave: Network, ranked: [Loop]) -> List<List<Suspect>> {
+  claim result.size == ranked.size
+  claim every rank, suspects in result {
+    every suspect in suspects { closes_loop(suspect, ranked[rank]) }
+  }
+
+  inquiry = Inquiry.new(lines, cave, ranked)
+  List.filled_by(ranked.size, rank => inquiry.suspects(rank))
+}
+
 // Returns every correction that explains this loop about as well as the best does, with the
 // definite slips first. If there are several, the loops can't tell them apart.
-pub fn Inquiry.suspects(self, rank: Size) -> List<Suspect> {
-  claim every suspect in result { suspect.helps() }
+fn Inquiry.suspects(self, rank: Size) -> List<Suspect> {
+  claim every suspect in result { @may_blame(suspect) and closes_loop(suspect, @loops[rank]) }
+
+  // What may be blamed is only left out for something better.
+  claim every suspect in @blamable(rank) {
+    is_among(suspect, result) or any rival in @blamable(rank) { is_outdone(suspect, rival) }
+  }
+
+  best_fits(@blamable(rank))
+}
+
+fn Inquiry.blamable(self, rank: Size) -> List<Suspect> {
+  claim every suspect in result { @may_blame(suspect) and @is_about(suspect, rank) }
+
+  claim if @loops[rank].closure.grade() == :bad {
+    every suspect in @all_candidates(rank) {
+      if @may_blame(suspect) { is_among(suspect, result) }
+    }
+  }
 
   if @loops[rank].closure.grade() != :bad { return [] }
+  spoiling_no_way_round(@all_candidates(rank).filter(suspect => suspect.helps()), @maze)
+}
+
+fn Inquiry.all_candidates(self, rank: Size) -> List<Suspect> {
+  claim every suspect in result { @is_about(suspect, rank) }
+
+  // Every shot of the loop is tried, however many there are.
+  claim every step in @loops[rank].steps {
+    every suspect in @candidates(rank, step, @alibis(rank)) { is_among(suspect, result) }
+  }
+
   alibis = @alibis(rank)
-  candidates = @loops[rank].steps.flat_map(step => @candidates(rank, step, alibis))
-  best_fits(spoiling_no_way_round(candidates.filter(suspect => suspect.helps()), @maze))
+  var found = List<Suspect>()
+  for at, step in @loops[rank].steps {
+    invariant every suspect in found { @is_about(suspect, rank) }
+    invariant every done in @loops[rank].steps[..at] {
+      every suspect in @candidates(rank, done, alibis) { is_among(suspect, found) }
+    }
+
+    found.append(@candidates(rank, step, alibis))
+  }
+
+  found
+}
+
+// The limits are README.md's, written out so that the code's can't drift from them.
+pub spec fn closes_loop(suspect: Suspect, one: Loop) -> Bool {
+  after = suspect.on_loop.after
+  (any step in one.steps { step.leg == suspect.leg })
+    and not (one.closure.badness() <= 2.5)
+    and after.badness() <= 2.5
+    and after.gap.length() <= one.closure.gap.length() / 2.0
+}
+
+spec fn Inquiry.may_blame(self, suspect: Suspect) -> Bool {
+  suspect.helps() and not spoils_a_way_round(suspect, @maze)
+}
+
+spec fn Inquiry.is_about(self, suspect: Suspect, rank: Size) -> Bool {
+  @loops.get(rank) is some(one)
+    and identical(suspect.on_loop.before, one.closure)
+    and any step in one.steps { step.leg == suspect.leg }
+}
+
+spec fn spoils_a_way_round(suspect: Suspect, maze: Maze) -> Bool {
+  place = maze.place_of(suspect.leg)
+  any way in maze.ways_round(place.passage) { suspect.change.effect(way, place.sign).spoils() }
 }
 
 // A way round that's bad already may get worse. With two blunders in a maze, some way passes both
 // in the direction in which they partly cancel, and then neither could be blamed.
 fn spoiling_no_way_round(suspects: [Suspect], maze: Maze) -> List<Suspect> {
+  claim every suspect in result {
+    is_among(suspect, suspects) and not spoils_a_way_round(suspect, maze)
+  }
+
+  claim every suspect in suspects {
+    is_among(suspect, result) or spoils_a_way_round(suspect, maze)
+  }
+
   // The shots of one passage share a search.
-  var ways_along = Map<Size, List<Closure>>()
-  suspects.filter(suspect => {
+  var ways_along = Map<Size, List<Closure>>(), kept = List<Suspect>()
+  for at, suspect in suspects {
+    invariant every passage, ways in ways_along { identical(ways, maze.ways_round(passage)) }
+    invariant every done in kept {
+      is_among(done, suspects) and not spoils_a_way_round(done, maze)
+    }
+
+    invariant every done in suspects[..at] {
+      is_among(done, kept) or spoils_a_way_round(done, maze)
+    }
+
     place = maze.place_of(suspect.leg)
     ways = ways_along.get_or_insert_by(place.passage, () => maze.ways_round(place.passage))
-    not ways.any(way => suspect.change.effect(way, place.sign).spoils())
-  })
+    if not ways.any(way => suspect.change.effect(way, place.sign).spoils()) { kept.push(suspect) }
+  }
+
+  kept
 }
 
 fn best_fits(helpful: [Suspect]) -> List<Suspect> {
@@ -127,8 +220,8 @@ spec fn is_among(suspect: Suspect, suspects: [Suspect]) -> Bool {
 
 spec fn is_outdone(suspect: Suspect, rival: Suspect) -> Bool {
   rival.closed_count() > suspect.closed_count()
-    or not (suspect.misfit() <= rival.misfit() + equal_fit_margin)
-    or rival.is_slip_behind(suspect)
+    or (rival.closed_count() == suspect.closed_count()
+      and (not (suspect.misfit() <= rival.misfit() + 8.0) or rival.is_slip_behind(suspect)))
 }
 
 // "Compass misread" adds nothing if "compass read backward" fits the same shot.
@@ -139,6 +232,10 @@ fn Suspect.is_slip_behind(self, other: Suspect) -> Bool {
 
 // The corrections to one shot that close the loop, and that no alibi rules out.
 fn Inquiry.candidates(self, rank: Size, step: Step, alibis: [Alibi]) -> List<Suspect> {
+  claim every suspect in result {
+    suspect.leg == step.leg and identical(suspect.on_loop.before, @loops[rank].closure)
+  }
+
   suspected = @cave.legs[step.leg]
   :shot(shot) = @lines[suspected.line].entry else panic("a leg's line is a shot")
   crossings = @at_leg[step.leg]

@@ -22,19 +22,47 @@ pub data Correction { mistake: Mistake, shot: Shot }
 // Returns the corrections worth trying. `wanted` is where the shot would have to lead for its loops
 // to close. No two give the same readings.
 pub fn corrections(shot: Shot, wanted: Point) -> List<Correction> {
+  // No way to undo a mistake is left out.
+  claim every mistake: Mistake {
+    if can_make(mistake, shot) { has_all(result, undo(mistake, shot, wanted), shot) }
+  }
+
   var found = List<Correction>()
-  for mistake in Mistake.all {
-    // A vertical shot's compass means nothing, so turning it round is the same as changing its
-    // sign.
-    if mistake == :shot_backward and (shot.slope == 90 or shot.slope == -90) { continue }
-    for corrected in undo(mistake, shot, wanted) {
-      if corrected != shot and not found.any(earlier => earlier.shot == corrected) {
-        found.push(Correction { mistake, shot: corrected })
-      }
+  for at, mistake in Mistake.all {
+    invariant every done in Mistake.all[..at] {
+      if can_make(done, shot) { has_all(found, undo(done, shot, wanted), shot) }
+    }
+
+    if can_make(mistake, shot) {
+      add_new(edit found, mistake, undo(mistake, shot, wanted), shot)
     }
   }
 
   found
+}
+
+// A vertical shot's compass means nothing, so turning it round is the same as changing its sign.
+fn can_make(mistake: Mistake, shot: Shot) -> Bool {
+  mistake != :shot_backward or -90 < shot.slope < 90
+}
+
+fn add_new(edit found: List<Correction>, mistake: Mistake, shots: [Shot], typed: Shot) {
+  claim (old found).is_prefix_of(found) and has_all(found, shots, typed)
+
+  for at, shot in shots {
+    invariant (old found).is_prefix_of(found) and has_all(found, shots[..at], typed)
+
+    if shot != typed and not found.any(earlier => earlier.shot == shot) {
+      found.push(Correction { mistake, shot })
+    }
+  }
+}
+
+// Each of the shots is among the corrections, unless it's just what was typed.
+spec fn has_all(found: [Correction], shots: [Shot], typed: Shot) -> Bool {
+  every shot in shots {
+    shot == typed or any one in found { one.shot == shot }
+  }
 }
 
 // What the shot may have been before this mistake was made.

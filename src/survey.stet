@@ -1,7 +1,7 @@
 // All that's worked out from a notebook. It only reads the lines, so it can't alter a reading.
 import vectors { vec3 }
 import ./adjust
-import ./blame { Inquiry, Suspect }
+import ./blame { Suspect, closes_loop }
 import ./leg { Point, origin }
 import ./line { Line }
 import ./loops { Loop }
@@ -60,6 +60,13 @@ pub fn Survey.of(lines: [Line]) -> Survey {
     }
   }
 
+  // Nothing is blamed for a loop that closes, and a suspect is a shot of its loop whose correction
+  // is worked out to close it.
+  claim result.suspects.size == result.loops.size
+  claim every rank, suspects in result.suspects {
+    every suspect in suspects { closes_loop(suspect, result.loops[rank]) }
+  }
+
   cave = Network.of(lines)
   is_tied_in = tied_in(cave.anchors(), cave.legs)
   proof anchors_are_the_notebooks(cave, lines)
@@ -75,12 +82,11 @@ pub fn Survey.of(lines: [Line]) -> Survey {
 
   piece_of = pieces(cave.names.size, cave.legs)
   ranked = loops.ranked(cave)
-  inquiry = Inquiry.new(lines, cave, ranked)
   Survey {
     pieces: piece_of,
     is_tied_in,
     positions: adjust.positions(held_stations(cave.fixes, piece_of), cave.legs),
-    suspects: List.filled_by(ranked.size, rank => inquiry.suspects(rank)),
+    suspects: blame.suspects_of(lines, cave, ranked),
     loops: ranked,
     network: cave,
   }
