@@ -116,6 +116,70 @@ test "when two copies change one file, neither caver's work is lost" with scenar
   })
 }
 
+test "a version whose save was refused isn't later taken for this copy's own" with scenarios {
+  scenarios.run(main, autostart: false, () => {
+    write_file("pot.cave", first_trip)
+    cave = start("pot.cave")
+    write_file("pot.cave", "{first_trip}# Bo\n")
+    press(cave, "x", "NOT SAVED")
+    press(cave, "u", "Trip one")
+
+    // Bo removes the line that Ann removed and put back.
+    from_bo = "A0 A1 045 -5 12.30  # wet\n"
+    write_file("pot.cave", from_bo)
+    quit(cave, exit_code: 1)
+    expect read_file("pot.cave") == from_bo and read_file("unsaved-1.cave") == first_trip
+  })
+}
+
+test "a file that already holds just what's being saved counts as saved" with scenarios {
+  scenarios.run(main, autostart: false, () => {
+    cave = start("pot.cave")
+    write_file("pot.cave", "# same\n")
+    press(cave, "a# same\r# more\r\r", "# more")
+    quit(cave)
+    expect read_file("pot.cave") == "# same\n# more\n"
+  })
+}
+
+test "a file with a byte-order mark and CR LF can be changed, undone and redone" with scenarios {
+  scenarios.run(main, autostart: false, () => {
+    write_file("pot.cave", "\u{feff}trip one\r\na b 0 0 10")
+    cave = start("pot.cave")
+    for (key, saved) in [("x", ""), ("u", "trip one\n"), ("r", "")] {
+      cave.type_text(key)
+      expect becomes_true(5s, () => read_file("pot.cave") == "{saved}a b 0 0 10\n")
+    }
+
+    quit(cave)
+  })
+}
+
+test "work that isn't saved yet is kept, however the program is stopped" with scenarios {
+  (stop, is_changed_elsewhere) = (each("Ctrl-C", "hang up", "terminate"), each(false, true))
+  scenarios.run(main, autostart: false, () => {
+    write_file("pot.cave", first_trip)
+    cave = start("pot.cave")
+    set_disk_fault(:full)
+    press(cave, "a# more\r\r", "NOT SAVED")
+    set_disk_fault(:ok)
+    if is_changed_elsewhere { write_file("pot.cave", "# Bo\n") }
+    match stop {
+      "Ctrl-C" => cave.type_text("\x03")
+      "hang up" => cave.signal(:hup)
+      else => cave.signal(:term)
+    }
+
+    expect cave.wait_for_exit(9s) is not none
+    mine = "{first_trip}# more\n"
+    if is_changed_elsewhere {
+      expect read_file("pot.cave") == "# Bo\n" and read_file("unsaved-1.cave") == mine
+    } else {
+      expect read_file("pot.cave") == mine and read_file("unsaved-1.cave") is none
+    }
+  })
+}
+
 test "a save that fails is shown, and is tried again" with scenarios {
   scenarios.run(main, autostart: false, () => {
     write_file("pot.cave", first_trip)

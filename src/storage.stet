@@ -27,12 +27,15 @@ pub fn open(path: Path) -> (Notebook, SurveyFile) {
 pub fn SurveyFile.save(edit self, path: Path, notebook: Notebook) {
   text = notebook.text()
   digest = sha256.sha256(text)
-  @own_versions.push_unique(digest)
   io.update(path, wait: max_wait, found => {
-    if found is some(bytes) and not @own_versions.has(sha256.sha256(bytes)) {
+    if found is some(bytes)
+        and bytes != text.bytes
+        and not @own_versions.has(sha256.sha256(bytes)) {
       fail ChangedElsewhere {}
     }
 
+    // A version that was refused was never written, so it would be someone else's if it turned up.
+    @own_versions.push_unique(digest)
     copy text.bytes
   })
 
