@@ -21,7 +21,7 @@ pub type Saving = no_file | saved | due | failed(Text)
 // copies this state for every key.
 pub type App {
   pub readonly notebook: Notebook,
-  pub saving: Saving,
+  pub readonly saving: Saving,
   pub readonly survey: Frozen<Survey>,
   pub readonly sheet: Frozen<Sheet>,
   pub readonly camera: Camera = Camera.whole_cave(),
@@ -56,11 +56,24 @@ pub type App {
       and identical(@redos, old @redos)
   }
 
+  // Any change to the notebook is due to be saved, and only the outcome of a save calls that off.
+  claim every method except [note_saved, note_failed_save] {
+    if (old @saving) is :no_file {
+      @saving is :no_file
+    } else {
+      @saving is :due or (@saving == old @saving and identical(@notebook, old @notebook))
+    }
+  }
+
 pub fn App.new(take notebook: Notebook, take saving: Saving) -> App {
   survey = Survey.of(notebook.lines)
   sheet = Sheet.of(notebook.lines, survey, :plan)
   App { notebook, saving, survey: Frozen.of(survey), sheet: Frozen.of(sheet) }
 }
+
+pub fn App.note_saved(edit self) { @saving = :saved }
+
+pub fn App.note_failed_save(edit self, reason: Str) { @saving = :failed(reason) }
 
 // The step that the caver faces, if a shot is selected.
 pub fn App.facing(self) -> Step? {

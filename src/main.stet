@@ -31,6 +31,10 @@ const retry_interval = 3s
 // Esc and a quick second key are two keys, since nothing here uses Alt.
 const screen_options = ui.Options { uses_alt: false }
 
+// Nothing else writes a file, or says that one was saved.
+claim never uses files except [files.read, SurveyFile.save, storage.rescue]
+claim never uses App.note_saved except [save]
+
 fn open(path: Path) -> State {
   (notebook, file) = storage.open(path) catch e {
     fail Failure {
@@ -45,13 +49,16 @@ fn open(path: Path) -> State {
 }
 
 fn save(path: Path, edit state: State) {
-  edit file = state.file else panic("a notebook that has a path has a file")
-  file.save(path, state.app.notebook) catch e {
-    state.app.saving = :failed("{e}")
-    return
+  // It's only called saved once this very notebook has been written.
+  claim before App.note_saved(app) {
+    last SurveyFile.save(_, to, written) returned _
+      and to == path
+      and identical(written, app.notebook)
   }
 
-  state.app.saving = :saved
+  edit file = state.file else panic("a notebook that has a path has a file")
+  file.save(path, state.app.notebook) catch e { return state.app.note_failed_save("{e}") }
+  state.app.note_saved()
 }
 
 fn autosave(path: Path, edit state: State) {
@@ -66,6 +73,8 @@ fn autosave(path: Path, edit state: State) {
 
 // Makes sure that the caver's work is somewhere, however the program ends.
 fn save_at_exit(path: Path, edit state: State) {
+  claim if succeeds { state.app.saving is :saved } else { storage.rescue called }
+
   if state.app.saving is not :saved { save(path, edit state) }
   :failed(reason) = state.app.saving else return
   why = system.unquoted_line(reason)

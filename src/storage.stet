@@ -25,6 +25,8 @@ pub fn open(path: Path) -> (Notebook, SurveyFile) {
 }
 
 pub fn SurveyFile.save(edit self, path: Path, notebook: Notebook) {
+  claim if succeeds { io.update returned _ }
+
   text = notebook.text()
   digest = sha256.sha256(text)
   io.update(path, wait: max_wait, found => {
@@ -44,6 +46,11 @@ pub fn SurveyFile.save(edit self, path: Path, notebook: Notebook) {
 
 // Saves the notebook under a new name in the working folder, and returns the name.
 pub fn rescue(notebook: Notebook) -> Text {
+  claim never uses files except [io.save_new]
+  claim if succeeds {
+    any io.save_new(_, bytes) returned _ { bytes == notebook.text().bytes }
+  }
+
   var number = 1
   loop {
     io.save_new("./unsaved-{number}.cave", notebook.text()) catch io.Error { reason: :exists, .. } {
