@@ -94,3 +94,12 @@ test "a shot isn't blamed if that would break the way round its bad loop and a f
   lines.insert(each(0..=16), "a z 0 0 33.0")
   expect blamed_shots(lines) == ["a z"]
 }
+
+test "a fair loop gives an alibi even where there are too many ways round to try" {
+  // The 64 ways by m are all 3 m too long, and are tighter than the one that clears p.
+  var by_m = "a m0 0 0 27\n".repeat(2) + "m4 z 0 0 1.2\n".repeat(2)
+  for n in 0..4 { by_m.add("m{n} m{n + 1} 0 0 1.2\n".repeat(2)) }
+  lines = [by_m] + side_passage("a", "z", "p", 90, "5")
+  expect blamed_shots(lines).has("p1 p2")
+  expect blamed_shots(lines + ["a z 0 0 30.2"]) == ["a m0"]
+}

@@ -1,3 +1,4 @@
+import random
 import vectors { vec3 }
 import ./notebook { Notebook }
 
@@ -64,4 +65,29 @@ test "no free station could move and make the squared error less" (
       expect gradient[station].length() < 1e-4
     }
   }
+}
+
+test "the same holds in a large maze, with README.md's weights and coordinates on a national grid" {
+  var rng = random.new(each(0..3)), shots = List<(Int, Int, F64, F64)>()
+  for n in 0..900 {
+    if n % 30 < 29 { shots.push((n, n + 1, 1.0 + F64(rng.below(40)), 0.0)) }
+    if n < 870 { shots.push((n, n + 30, 0.0, 1.0 + F64(rng.below(40)))) }
+  }
+
+  var text = "fix 0 400000 5000000 0\nfix 899 400600 5000600 9\n"
+  for (from, to, east, north) in shots {
+    text.add("{from} {to} {if east > 0.0 { 90 } else { 0 }} 0 {east + north}\n")
+  }
+
+  cave = survey(text)
+  places = List.filled_by(900, n => cave.positions[cave.network.numbers["{n}"]])
+  var gradient = List.filled(900, origin)
+  for (from, to, east, north) in shots {
+    weight = 1.0 / (0.05.powi(2) + (east + north).to_radians().powi(2))
+    pull = (places[to] - places[from] - vec3(east, north, 0.0)).scale(weight)
+    gradient[to] += pull
+    gradient[from] -= pull
+  }
+
+  expect gradient[1..899].all(pull => pull.length() < 1e-4)
 }

@@ -43,3 +43,7 @@ test "loops that only touch a shot's own don't use up the search" {
   expect gaps("a b 0 0 500\na b 0 0 501\na b 0 0 502\n{ring(200).replace("s0 ", "b ")}", 0)
     == [-1, -2]
 }
+
+test "the search gives up on a way round that passes a great many junctions" {
+  expect ways_round(ring(1000), 0).is_empty()
+}
