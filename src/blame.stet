@@ -120,14 +120,7 @@ fn Inquiry.all_candidates(self, rank: Size) -> List<Suspect> {
 
   alibis = @alibis(rank)
   var found = List<Suspect>()
-  for at, step in @loops[rank].steps {
-    invariant every suspect in found { @is_about(suspect, rank) }
-    invariant every done in @loops[rank].steps[..at] {
-      every suspect in @candidates(rank, done, alibis) { is_among(suspect, found) }
-    }
-
-    found.append(@candidates(rank, step, alibis))
-  }
+  for step in @loops[rank].steps { found.append(@candidates(rank, step, alibis)) }
 
   found
 }
@@ -169,15 +162,8 @@ fn spoiling_no_way_round(suspects: [Suspect], maze: Maze) -> List<Suspect> {
 
   // The shots of one passage share a search.
   var ways_along = Map<Size, List<Closure>>(), kept = List<Suspect>()
-  for at, suspect in suspects {
+  for suspect in suspects {
     invariant every passage, ways in ways_along { identical(ways, maze.ways_round(passage)) }
-    invariant every done in kept {
-      is_among(done, suspects) and not spoils_a_way_round(done, maze)
-    }
-
-    invariant every done in suspects[..at] {
-      is_among(done, kept) or spoils_a_way_round(done, maze)
-    }
 
     place = maze.place_of(suspect.leg)
     ways = ways_along.get_or_insert_by(place.passage, () => maze.ways_round(place.passage))

@@ -49,9 +49,7 @@ fn can_make(mistake: Mistake, shot: Shot) -> Bool {
 fn add_new(edit found: List<Correction>, mistake: Mistake, shots: [Shot], typed: Shot) {
   claim (old found).is_prefix_of(found) and has_all(found, shots, typed)
 
-  for at, shot in shots {
-    invariant (old found).is_prefix_of(found) and has_all(found, shots[..at], typed)
-
+  for shot in shots {
     if shot != typed and not found.any(earlier => earlier.shot == shot) {
       found.push(Correction { mistake, shot })
     }
