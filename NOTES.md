@@ -3,6 +3,8 @@
 ## Open questions
 - The spec doesn't say what "tied in" means before any station is fixed. Here the notebook's first
   station then stands in as the entrance. Once there's a fix, only fixes tie a passage in.
+- The spec doesn't say which ways round count as a shot's loops, and a maze has too many to try. Here
+  they're the listed loops and the tightest others, so in a large maze a long way round may be missed.
 - The spec names no units. Here they're metres and degrees, and no magnetic declination is applied.
 
 ## Rules that must always hold
@@ -22,16 +24,18 @@
 - If something else has changed the file, it isn't overwritten, and the top line says NOT SAVED. Any
   save that fails is tried again every three seconds. If it's still failing at exit, the notebook goes
   to `unsaved-N.cave` in the working folder, or failing that is printed, and the exit code is 1.
+- A file that already holds just what's being saved doesn't count as changed by something else.
 - An accepted correction keeps the old readings in the line's comment.
 - A suspected blunder still takes part in the adjustment until the caver corrects it.
 - Each shot that closes a loop lists one loop: the way round with the fewest shots among those above it.
 - Corrections fit equally well if they close as many loops, and their chi-squares on the loop are
   within 8 of the best. Definite slips, such as a backward compass, are listed before misreadings.
-- No shot is blamed whose correction would make a way round bad, even one that isn't listed. Where
-  more than six loops interlock, only the tightest ways round are tried: up to 32, in a search of
-  limited size. An unlisted way round that's bad already may get worse.
+- Where more than six loops interlock, a suspect is tried on up to 32 of its ways round, in a search
+  that gives up after 2,000 steps. An unlisted way round that's bad already may get worse.
 - If a bad loop and another close well when what they share is left out, no shot is blamed for the
   bad one whose correction would spoil that way round, however large the cave is.
+- A misread tape may be corrected to 0.00, if the one that fits best would be shorter still.
+- Suspects that don't all fit on the screen are shown a page at a time, with the page's place below.
 - Only readings are blamed. A wrong station name or fix shows as a bad loop that nothing explains,
   unless a reading happens to fit.
 - An unconnected piece is adjusted by itself, drawn dashed below the cave, and given no coordinates.
