@@ -39,6 +39,15 @@ test "a loop takes the shortest way round" {
   expect summary(text).map(found => found.words().count() - 3) == [4, 3, 3]
 }
 
+test "a way round by a few long shots doesn't hide a short loop that's bad" {
+  // The compass from q1 to q2 was read backward, which leaves a gap of 6 m.
+  by_p = "a p1 30 0 5\np1 p2 0 0 5\np2 p3 0 0 6.14\np3 z 330 0 5\n"
+  by_q = "a q1 330 0 5\nq1 q2 180 0 3\nq2 q3 0 0 8.14\nq3 z 30 0 5\n"
+  overland = "a t 80 0 100\nt z 271.4 0 98.51\n"
+  text = each(overland + by_p + by_q, by_p + overland + by_q, by_p + by_q + overland)
+  expect summary(text)[0] == "z p3 p2 p1 a q1 q2 q3 z: 6.00 bad"
+}
+
 type Name = Int where 0 <= it < 9
 
 test "every loop is found, is unbroken, and is ranked" (
