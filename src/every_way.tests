@@ -1,8 +1,9 @@
-// Judges the blame against every way round a small cave, whether or not it's a listed loop. The
-// ways are found by brute force, and the geometry and limits are README.md's and not the program's.
+// Judges the loops and the blame against every way round a small cave, whether or not it's listed.
+// The ways are found by brute force, and the geometry and limits are README.md's and not the
+// program's.
 import random { Rng }
 import vectors { Vec3, vec3 }
-import ./line { Fix, Shot }
+import ./line { Fix, Line, Shot }
 import ./notebook { Notebook }
 import ./survey { Survey }
 
@@ -22,8 +23,9 @@ fn shot_line(edit rng: Rng, places: [Place], from: Size, to: Size, has_blunder: 
 }
 
 // Seven passages of up to six shots join four junctions, of which up to three are fixed. That makes
-// at most six loops if they're all joined up. The lines are in any order.
-fn small_cave(edit rng: Rng) -> List<Text> {
+// at most six loops if they're all joined up. The lines are in any order. Each detour adds a loop,
+// by two long shots.
+fn small_cave(edit rng: Rng, detours: Size = 0) -> List<Text> {
   var places = List.filled_by(4, _ => scattered(edit rng, 40.0)), lines = List<Text>()
   for junction, place in places[..rng.below(4)] {
     lines.push("fix s{junction} {place.x.to_fixed(2)} {place.y.to_fixed(2)} {place.z.to_fixed(2)}")
@@ -47,6 +49,13 @@ fn small_cave(edit rng: Rng) -> List<Text> {
     }
   }
 
+  for _ in 0..detours {
+    places.push(scattered(edit rng, 40.0) + vec3(100.0, 100.0, 0.0))
+    for _ in 0..2 {
+      lines.push(shot_line(edit rng, places, rng.below(4), places.size - 1, false))
+    }
+  }
+
   rng.shuffle(edit lines)
   lines
 }
@@ -64,10 +73,19 @@ fn Total.plus(self, shot: Shot, sign: F64) -> Total {
   }
 }
 
-fn Total.is_bad(self) -> Bool { @offset.length() > 2.5 * @expected_squared.sqrt() }
+fn Total.ratio(self) -> F64 { @offset.length() / @expected_squared.sqrt() }
+
+fn Total.is_bad(self) -> Bool { @ratio() > 2.5 }
 
 // Each fixed station is joined to the surface, which is "", by a link that has no error.
 data Cave { shots: List<Shot>, fixes: List<Fix> }
+
+fn Cave.of(lines: [Line]) -> Cave {
+  Cave {
+    shots: lines.filter_map(line => if line.entry is :shot(shot) { shot } else { none }),
+    fixes: lines.filter_map(line => if line.entry is :fix(fix) { fix } else { none }),
+  }
+}
 
 // Adds the total of each way to `goal` that carries on from the last station of `visited`.
 fn Cave.explore(self, visited: [Text], total: Total, goal: Str, edit found: List<Total>) {
@@ -108,11 +126,7 @@ fn Cave.ways_back(self, at: Size) -> List<Total> {
 fn judge_suspects(seed: Int) -> ignorable Int {
   var rng = random.new(seed)
   lines = Notebook.parse(small_cave(edit rng).join("\n")).lines
-  cave = Cave {
-    shots: lines.filter_map(line => if line.entry is :shot(shot) { shot } else { none }),
-    fixes: lines.filter_map(line => if line.entry is :fix(fix) { fix } else { none }),
-  }
-
+  cave = Cave.of(lines)
   suspects = Survey.of(lines).suspects.flatten()
   for suspect in suspects {
     effects = cave.ways_back(suspect.leg).map(way => {
@@ -139,3 +153,36 @@ test "a blamed shot's correction closes a way round, and makes none bad" {
 }
 
 test "the same goes for any other small cave" (seed: u32) { judge_suspects(seed) }
+
+// The listed loops are only some of the ways round, so one that's just past the limit can be
+// missed.
+test "a cave with a way round at twice the limit always has a bad loop, whatever long shots it has" {
+  var judged = 0
+  for seed in 0..400 {
+    var rng = random.new(seed)
+    lines = Notebook.parse(small_cave(edit rng, detours: 3).join("\n")).lines
+    if Survey.of(lines).loops[0].closure.grade() == :bad { continue }
+    cave = Cave.of(lines)
+    for at, shot in cave.shots {
+      expect cave.ways_back(at).all(way => way.plus(shot, 1.0).ratio() <= 5.0)
+    }
+
+    judged += 1
+  }
+
+  expect judged >= 40
+}
+
+test "if the tightest way round that a shot closes is bad, that shot lists a bad loop" (seed: u32) {
+  var rng = random.new(seed)
+  lines = Notebook.parse(small_cave(edit rng, detours: 3).join("\n")).lines
+  (cave, listed) = (Cave.of(lines), Survey.of(lines).loops)
+  for at, shot in cave.shots {
+    so_far = Cave { shots: cave.shots[..at + 1], fixes: cave.fixes }
+    ways = so_far.ways_back(at).map(way => way.plus(shot, 1.0))
+    tightest = ways.min_by(way => way.expected_squared) else continue
+    if tightest.is_bad() {
+      expect listed.any(one => one.closing_leg() == at and one.closure.grade() == :bad)
+    }
+  }
+}
