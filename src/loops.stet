@@ -50,16 +50,22 @@ pub fn Step.sign(self) -> F64 {
   if @is_forward { 1.0 } else { -1.0 }
 }
 
-// Returns a loop for each shot that closes one, the worst first. Each is the way round with the
-// fewest shots at the time that it was closed. Any other way round the cave is a combination of
-// these.
+// Returns a loop for each shot that closes one, the worst first. Any other way round the cave is a
+// combination of these.
+//
+// Each is the way round with the fewest shots at the time that it was closed, since that has the
+// fewest to suspect. But a few long shots can excuse a gap that many short ones wouldn't, so the
+// tightest way, which has the least variance, is listed instead if only that one is bad.
 pub fn ranked(cave: Network) -> List<Loop> {
   var joined = UnionFind.new(), found = List<Loop>()
   graph = Junctions.of(cave)
+  (ones, variances) = (cave.legs.map(_ => 1.0), cave.legs.map(leg => leg.variance()))
   for number, (from, to) in graph.ends {
     if joined.union(from, to) { continue }
-    steps = graph.way_back(number) + [Step { leg: number, is_forward: true }]
-    found.push(measure(cave, steps))
+    fewest = measure(cave, graph.way_round(number, ones))
+    tightest = measure(cave, graph.way_round(number, variances))
+    is_hidden = fewest.closure.grade() != :bad and tightest.closure.grade() == :bad
+    found.push(if is_hidden { tightest } else { fewest })
   }
 
   found.sort_by(each_loop => -each_loop.closure.badness())
@@ -84,55 +90,72 @@ fn Junctions.of(cave: Network) -> Junctions {
   Junctions { ends, legs_at }
 }
 
-// A breadth-first search. Each station that it has reached has a step back toward its root.
-type Search { root: Size, frontier: List<Size>, step_from: Map<Size, Step> = Map() }
+// A station, and the cost of a way that reaches it.
+data Reach { cost: F64, station: Size }
 
-fn Search.new(root: Size) -> Search { Search { root, frontier: [root] } }
+fn is_cheaper(a: Reach, b: Reach) -> Bool { (a.cost, a.station) < (b.cost, b.station) }
 
-fn Search.has_reached(self, station: Size) -> Bool { station == @root or @step_from.has(station) }
+// The cheapest way so far from a station back to a search's root, which itself has no step.
+data Way { cost: F64, first_step: Step? }
 
-// Returns the fewest steps from the end of the `closing` leg to its start, along earlier legs. It
-// searches from both ends, which in a large branching cave visits far fewer stations.
-fn Junctions.way_back(self, closing: Size) -> List<Step> {
-  (goal, start) = @ends[closing]
-  var near = Search.new(start), far = Search.new(goal)
-  var meeting: Size? = if start == goal { start } else { none }
-  loop {
-    if meeting is some(station) {
-      return @way_to_root(near, station).reversed().map(step => step.reversed())
-        + @way_to_root(far, station)
-    }
+// Dijkstra's search.
+type Search { ways: Map<Size, Way>, waiting: Heap<Reach> }
 
-    meeting = if near.frontier.size <= far.frontier.size {
-      @widen(edit near, far, closing)
-    } else {
-      @widen(edit far, near, closing)
-    }
+fn Search.new(root: Size) -> Search {
+  Search {
+    ways: Map.of_pairs([(root, Way { cost: 0.0, first_step: none })]),
+    waiting: Heap.of([Reach { cost: 0.0, station: root }], is_cheaper),
   }
 }
 
-// Takes the search one leg further, and returns a station at which it meets the other.
-fn Junctions.widen(self, edit search: Search, other: Search, closing: Size) -> Size? {
-  if search.frontier.is_empty() { panic("earlier legs join the two ends") }
-  for station in replace(edit search.frontier, []) {
-    for number in @legs_at[station] {
-      if number >= closing { break }
-      (from, to) = @ends[number]
-      neighbour = if to == station { from } else { to }
-      if search.has_reached(neighbour) { continue }
-      search.step_from[neighbour] = Step { leg: number, is_forward: to == station }
-      if other.has_reached(neighbour) { return neighbour }
-      search.frontier.push(neighbour)
+// Returns the cheapest way round by the `closing` leg and earlier ones, given each leg's cost. It
+// searches from both ends, which in a large branching cave visits far fewer stations.
+fn Junctions.way_round(self, closing: Size, costs: [F64]) -> List<Step> {
+  (goal, start) = @ends[closing]
+  var near = Search.new(start), far = Search.new(goal)
+  var meeting: Reach? = if start == goal { Reach { cost: 0.0, station: start } } else { none }
+  while near.waiting.peek() is some(ahead) and far.waiting.peek() is some(behind) {
+    if meeting is some(best) and best.cost <= ahead.cost + behind.cost { break }
+
+    // The side with less to do goes next, so a station with a great many legs is seldom opened.
+    near_work = near.waiting.size + @legs_at[ahead.station].size
+    if near_work <= far.waiting.size + @legs_at[behind.station].size {
+      @widen(edit near, far, costs[..closing], edit meeting)
+    } else {
+      @widen(edit far, near, costs[..closing], edit meeting)
     }
   }
 
-  none
+  station = meeting?.station else panic("earlier legs join the two ends")
+  @way_to_root(near, station).reversed().map(step => step.reversed())
+    + @way_to_root(far, station)
+    + [Step { leg: closing, is_forward: true }]
+}
+
+// Takes the search on from one more station, along the legs that have a cost. `meeting` is where
+// the two searches join most cheaply so far.
+fn Junctions.widen(self, edit search: Search, other: Search, costs: [F64], edit meeting: Reach?) {
+  here = search.waiting.pop(is_cheaper) else panic("a station is waiting")
+
+  // A station is queued again whenever a cheaper way to it turns up.
+  if here.cost > search.ways[here.station].cost { return }
+  for number in @legs_at[here.station] {
+    cost = here.cost + (costs.get(number) else break)
+    (from, to) = @ends[number]
+    step = Step { leg: number, is_forward: to == here.station }
+    station = if step.is_forward { from } else { to }
+    if search.ways.get(station) is some(known) and known.cost <= cost { continue }
+    search.ways[station] = Way { cost, first_step: step }
+    search.waiting.push(Reach { cost, station }, is_cheaper)
+    whole = cost + (other.ways.get(station)?.cost else continue)
+    if meeting is some(best) and best.cost <= whole { continue }
+    meeting = Reach { cost: whole, station }
+  }
 }
 
 fn Junctions.way_to_root(self, search: Search, station: Size) -> List<Step> {
   var steps = List<Step>(), at = station
-  while at != search.root {
-    step = search.step_from[at]
+  while search.ways[at].first_step is some(step) {
     steps.push(step)
     at = if step.is_forward { @ends[step.leg].1 } else { @ends[step.leg].0 }
   }

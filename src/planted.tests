@@ -3,7 +3,7 @@
 import random { Rng }
 import vectors { vec3 }
 import ./correction { Correction, bearing_of }
-import ./loops { Loop }
+import ./loops { Closure, Loop }
 import ./notebook { Notebook }
 import ./survey { Survey }
 
@@ -59,9 +59,15 @@ fn plant(edit rng: Rng, edit shots: [Readings]) -> Size {
 
 fn survey_of(lines: [Text]) -> Survey { Survey.of(Notebook.parse(lines.join("\n")).lines) }
 
-fn same_loop(other: Survey, wanted: Loop) -> Loop {
-  other.loops.first_where(one => one.steps == wanted.steps)
-    else panic("readings don't change the loops")
+// How the loop closes in another survey of the same stations, which may not list it.
+fn closure_in(other: Survey, wanted: Loop) -> Closure {
+  var closure = Closure { gap: vec3(0.0, 0.0, 0.0), variance: 0.0 }
+  for step in wanted.steps {
+    leg = other.network.legs[step.leg]
+    closure = closure.then(Closure { gap: leg.offset, variance: leg.variance() }, step.sign())
+  }
+
+  closure
 }
 
 test "a blamed shot's correction closes its loop, and spoils no other" (seed: u32) {
@@ -76,7 +82,7 @@ test "a blamed shot's correction closes its loop, and spoils no other" (seed: u3
       lines[suspect.leg] = "{shot.from} {shot.to} {shot.compass} {shot.slope} {shot.tape}"
       after = survey_of(lines)
       for other_rank, was in before.loops {
-        now = same_loop(after, was).closure
+        now = closure_in(after, was)
         if other_rank == rank {
           expect was.closure.badness() > 2.5 and now.badness() <= 2.5
           expect now.gap.length() <= was.closure.gap.length() / 2.0
