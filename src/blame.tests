@@ -61,6 +61,14 @@ test "when two bad loops share a passage, the blunder is looked for there" {
   expect verdicts("a b 0 0 14\n{around}") == [["a b tape_misread"], ["a b tape_misread"]]
 }
 
+test "two corrections tie if each leaves no loop bad, though only one halves both gaps" {
+  // a to m is really 5 m. Correcting it closes the first loop exactly, and leaves the second fair.
+  shared = "a m 0 0 7\nm b 340 0 5\n"
+  east = "b c 90 0 7.7\nc d 180 0 9.7\nd a 270 0 6\n"
+  west = "b x 270 0 14.5\nx y 180 0 9.7\ny a 90 0 15\n"
+  expect verdicts(shared + east + west)[0] == ["a m tape_misread", "m b tape_misread"]
+}
+
 test "a shot isn't blamed if that would break a way round that isn't listed" {
   // Two readings of a to b are wrong. Lengthening c to d would close the first loop, but the way
   // round both loops closes already.
