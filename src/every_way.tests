@@ -4,6 +4,7 @@
 import random { Rng }
 import vectors { Vec3, vec3 }
 import ./line { Fix, Line, Shot }
+import ./loops { Loop }
 import ./notebook { Notebook }
 import ./survey { Survey }
 
@@ -63,6 +64,8 @@ fn small_cave(edit rng: Rng, detours: Size = 0) -> List<Text> {
 // Where some shots lead, and the square of the gap that ordinary errors would leave.
 data Total { offset: Place, expected_squared: F64 }
 
+const no_shots = Total { offset: vec3(0.0, 0.0, 0.0), expected_squared: 0.0 }
+
 fn Total.plus(self, shot: Shot, sign: F64) -> Total {
   (compass, slope) = (F64(shot.compass).to_radians(), F64(shot.slope).to_radians())
   (tape, level) = (F64(shot.tape), F64(shot.tape) * slope.cos())
@@ -74,6 +77,8 @@ fn Total.plus(self, shot: Shot, sign: F64) -> Total {
 }
 
 fn Total.ratio(self) -> F64 { @offset.length() / @expected_squared.sqrt() }
+
+fn Total.chi_square(self) -> F64 { 3.0 * @ratio().powi(2) }
 
 fn Total.is_bad(self) -> Bool { @ratio() > 2.5 }
 
@@ -117,8 +122,7 @@ fn Cave.explore(self, visited: [Text], total: Total, goal: Str, edit found: List
 fn Cave.ways_back(self, at: Size) -> List<Total> {
   others = Cave { shots: @shots[..at] + @shots[at + 1..], fixes: @fixes }
   var found = List<Total>()
-  nothing = Total { offset: vec3(0.0, 0.0, 0.0), expected_squared: 0.0 }
-  others.explore([@shots[at].to], nothing, @shots[at].from, edit found)
+  others.explore([@shots[at].to], no_shots, @shots[at].from, edit found)
   found
 }
 
@@ -185,4 +189,54 @@ test "if the tightest way round that a shot closes is bad, that shot lists a bad
       expect listed.any(one => one.closing_leg() == at and one.closure.grade() == :bad)
     }
   }
+}
+
+// A loop's total once one of its shots is corrected.
+fn Cave.total_of(self, one: Loop, at: Size, corrected: Shot) -> Total {
+  var total = Total { offset: one.closure.gap, expected_squared: 3.0 * one.closure.variance }
+  step = one.steps.first_where(step => step.leg == at) else return total
+  total = total.plus(corrected, step.sign())
+  typed = no_shots.plus(@shots[at], step.sign())
+  Total {
+    offset: total.offset - typed.offset,
+    expected_squared: total.expected_squared - typed.expected_squared,
+  }
+}
+
+// Gives one shot's slope the wrong sign, which often leaves loops near their limits. Returns how
+// many loops it judged.
+fn judge_ties(truth: Cave, spoiled: Size) -> Int {
+  var typed = copy truth, judged = 0
+  typed.shots[spoiled].slope = -truth.shots[spoiled].slope
+  rows = typed.shots.map(shot => "{shot.from} {shot.to} {shot.compass} {shot.slope} {shot.tape}")
+    + typed.fixes.map(fix => "fix {fix.station} {fix.east} {fix.north} {fix.altitude}")
+  survey = Survey.of(Notebook.parse(rows.join("\n")).lines)
+  for rank, suspects in survey.suspects {
+    one = survey.loops[rank]
+    fits = suspects.map(suspect => typed.total_of(one, suspect.leg, suspect.correction.shot))
+    best = fits.map(fit => fit.chi_square()).min() else continue
+    real = typed.total_of(one, spoiled, truth.shots[spoiled])
+    if real.offset.length() <= one.closure.gap.length() / 2.0 and real.chi_square() <= best + 8.0 {
+      expect suspects.any(suspect => suspect.leg == spoiled)
+      judged += 1
+    }
+  }
+
+  judged
+}
+
+test "no shot is blamed without the real one, if that fits as well and leaves no way round bad" {
+  var judged = 0
+  for seed in 0..1500 {
+    var rng = random.new(seed), is_sound = true
+    cave = Cave.of(Notebook.parse(small_cave(edit rng).join("\n")).lines)
+    for at, shot in cave.shots {
+      if cave.ways_back(at).any(way => way.plus(shot, 1.0).is_bad()) { is_sound = false }
+    }
+
+    if not is_sound { continue }
+    for spoiled in 0..cave.shots.size { judged += judge_ties(cave, spoiled) }
+  }
+
+  expect judged >= 3000
 }
