@@ -29,8 +29,9 @@
 - A suspected blunder still takes part in the adjustment until the caver corrects it.
 - Each shot that closes a loop lists one loop: the way round with the fewest shots among those above it.
   If that isn't bad and the tightest way is, the tightest is listed instead.
-- Corrections fit equally well if they close as many loops, and their chi-squares on the loop are
-  within 8 of the best. Definite slips, such as a backward compass, are listed before misreadings.
+- Corrections fit equally well if they take as many loops from bad to fair or good, and their
+  chi-squares on the loop are within 8 of the best. Definite slips, such as a backward compass, are
+  listed before misreadings.
 - Where more than six loops interlock, a suspect is tried on up to 32 of its ways round, in a search
   that gives up after 2,000 steps. An unlisted way round that's bad already may get worse.
 - If a bad loop and another close well when what they share is left out, no shot is blamed for the

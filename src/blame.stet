@@ -22,10 +22,12 @@ pub data Suspect {
 // caver loses less by checking one more shot than by trusting the wrong one.
 const equal_fit_margin = 8.0
 
+fn Effect.mends(self) -> Bool { @before.grade() == :bad and @after.grade() != :bad }
+
+// It takes more than mending a loop to be blamed for it, since a loop that's barely bad is mended
+// by almost any nudge.
 pub fn Effect.closes(self) -> Bool {
-  @before.grade() == :bad
-    and @after.grade() != :bad
-    and @after.gap.length() <= @before.gap.length() / 2.0
+  @mends() and @after.gap.length() <= @before.gap.length() / 2.0
 }
 
 fn Effect.spoils(self) -> Bool { @before.grade() != :bad and @after.grade() == :bad }
@@ -39,7 +41,7 @@ fn Suspect.helps(self) -> Bool {
   @on_loop.closes() and not @on_others.any(effect => effect.does_harm())
 }
 
-pub fn Suspect.closed_count(self) -> Int { 1 + @on_others.count(effect => effect.closes()) }
+pub fn Suspect.mended_count(self) -> Int { 1 + @on_others.count(effect => effect.mends()) }
 
 fn Suspect.misfit(self) -> F64 { 3.0 * @on_loop.after.badness().powi(2) }
 
@@ -182,9 +184,9 @@ fn best_fits(helpful: [Suspect]) -> List<Suspect> {
   }
 
   // One blunder that explains two bad loops is likelier than a blunder in each.
-  most_closed = helpful.map(suspect => suspect.closed_count()).max() else return []
-  widest = helpful.filter(suspect => suspect.closed_count() == most_closed)
-  best = widest.min_by(suspect => suspect.misfit()) else panic("one closes the most")
+  most_mended = helpful.map(suspect => suspect.mended_count()).max() else return []
+  widest = helpful.filter(suspect => suspect.mended_count() == most_mended)
+  best = widest.min_by(suspect => suspect.misfit()) else panic("one mends the most")
   prove is_among(best, helpful)
   tied = widest.filter(suspect => suspect.misfit() <= best.misfit() + equal_fit_margin)
   distinct = tied.filter(suspect => not tied.any(other => other.is_slip_behind(suspect)))
@@ -205,8 +207,8 @@ spec fn is_among(suspect: Suspect, suspects: [Suspect]) -> Bool {
 }
 
 spec fn is_outdone(suspect: Suspect, rival: Suspect) -> Bool {
-  rival.closed_count() > suspect.closed_count()
-    or (rival.closed_count() == suspect.closed_count()
+  rival.mended_count() > suspect.mended_count()
+    or (rival.mended_count() == suspect.mended_count()
       and (not (suspect.misfit() <= rival.misfit() + 8.0) or rival.is_slip_behind(suspect)))
 }
 
