@@ -44,6 +44,18 @@ test "loops that only touch a shot's own don't use up the search" {
     == [-1, -2]
 }
 
+test "nor do loops that touch the ways round at a great many stations" {
+  // Six loops interlock. A side shot was taken twice from each station of the ring's long side.
+  var text = ring(5).replace("s5 s0 ", "t200 s0 ") + "s5 t0 0 0 0\n"
+  for n in 0..200 {
+    text.add("t{n} t{n + 1} 0 0 0\n")
+    text.add("t{n} side{n} 90 0 2\n".repeat(2))
+  }
+
+  halfway = text.lines().find("t100 t101 0 0 0") else panic("that side has the shot")
+  expect ways_round(text, halfway).size == 32
+}
+
 test "the search gives up on a way round that passes a great many junctions" {
   expect ways_round(ring(1000), 0).is_empty()
 }
