@@ -5,8 +5,10 @@ import random { Rng }
 import vectors { Vec3, vec3 }
 import ./line { Fix, Line, Shot }
 import ./loops { Loop }
+import ./network { Network }
 import ./notebook { Notebook }
 import ./survey { Survey }
+import ./ways_round { Maze }
 
 type Place = Vec3<F64>
 
@@ -23,10 +25,10 @@ fn shot_line(edit rng: Rng, places: [Place], from: Size, to: Size, has_blunder: 
   "s{from} s{to} {compass.floor_mod(360.0).to_fixed(1)} {slope.to_fixed(1)} {tape.to_fixed(2)}"
 }
 
-// Seven passages of up to six shots join four junctions, of which up to three are fixed. That makes
-// at most six loops if they're all joined up. The lines are in any order. Each detour adds a loop,
-// by two long shots.
-fn small_cave(edit rng: Rng, detours: Size = 0) -> List<Text> {
+// Seven passages of up to `max_shots` join four junctions, of which up to three are fixed. That
+// makes at most six loops if they're all joined up. The lines are in any order. Each detour adds a
+// loop, by two long shots.
+fn small_cave(edit rng: Rng, detours: Size = 0, max_shots: Size = 6) -> List<Text> {
   var places = List.filled_by(4, _ => scattered(edit rng, 40.0)), lines = List<Text>()
   for junction, place in places[..rng.below(4)] {
     lines.push("fix s{junction} {place.x.to_fixed(2)} {place.y.to_fixed(2)} {place.z.to_fixed(2)}")
@@ -36,7 +38,7 @@ fn small_cave(edit rng: Rng, detours: Size = 0) -> List<Text> {
     start = if passage < 4 { passage } else { rng.below(4) }
     end = (start + 1 + if passage < 4 { 0 } else { rng.below(3) }) % 4
     var stations: List<Size> = [start]
-    count = 1 + rng.below(6)
+    count = 1 + rng.below(max_shots)
     for n in 1..count {
       stations.push(places.size)
       places.push(places[start].mix(places[end], F64(n) / F64(count)) + scattered(edit rng, 3.0))
@@ -157,6 +159,19 @@ test "a blamed shot's correction closes a way round, and makes none bad" {
 }
 
 test "the same goes for any other small cave" (seed: u32) { judge_suspects(seed) }
+
+test "every way round six loops is tried, however many other loops touch them" (seed: u32) {
+  var rng = random.new(seed), rows = small_cave(edit rng, max_shots: 100)
+  cave = Cave.of(Notebook.parse(rows.join("\n")).lines)
+  for n, shot in cave.shots {
+    for _ in 0..2 { rows.push("{shot.from} side{n} 90 0 2") }
+  }
+
+  whole = Network.of(Notebook.parse(rows.join("\n")).lines)
+  maze = Maze.of(whole, loops.ranked(whole))
+  at = rng.below(cave.shots.size)
+  expect maze.ways_round(maze.place_of(at).passage).size == cave.ways_back(at).size
+}
 
 // The listed loops are only some of the ways round, so one that's just past the limit can be
 // missed.
