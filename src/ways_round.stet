@@ -13,9 +13,8 @@ const max_ways = 32
 // This limits the time for one search in a large cave.
 const max_arrivals = 2000
 
-// Its gap is its share of the gap of any way round that follows it forward. Passages are in the
-// same `group` if some way round has both.
-data Passage { from: Size, to: Size, closure: Closure, group: Size }
+// Its gap is its share of the gap of any way round that follows it forward. Its ends are nodes.
+data Passage { from: Size, to: Size, closure: Closure }
 
 // `sign` is 1 if a leg runs the same way as its passage, and -1 otherwise.
 pub data Place { passage: Size, sign: F64 }
@@ -32,6 +31,9 @@ const no_error = Closure { gap: origin, variance: 0.0 }
 
 // The shortest passages are the legs, and a link with no error from the surface to each fixed
 // station. The legs keep their numbers. A link that's in no loop is left out.
+//
+// Links are in the same group if some way round has both. A station is a separate node in each of
+// its groups, so loops that only touch don't make a junction.
 fn links_in_loops(cave: Network, listed: [Loop]) -> List<Passage?> {
   surface = cave.names.size
   var groups = UnionFind.new(), is_in_loop = List.filled(cave.legs.size + surface, false)
@@ -47,36 +49,41 @@ fn links_in_loops(cave: Network, listed: [Loop]) -> List<Passage?> {
     }
   }
 
+  var nodes = Map<(Size, Size), Size>()
   List.filled_by(is_in_loop.size, number => {
     if not is_in_loop[number] { return none }
-    group = groups.find(number)
-    if cave.legs.get(number) is some(leg) {
-      closure = Closure { gap: leg.offset, variance: leg.variance() }
-      return Passage { from: leg.from, to: leg.to, closure, group }
+    (start, end, closure) = if cave.legs.get(number) is some(leg) {
+      (leg.from, leg.to, Closure { gap: leg.offset, variance: leg.variance() })
+    } else {
+      station = number - cave.legs.size
+      gap = cave.fixes[station] else panic("a loop ends where it starts, or at a fix")
+      (surface, station, Closure { ..no_error, gap })
     }
 
-    station = number - cave.legs.size
-    gap = cave.fixes[station] else panic("a loop ends where it starts, or at a fix")
-    Passage { from: surface, to: station, closure: Closure { ..no_error, gap }, group }
+    group = groups.find(number)
+    from = copy nodes.get_or_insert((group, start), nodes.size)
+    to = copy nodes.get_or_insert((group, end), nodes.size)
+    Passage { from, to, closure }
   })
 }
 
 pub fn Maze.of(cave: Network, listed: [Loop]) -> Maze {
   links = links_in_loops(cave, listed)
-  var links_at = List.filled(cave.names.size + 1, List<Size>())
+  var links_at = List<List<Size>>()
   for number, link in links {
     if link is some(found) {
-      for station in [found.from, found.to] { links_at[station].push(number) }
+      links_at.grow_to(max(found.from, found.to) + 1, [])
+      for node in [found.from, found.to] { links_at[node].push(number) }
     }
   }
 
   // What's left after the junctions is plain rings, which can start anywhere.
   var maze = Maze { places: List.filled(links.size, none) }
   for is_junction in [true, false] {
-    for station, numbers in links_at {
+    for node, numbers in links_at {
       if (numbers.size > 2) != is_junction { continue }
       for number in numbers {
-        if maze.places[number] is none { maze.add_passage(links, links_at, station, number) }
+        if maze.places[number] is none { maze.add_passage(links, links_at, node, number) }
       }
     }
   }
@@ -84,7 +91,7 @@ pub fn Maze.of(cave: Network, listed: [Loop]) -> Maze {
   maze
 }
 
-// Sets out from a station along its link `first`, and goes on for as long as there's no choice.
+// Sets out from a node along its link `first`, and goes on for as long as there's no choice.
 fn Maze.add_passage(edit self, links: [Passage?], links_at: [List<Size>], from: Size, first: Size) {
   var closure = no_error, at = from, number = first
   loop {
@@ -97,7 +104,7 @@ fn Maze.add_passage(edit self, links: [Passage?], links_at: [List<Size>], from: 
         @passages_at.get_or_insert(junction, []).push(@passages.size)
       }
 
-      return @passages.push(Passage { from, to, closure, group: link.group })
+      return @passages.push(Passage { from, to, closure })
     }
 
     (at, number) = (to, if links_at[to][0] == number { links_at[to][1] } else { links_at[to][0] })
@@ -153,7 +160,7 @@ pub fn Maze.ways_round(self, passage: Size) -> List<Closure> {
 
     for number in @passages_at[arrival.junction] {
       next = @passages[number]
-      if number == passage or next.group != own.group { continue }
+      if number == passage { continue }
       (junction, sign) = next.far_end(arrival.junction)
       if search.is_full(junction) or search.has_passed(latest, junction) { continue }
       closure = arrival.closure.then(next.closure, sign)
