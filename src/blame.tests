@@ -47,6 +47,12 @@ test "parallel shots that fit equally well are all named" {
     == [["a b tape_misread", "c d tape_misread"]]
 }
 
+test "a plumbed shot isn't blamed for leaning toward a compass that nobody read" {
+  // The gap is due north.
+  expect verdicts("a b - -90 20\nb c 90 0 10\nc a 243.4 60 22.36")
+    == [["c a compass_misread", "b c compass_misread"]]
+}
+
 test "a loop that no single reading would close blames nothing" {
   expect verdicts("a b 0 0 10\nb c 90 0 10\nc a 300 40 25") == [[]]
 }
