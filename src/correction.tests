@@ -1,4 +1,5 @@
 import vectors { vec3 }
+import ./line { Line }
 
 fn readings_for(mistake: Mistake, compass: Compass, slope: Slope, tape: Metres) -> List<Text> {
   shot = Shot { from: "a", to: "b", compass, slope, tape }
@@ -46,5 +47,26 @@ test "a correction changes only the reading that it names" (
       :tape => Shot { ..shot, tape: changed.tape }
       :both_angles => Shot { ..shot, compass: changed.compass, slope: changed.slope }
     }
+  }
+}
+
+test "nor does typing it in change any other word of the line" (
+  angles: (Compass, Slope)?,
+  tape: Metres,
+  wanted: (i8, i8, i8),
+) {
+  typed = if angles is some((compass, slope)) { "{compass} {slope}" } else { each("- 90", "- -90") }
+  before = Line.parse("a b {typed} {tape} 1 2 3 4")
+  :shot(shot) = before.entry else panic("it's a shot")
+  for found in corrections(shot, vec3(F64(wanted.0), F64(wanted.1), F64(wanted.2))) {
+    named: List<Int> = match found.mistake.reading {
+      :compass => [2]
+      :slope => [3]
+      :tape => [4]
+      :both_angles => [2, 3]
+    }
+
+    after = Line.parse(before.with_readings_of(found.shot))
+    for at, word in before.words() { expect named.has(at) or after.words()[at] == word }
   }
 }
