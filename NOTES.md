@@ -36,6 +36,7 @@
   that gives up after 2,000 steps. An unlisted way round that's bad already may get worse.
 - If a bad loop and another close well when what they share is left out, no shot is blamed for the
   bad one whose correction would spoil that way round, however large the cave is.
+- A shot with `-` for its compass is taken to be plumb, so only its tape or its sign can be blamed.
 - A misread tape may be corrected to 0.00, if the one that fits best would be shorter still.
 - Suspects that don't all fit on the screen are shown a page at a time, with the page's place below.
 - Only readings are blamed. A wrong station name or fix shows as a bad loop that nothing explains,

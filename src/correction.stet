@@ -1,6 +1,6 @@
 // The ways in which a shot may have been misread or miscopied, and what it would then have been.
 import ./leg { Point }
-import ./line { Compass, Metres, Number, Shot, Slope, format }
+import ./line { Compass, Metres, Number, Shot, Slope, format, is_vertical }
 
 pub type Reading = compass | slope | tape | both_angles
 
@@ -43,7 +43,7 @@ pub fn corrections(shot: Shot, wanted: Point) -> List<Correction> {
 
 // A vertical shot's compass means nothing, so turning it round is the same as changing its sign.
 fn can_make(mistake: Mistake, shot: Shot) -> Bool {
-  mistake != :shot_backward or -90 < shot.slope < 90
+  mistake != :shot_backward or not is_vertical(shot.slope)
 }
 
 fn add_new(edit found: List<Correction>, mistake: Mistake, shots: [Shot], typed: Shot) {
@@ -65,16 +65,20 @@ spec fn has_all(found: [Correction], shots: [Shot], typed: Shot) -> Bool {
 
 // What the shot may have been before this mistake was made.
 fn undo(mistake: Mistake, shot: Shot, wanted: Point) -> List<Shot> {
-  match mistake {
-    :compass_backward => [Shot { ..shot, compass: opposite(shot.compass) }]
-    :slope_sign => [Shot { ..shot, slope: -shot.slope }]
-    :shot_backward => [Shot { ..shot, compass: opposite(shot.compass), slope: -shot.slope }]
-    :compass_digits => with_compasses(shot, digit_swaps(shot.compass, 3))
-    :tape_digits => with_tapes(shot, digit_swaps(shot.tape, 1))
-    :tape_point => with_tapes(shot, point_shifts(shot.tape))
-    :compass_misread => with_compasses(shot, rounded(bearing_of(wanted), 1))
-    :slope_misread => with_slopes(shot, rounded(best_slope(shot, wanted), 1))
-    :tape_misread => with_tapes(shot, rounded(best_tape(shot, wanted), 2))
+  match (mistake, shot.compass) {
+    (:slope_sign, _) => [Shot { ..shot, slope: -shot.slope }]
+    (:tape_digits, _) => with_tapes(shot, digit_swaps(shot.tape, 1))
+    (:tape_point, _) => with_tapes(shot, point_shifts(shot.tape))
+    (:tape_misread, _) => with_tapes(shot, rounded(best_tape(shot, wanted), 2))
+    // A plumbed shot has no compass to correct, nor one to lean toward.
+    (_, none) => []
+    (:compass_backward, some(compass)) => [Shot { ..shot, compass: opposite(compass) }]
+    (:shot_backward, some(compass)) => [
+      Shot { ..shot, compass: opposite(compass), slope: -shot.slope },
+    ]
+    (:compass_digits, some(compass)) => with_compasses(shot, digit_swaps(compass, 3))
+    (:compass_misread, some(_)) => with_compasses(shot, rounded(bearing_of(wanted), 1))
+    (:slope_misread, some(_)) => with_slopes(shot, rounded(best_slope(shot, wanted), 1))
   }
 }
 

@@ -16,7 +16,7 @@ pub const origin: Point = vec3(0.0, 0.0, 0.0)
 
 // The way from a shot's first station to its second.
 pub fn offset_of(shot: Shot) -> Point {
-  compass = F64(shot.compass).to_radians()
+  compass = F64(shot.bearing()).to_radians()
   slope = F64(shot.slope).to_radians()
   vec3(compass.sin() * slope.cos(), compass.cos() * slope.cos(), slope.sin()).scale(F64(shot.tape))
 }

@@ -22,11 +22,17 @@ pub data Walls { left: Metres, right: Metres, up: Metres, down: Metres }
 pub data Shot {
   from: Text,
   to: Text,
-  compass: Compass,
+  // A plumbed shot may have none.
+  compass: Compass?,
   slope: Slope,
   tape: Metres,
   walls: Walls? = none,
-}
+} where compass is not none or is_vertical(slope)
+
+pub fn is_vertical(slope: Slope) -> Bool { slope == 90 or slope == -90 }
+
+// The way that a shot faces. One with no compass faces north, which only places its walls.
+pub fn Shot.bearing(self) -> Compass { @compass else 0 }
 
 pub data Fix { station: Text, east: Number, north: Number, altitude: Number }
 
@@ -57,13 +63,16 @@ spec fn spells_fix(words: [Str], fix: Fix) -> Bool {
 }
 
 spec fn spells_shot(words: [Str], shot: Shot) -> Bool {
-  is_vertical = shot.slope == 90 or shot.slope == -90
   words.size >= 5
     and words[0] != "fix"
     and words[0] != "trip"
     and words[0] == shot.from
     and words[1] == shot.to
-    and (spells_number(words[2], shot.compass) or (words[2] == "-" and is_vertical))
+    and (if shot.compass is some(compass) {
+      spells_number(words[2], compass)
+    } else {
+      words[2] == "-"
+    })
     and spells_number(words[3], shot.slope)
     and spells_number(words[4], shot.tape)
     and if shot.walls is some(walls) { spells_walls(words[5..], walls) } else { words.size == 5 }
@@ -135,7 +144,7 @@ fn parse_shot(words: [Str]) -> Shot {
   Shot {
     from: parse_name(from),
     to: parse_name(to),
-    compass: parse_compass(compass, slope) else fail Problem.bad_compass,
+    compass: parse_compass(compass, slope),
     slope,
     tape: parse_metres(tape) else fail Problem.bad_tape,
     walls,
@@ -160,8 +169,9 @@ fn parse_name(word: Str) -> Text {
 fn parse_coordinate(word: Str) -> Number { Number.read(word) else fail Problem.bad_position }
 
 fn parse_compass(word: Str, slope: Slope) -> Compass? {
-  if word == "-" and (slope == 90 or slope == -90) { return 0 }
-  Compass.of(try Number.read(word))
+  if word == "-" and is_vertical(slope) { return none }
+  number = Number.read(word) else fail Problem.bad_compass
+  Compass.of(number) else fail Problem.bad_compass
 }
 
 fn parse_slope(word: Str) -> Slope? { Slope.of(try Number.read(word)) }
@@ -185,15 +195,14 @@ pub fn Line.with_readings_of(self, corrected: Shot) -> Text {
   :shot(shot) = @entry else panic("only a shot has readings")
   typed = @words()
   var words: List<Text> = typed.map(word => "{word}")
-  if parse_compass(typed[2], corrected.slope) != corrected.compass {
-    words[2] = format(corrected.compass, 1)
-  }
-
+  if corrected.compass != shot.compass { words[2] = format_compass(corrected.compass) }
   if corrected.slope != shot.slope { words[3] = format(corrected.slope, 1) }
   if corrected.tape != shot.tape { words[4] = format(corrected.tape, 2) }
   earlier = if @comment().is_empty() { "" } else { "; {@comment()}" }
   "{words.join(" ")}  # was {typed[2..5].join(" ")}{earlier}"
 }
+
+pub fn format_compass(compass: Compass?) -> Text { format(compass else return "-", 1) }
 
 // Writes all of a number's digits, with at least `places` of them after the point.
 pub fn format(number: Number, places: Size) -> Text {

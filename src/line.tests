@@ -14,7 +14,7 @@ test "a shot may have walls and a comment" {
 
 test "only a vertical shot can do without a compass" {
   expect entry("a b - -90 20")
-    == :shot(Shot { from: "a", to: "b", compass: 0, slope: -90, tape: 20 })
+    == :shot(Shot { from: "a", to: "b", compass: none, slope: -90, tape: 20 })
   expect entry("a b - -89 20") fails Problem.bad_compass
 }
 

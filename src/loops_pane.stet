@@ -4,7 +4,7 @@ import extra/tui { Style }
 import ./app { App }
 import ./blame { Suspect }
 import ./dots { Ink }
-import ./line { format }
+import ./line { format, format_compass }
 import ./loops { Grade, Loop }
 
 const rows_per_suspect = 2
@@ -116,10 +116,10 @@ fn outcome(app: App, suspect: Suspect) -> Text {
   typed = app.notebook.lines[app.survey.network.legs[suspect.leg].line].words()
   shot = suspect.correction.shot
   change = match suspect.correction.mistake.reading {
-    :compass => "{typed[2]} → {format(shot.compass, 1)}"
+    :compass => "{typed[2]} → {format_compass(shot.compass)}"
     :slope => "{typed[3]} → {format(shot.slope, 1)}"
     :tape => "{typed[4]} → {format(shot.tape, 2)}"
-    :both_angles => "→ {format(shot.compass, 1)} {format(shot.slope, 1)}"
+    :both_angles => "→ {format_compass(shot.compass)} {format(shot.slope, 1)}"
   }
 
   "{change} leaves {suspect.on_loop.after.gap.length().to_fixed(2)} m"

@@ -107,7 +107,7 @@ fn tubes_of(lines: [Line], cave: Survey, projection: Projection, spots: [Spot]) 
 
 fn room(shot: Shot, projection: Projection, station: Spot) -> Disc? {
   walls = try shot.walls
-  compass = F64(shot.compass).to_radians()
+  compass = F64(shot.bearing()).to_radians()
   (behind, ahead, way) = match projection {
     :plan => (F64(walls.left), F64(walls.right), vec2(compass.cos(), compass.sin()))
     :section(_) => (F64(walls.up), F64(walls.down), vec2(0.0, 1.0))

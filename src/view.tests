@@ -268,7 +268,12 @@ test "however many corrections fit equally well, the arrows show each in turn" {
     expect screen.contains("of {suspects.size}, ←→ for the rest")
 
     // The row below the chosen one has its new reading.
-    reading = if mistake.reading is :tape { format(shot.tape, 2) } else { format(shot.compass, 1) }
+    reading = if mistake.reading is :tape {
+      format(shot.tape, 2)
+    } else {
+      format(shot.bearing(), 1)
+    }
+
     below = screen.cut_text("> {shot.from}-{shot.to} {mistake.description} ").1 else ""
     expect (below.cut_text("→ ").1 else "").starts_with("{reading} leaves")
     screen = editor.press(right)
