@@ -92,6 +92,17 @@ test "looking at a survey doesn't touch its file" with scenarios {
   })
 }
 
+test "nor does entering a line just as it was" with scenarios {
+  scenarios.run(main, autostart: false, () => {
+    written = "a b 0 0 10\r\nb a 0 0 10"
+    write_file("pot.cave", written)
+    cave = start("pot.cave")
+    press(cave, "e\rv", "Section")
+    quit(cave)
+    expect read_file("pot.cave") == written
+  })
+}
+
 test "a line that's shown as saved survives a power cut" with scenarios {
   scenarios.run(main, autostart: false, () => {
     cave = start("pot.cave")

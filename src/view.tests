@@ -143,6 +143,12 @@ test "lines can be changed, inserted and removed, and all of it undone and redon
   expect editor.press("uxr").contains("nothing to redo")
 }
 
+test "entering a line just as it was leaves what was undone to be redone" {
+  var editor = open("a b 0 0 1\n")
+  editor.press("ab c 0 0 2\r\ru\r\rr")
+  expect editor.app.notebook.text() == "a b 0 0 1\nb c 0 0 2\n"
+}
+
 test "f fixes the station that the caver is at, or changes its fix" {
   var editor = open("a b 0 0 10")
   expect editor.press("{right}f5 5 5\r\r/a\r").contains("At a east 5.00 north -5.00")
