@@ -50,6 +50,11 @@ pub fn App.submit(edit self) {
   claim identical(@notebook, old @notebook) or @has_entered(old self)
   claim @is_one_change_after(old self) or @has_history_of(old self)
 
+  // If the lines end up as they were, there's nothing to save and the history is kept.
+  claim if @notebook.lines.value == (old @notebook).lines.value {
+    @has_history_of(old self) and @saving == old @saving
+  }
+
   @accept(@prompt else return) catch problem { @notice = "Not accepted: {problem.message}" }
 }
 
