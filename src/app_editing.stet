@@ -103,7 +103,9 @@ pub fn App.remove_line(edit self) {
   @notice = "Removed (u undoes it): {line.text}"
 }
 
+// An edit that would change nothing is left out, so that it doesn't cost the caver their redos.
 fn App.record(edit self, change: Edit) {
+  if @notebook.lines[change.at..change.at + change.count] == change.lines { return }
   undo = @apply(change)
   @undos.edit_value(undos => undos.push(undo))
   @redos = Frozen.of([])
