@@ -131,6 +131,16 @@ test "a line that's refused stays to be corrected" {
   expect editor.app.notebook.text() == "" and editor.app.prompt is none
 }
 
+fn pasted(text: Str) -> Text { "\x1b[200~{text}\x1b[201~" }
+
+test "a page that's pasted into the prompt isn't run together into one line" {
+  var editor = open("")
+  page = each("trip one\rA0 A1 10 0 5\rA1 A2 20 0 5\r", "a b 0 0 10 # wet\rb c 0 0 5")
+  screen = editor.press("a{pasted(page)}")
+  editor.press("\r")
+  expect editor.app.notebook.text() == "" and screen.contains("Not pasted")
+}
+
 test "lines can be changed, inserted and removed, and all of it undone and redone" {
   before = "a b 0 0 1\nb c 0 0 2\n"
   after = "# one\n# two\nb c 0 0 25\n"
