@@ -141,6 +141,27 @@ test "a page that's pasted into the prompt isn't run together into one line" {
   expect editor.app.notebook.text() == "" and screen.contains("Not pasted")
 }
 
+const sample_lines: [Str; 5] = [
+  "trip one", "a b 0 0 1", "b c 0 0 2 # wet", "# muddy", "fix a 1 2 3",
+]
+
+test "whatever is pasted and entered, each line arrives by itself or the caver is told" (
+  first: u8,
+  rest: List<u8>,
+) {
+  (key, line_break, ends_in_break) = (each("a", "i"), each("\n", "\r", "\r\n"), each(false, true))
+  lines = ([first] + rest).map(choice => sample_lines[choice % sample_lines.size])
+  var editor = open("")
+  screen =
+    editor.press(key + pasted(lines.join(line_break) + line_break.repeat(Int(ends_in_break))))
+  editor.press("\r")
+  if screen.contains("Not pasted") {
+    expect lines.size > 1 and editor.app.notebook.text() == ""
+  } else {
+    expect editor.app.notebook.text().lines() == lines
+  }
+}
+
 test "lines can be changed, inserted and removed, and all of it undone and redone" {
   before = "a b 0 0 1\nb c 0 0 2\n"
   after = "# one\n# two\nb c 0 0 25\n"
