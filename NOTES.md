@@ -19,6 +19,7 @@
 ## Other rules
 - Station names are case-sensitive, have no spaces or `#`, and can't be `fix` or `trip`.
 - A number may have up to six decimal places. One with more is refused, and not rounded.
+- A paste of more than one line is refused.
 - A file with a line that can't be read isn't opened, and the message gives the line's number.
 - A file is created or rewritten only once something changes. It then has LF line endings.
 - If something else has changed the file, it isn't overwritten, and the top line says NOT SAVED. Any

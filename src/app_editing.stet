@@ -13,7 +13,7 @@ pub fn App.close_prompt(edit self) {
   @notice.clear()
 }
 
-fn App.notify(edit self, notice: Str) { @notice = notice }
+pub fn App.notify(edit self, notice: Str) { @notice = notice }
 
 pub fn App.clear_notice(edit self) { @notice.clear() }
 

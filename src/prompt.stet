@@ -9,6 +9,8 @@ pub fn show(edit app: App, purpose: Purpose) {
     match event {
       :key(:escape, :plain) => app.close_prompt()
       :key(:tab, :plain) => app.fill_in_names()
+      // The input would join the lines, and a title or a comment would then swallow the rest.
+      :paste(text) if has_several_lines(text) => app.notify("Not pasted: that's more than one line")
       else => return false
     }
 
@@ -29,6 +31,8 @@ pub fn show(edit app: App, purpose: Purpose) {
   names = if app.suggested_names() is some(both) { "Tab types {both} " } else { "" }
   ui.label("{names}Enter accepts  Esc closes")
 }
+
+fn has_several_lines(text: Str) -> Bool { text.trim_end().chars.any(c => c is '\n' | '\r') }
 
 fn title(purpose: Purpose) -> Text {
   match purpose {
