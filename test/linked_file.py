@@ -42,11 +42,22 @@ os.mkdir("club")
 survey = Path("club/pot.cave")
 survey.write_text("a b 0 0 10\n")
 os.symlink("../club/pot.cave", "work/linked.cave")
+os.symlink("../club", "work/shared")
+os.symlink("linked.cave", "work/twice.cave")
+os.symlink("pot.cave", "club/beside.cave")
+os.symlink("work", "detour")
 
-for path in ["linked.cave"]:
+paths = ["linked.cave", "shared/pot.cave", "twice.cave", "shared/beside.cave", "../club/pot.cave"]
+for path in paths + ["../detour/linked.cave", os.path.abspath("work/shared/pot.cave")]:
     before = survey.read_text()
     code, output = add_line(path, f"# by {path}")
     assert code == 0, (path, output[-300:])
     assert survey.read_text() == f"{before}# by {path}\n", path
 
-assert os.path.islink("work/linked.cave")
+assert all(map(os.path.islink, ["work/linked.cave", "work/twice.cave", "club/beside.cave"]))
+
+# A notebook that can't be saved still goes to the working folder.
+for number in [1, 2]:
+    code, output = add_line("shared/missing/pot.cave", f"# try {number}")
+    assert code == 1, output[-300:]
+    assert Path(f"work/unsaved-{number}.cave").read_text() == f"# try {number}\n"
