@@ -4,7 +4,20 @@
 - The spec doesn't say what "tied in" means before any station is fixed. Here the notebook's first
   station then stands in as the entrance. Once there's a fix, only fixes tie a passage in.
 - The spec doesn't say which ways round count as a shot's loops, and a maze has too many to try. Here
-  they're the listed loops and the tightest others, so in a large maze a long way round may be missed.
+  they're the listed loops and the tightest others. So once more than six loops interlock, a suspect's
+  correction may make a looser way round bad, as some did in one in five made-up mazes of 12 loops with
+  two blunders. And a way round that's a little past the limit may not be listed at all.
+- Should a shot that only just misses the rule for blame be named beside those that meet it? Here it
+  isn't. So the real blunder can be left out, and another shot called likely, if correcting it leaves
+  just over half the gap, or widens a loop that has a second blunder. In made-up caves only innocent
+  shots were named for under one lone blunder in 1,000, but for one bad loop in 16 with three blunders.
+- Should a wrong station name be looked for? Here it isn't, and in made-up caves a reading was blamed
+  instead for one in seven.
+- Should `Fix`, `FIX` and `-` be refused as station names? Here they're allowed. So `Fix A0 0 0 350` is
+  a shot of 350 m, and splay shots that are all written to `-` meet at one station and make bad loops.
+- Should a shot that's taken twice, as with a backsight, count once toward the length? Here it's twice.
+- Should the file be checked at exit? Here it's checked only at a save. So if something else replaces
+  it after the last save, the top line still says Saved, and this session's lines aren't rescued.
 - The spec names no units. Here they're metres and degrees, and no magnetic declination is applied.
 
 ## Rules that must always hold
