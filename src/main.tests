@@ -1,8 +1,8 @@
 // These tests run the real main on a simulated machine, with a terminal of 80 by 24.
 import extra/tui
 import server/scenarios {
-  HostProcess, becomes_true, power_loss, read_file, set_disk_fault, run_command, start_command,
-  write_file,
+  HostProcess, becomes_true, power_loss, read_file, remove_file, set_disk_fault, run_command,
+  start_command, write_file,
 }
 
 fn screen(cave: HostProcess) -> Text {
@@ -226,5 +226,49 @@ test "whatever fails during a save, the file has the old notebook or the new" wi
 
     saved = read_file("pot.cave")
     expect saved == "{first_trip}# more\n" or (saved == first_trip and cave.exit_code() != 0)
+  })
+}
+
+const one_shot = "A0 A1 90 0 10\n"
+const two_shots = "A0 A1 90 0 10\nA1 A2 0 0 5\n"
+const friends_copy = "A0 A1 90 0 10\nA1 B1 180 0 7\n"
+
+fn add_second_shot() -> HostProcess {
+  write_file("pot.cave", one_shot)
+  cave = start("pot.cave")
+  press(cave, "aA1 A2 0 0 5\r\r", "Saved  15 m long")
+  cave
+}
+
+test "a saved notebook is rescued at exit if something has replaced its file" with scenarios {
+  scenarios.run(main, autostart: false, () => {
+    cave = add_second_shot()
+    write_file("pot.cave", friends_copy)
+    quit(cave, exit_code: 1)
+    expect read_file("pot.cave") == friends_copy and read_file("unsaved-1.cave") == two_shots
+    expect cave.terminal_output().contains(
+      "can't save: something else has changed the file. Your notebook is in unsaved-1.cave instead."
+    )
+  })
+}
+
+test "a saved notebook is written again at exit if its file is gone" with scenarios {
+  scenarios.run(main, autostart: false, () => {
+    cave = add_second_shot()
+    remove_file("pot.cave")
+    quit(cave)
+    expect read_file("pot.cave") == two_shots and read_file("unsaved-1.cave") is none
+  })
+}
+
+test "if nothing was changed, nothing is written at exit" with scenarios {
+  is_deleted = each(false, true)
+  scenarios.run(main, autostart: false, () => {
+    write_file("pot.cave", one_shot)
+    cave = start("pot.cave")
+    if is_deleted { remove_file("pot.cave") } else { write_file("pot.cave", friends_copy) }
+    quit(cave)
+    expect read_file("pot.cave") == if is_deleted { none } else { friends_copy }
+    expect read_file("unsaved-1.cave") is none
   })
 }
