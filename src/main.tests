@@ -2,7 +2,7 @@
 import extra/tui
 import server/scenarios {
   HostProcess, becomes_true, power_loss, read_file, remove_file, set_disk_fault, run_command,
-  start_command, write_file,
+  start_command, wait, write_file,
 }
 
 fn screen(cave: HostProcess) -> Text {
@@ -271,4 +271,80 @@ test "if nothing was changed, nothing is written at exit" with scenarios {
     expect read_file("pot.cave") == if is_deleted { none } else { friends_copy }
     expect read_file("unsaved-1.cave") is none
   })
+}
+
+table Stop  | usual_exit_code: Int {
+  q         | 0
+  ctrl_c    | 130
+  hang_up   | 129
+  interrupt | 130
+  terminate | 143
+}
+
+fn Stop.send(self, cave: HostProcess) {
+  match self {
+    :q => cave.type_text("q")
+    :ctrl_c => cave.type_text("\x03")
+    :hang_up => cave.signal(:hup)
+    :interrupt => cave.signal(:int)
+    :terminate => cave.signal(:term)
+  }
+}
+
+// The first two are the caver's, and the rest are what something else does to the file.
+type Happening = add | undo | delete | empty | replace | append | restore_first | copy_mine
+type Happenings = List<Happening> where it.size <= 6
+
+// Has these things happen to an open survey, stops the program, and checks where the lines are.
+fn check_exit_after(happenings: [Happening], stop: Stop) {
+  write_file("pot.cave", one_shot)
+  cave = start("pot.cave")
+  var added = List<Text>(), has_changed = false
+  for at, happening in happenings {
+    found = read_file("pot.cave") else ""
+    match happening {
+      :add => {
+        cave.type_text("a# Ann {at}\r\r")
+        added.push("# Ann {at}\n")
+        has_changed = true
+      }
+      :undo => {
+        cave.type_text("u")
+        _ = added.pop()
+      }
+      :delete => if read_file("pot.cave") is not none { remove_file("pot.cave") }
+      :empty => write_file("pot.cave", "")
+      :replace => write_file("pot.cave", "# Bo\n")
+      :append => write_file("pot.cave", "{found}# Bo\n")
+      :restore_first => write_file("pot.cave", one_shot)
+      :copy_mine => write_file("pot.cave", one_shot + added.join(""))
+    }
+
+    wait(retry_interval + 1s)
+    if happening is :add | :undo and found.contains("# Bo") {
+      expect read_file("pot.cave") == found
+    }
+  }
+
+  (mine, last_found) = (one_shot + added.join(""), read_file("pot.cave"))
+  stop.send(cave)
+  exit_code = cave.wait_for_exit(9s)
+  if has_changed and last_found is some(theirs) and theirs != mine {
+    expect read_file("pot.cave") == theirs and read_file("unsaved-1.cave") == mine
+    expect cave.terminal_output().contains("Your notebook is in unsaved-1.cave")
+    expect exit_code == if stop is :q | :ctrl_c { 1 } else { stop.usual_exit_code }
+  } else {
+    expect read_file("pot.cave") == if has_changed { mine } else { last_found }
+    expect read_file("unsaved-1.cave") is none and exit_code == stop.usual_exit_code
+  }
+}
+
+test "whatever last happens to the file, no way of stopping loses anyone's lines" with scenarios {
+  (last, stop) = (each(Happening.all), each(Stop.all))
+  scenarios.run(main, autostart: false, () => check_exit_after([:add, last], stop))
+}
+
+test "nor does any order of edits by the caver and by others" (happenings: Happenings, stop: Stop)
+    with scenarios {
+  scenarios.run(main, autostart: false, () => check_exit_after(happenings, stop))
 }
