@@ -16,8 +16,8 @@
 - Should `Fix`, `FIX` and `-` be refused as station names? Here they're allowed. So `Fix A0 0 0 350` is
   a shot of 350 m, and splay shots that are all written to `-` meet at one station and make bad loops.
 - Should a shot that's taken twice, as with a backsight, count once toward the length? Here it's twice.
-- Should the file be checked at exit? Here it's checked only at a save. So if something else replaces
-  it after the last save, the top line still says Saved, and this session's lines aren't rescued.
+- Should a rescue after a signal exit with 1? Here the program still ends by that signal, as shells
+  expect. If the terminal has been closed, nobody sees the message that names `unsaved-N.cave`.
 - The spec names no units. Here they're metres and degrees, and no magnetic declination is applied.
 
 ## Rules that must always hold
@@ -28,6 +28,8 @@
 5. If several corrections fit equally well, I'm told so, and shown them all.
 6. A passage that isn't tied in is shown as unconnected, and one that is tied in never is.
 7. What I've entered is still there next time, and saving never wipes out someone else's work.
+8. Once I've quit, what I entered is in my file, or I've been told where it is, and nobody else's work
+   is overwritten.
 
 ## Other rules
 - Station names are case-sensitive, have no spaces or `#`, and can't be `fix` or `trip`.
@@ -35,9 +37,14 @@
 - A paste of more than one line is refused.
 - A file with a line that can't be read isn't opened, and the message gives the line's number.
 - A file is created or rewritten only once something changes. It then has LF line endings.
-- If something else has changed the file, it isn't overwritten, and the top line says NOT SAVED. Any
-  save that fails is tried again every three seconds. If it's still failing at exit, the notebook goes
-  to `unsaved-N.cave` in the working folder, or failing that is printed, and the exit code is 1.
+- If a save finds that something else has changed the file, it isn't overwritten, and the top line says
+  NOT SAVED. Any save that fails is tried again every three seconds. The file isn't otherwise watched.
+- If the notebook has been edited, even if that was undone, the file is checked at exit, by `q`, Ctrl-C
+  or a signal. If it holds just the notebook, byte for byte, it's left as it is, though it's synced if a
+  failed save may have touched it. If it's gone, it's written again.
+- If something else has changed the file by then, even just by adding lines, or it can't be saved, the
+  notebook is rescued. It goes to `unsaved-N.cave` in the working folder, or failing that is printed.
+  A message says which, and the exit code is 1, unless a signal ended the program.
 - A file that already holds just what's being saved doesn't count as changed by something else.
 - An accepted correction keeps the old readings in the line's comment.
 - A suspected blunder still takes part in the adjustment until the caver corrects it.

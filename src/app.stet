@@ -14,8 +14,9 @@ import ./walk
 // How far one key turns a section, in degrees.
 const section_turn = 15
 
-// Whether the notebook's file is up to date. It's main that does the saving.
-pub type Saving = no_file | saved | due | failed(Text)
+// Whether the notebook has been written to its file. It's main that does the saving. A notebook is
+// `unchanged` until its first edit, and never again.
+pub type Saving = no_file | unchanged | saved | due | failed(Text)
 
 // The survey and the sheet are worked out from the notebook. They're Frozen because the screen
 // copies this state for every key.

@@ -9,7 +9,7 @@ import terminal
 import extra/term_ui as ui
 import ./app { App }
 import ./demo
-import ./notebook { BadLine }
+import ./notebook { BadLine, Notebook }
 import ./storage { SurveyFile }
 import ./view
 
@@ -45,7 +45,7 @@ fn open(path: Path) -> State {
     }
   }
 
-  State { app: App.new(notebook, :saved), file }
+  State { app: App.new(notebook, :unchanged), file }
 }
 
 fn save(path: Path, edit state: State) {
@@ -65,7 +65,7 @@ fn autosave(path: Path, edit state: State) {
   is_due = match state.app.saving {
     :due => true
     :failed(_) => ui.every("retry", retry_interval)
-    :saved | :no_file => false
+    :unchanged | :saved | :no_file => false
   }
 
   if is_due { save(path, edit state) }
@@ -73,9 +73,18 @@ fn autosave(path: Path, edit state: State) {
 
 // Makes sure that the caver's work is somewhere, however the program ends.
 fn save_at_exit(path: Path, edit state: State) {
-  claim if succeeds { state.app.saving is :saved } else { storage.rescue called }
+  // An earlier save counts for nothing, since something else may have changed the file since.
+  claim if (old state).app.saving is :unchanged {
+    succeeds and SurveyFile.save never called and storage.rescue never called
+  } else if succeeds {
+    is_in_file(path, state.app.notebook)
+  } else {
+    storage.rescue called
+  }
 
-  if state.app.saving is not :saved { save(path, edit state) }
+  if state.app.saving is :unchanged { return }
+  if state.file is some(file) and file.holds(path, state.app.notebook) { return }
+  save(path, edit state)
   :failed(reason) = state.app.saving else return
   why = system.unquoted_line(reason)
   name = storage.rescue(state.app.notebook) catch _ {
@@ -84,6 +93,14 @@ fn save_at_exit(path: Path, edit state: State) {
   }
 
   fail Failure { message: "can't save: {why}. Your notebook is in {name} instead." }
+}
+
+// This very notebook has just been found in the file, or written to it.
+spec fn is_in_file(path: Path, wanted: Notebook) -> Bool {
+  (last SurveyFile.holds(_, at, found) returned true and at == path and identical(found, wanted))
+    or (last SurveyFile.save(_, to, written) returned _
+      and to == path
+      and identical(written, wanted))
 }
 
 // Takes over the terminal, runs the view until it ends, and then puts the terminal back.

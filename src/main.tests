@@ -273,6 +273,40 @@ test "if nothing was changed, nothing is written at exit" with scenarios {
   })
 }
 
+test "a file that holds just the notebook needs no write at exit" with scenarios {
+  scenarios.run(main, autostart: false, () => {
+    cave = add_second_shot()
+    set_disk_fault(each(:full, :error), optional: true)
+    quit(cave)
+    expect read_file("pot.cave") == two_shots and read_file("unsaved-1.cave") is none
+  })
+}
+
+test "nor does it when a line that couldn't be saved has been undone" with scenarios {
+  scenarios.run(main, autostart: false, () => {
+    cave = add_second_shot()
+    set_disk_fault(:full)
+    press(cave, "aA2 A3 0 0 1\r\r", "NOT SAVED")
+    cave.type_text("u")
+    quit(cave)
+    expect read_file("pot.cave") == two_shots and read_file("unsaved-1.cave") is none
+  })
+}
+
+test "a save that was written but not synced is made safe at exit" with scenarios {
+  scenarios.run(main, autostart: false, () => {
+    write_file("pot.cave", one_shot)
+    cave = start("pot.cave")
+    set_disk_fault(:error_after(1))
+    press(cave, "aA1 A2 0 0 5\r\r", "NOT SAVED")
+    expect read_file("pot.cave") == two_shots
+    set_disk_fault(:ok)
+    quit(cave)
+    power_loss()
+    expect read_file("pot.cave") == two_shots
+  })
+}
+
 table Stop  | usual_exit_code: Int {
   q         | 0
   ctrl_c    | 130

@@ -31,7 +31,7 @@ pub fn show_totals(app: App) {
 fn saving(state: Saving) -> Run {
   match state {
     :no_file => Run { text: "Demo, not saved  ", style: dim }
-    :saved => Run { text: "Saved  ", style: dim }
+    :unchanged | :saved => Run { text: "Saved  ", style: dim }
     :due => Run { text: "Saving  ", style: dim }
     :failed(reason) => Run {
       text: "NOT SAVED: {reason}  ",

@@ -44,6 +44,19 @@ pub fn SurveyFile.save(edit self, path: Path, notebook: Notebook) {
   @own_versions = [digest]
 }
 
+// Whether the file is known to hold just this notebook. It isn't if the file can't be read, or if a
+// failed save may have left something there that a power cut would lose.
+pub fn SurveyFile.holds(self, path: Path, notebook: Notebook) -> Bool {
+  claim never uses files except [files.read]
+  claim if result {
+    any io.read(from, _) returned found { from == path and found == notebook.text().bytes }
+  }
+
+  text = notebook.text()
+  found = io.read(path) catch _ { return false }
+  found == text.bytes and @own_versions == [sha256.sha256(text)]
+}
+
 // Saves the notebook under a new name in the working folder, and returns the name.
 pub fn rescue(notebook: Notebook) -> Text {
   claim never uses files except [io.save_new]
