@@ -432,3 +432,42 @@ test "the largest and smallest readings can be drawn at any zoom" {
   editor.press("\t{each("+", "-").repeat(50)}{each("", "v")}c\r{down}")
   expect not editor.press("").contains(each("NaN", "inf"))
 }
+
+const splayed = "A0 A1 90 0 10\nA0 - 0 0 2\nA0 - 180 0 3\n- A1 - -90 4\n"
+
+test "splays are among the readings, and make no loop, length, depth or way on" {
+  var editor = open(splayed)
+  screen = editor.press("/A1\r")
+  expect screen.contains("not saved 10 m long, 0 m deep")
+  expect screen.contains("At A1 east 10.00 north 0.00 altitude 0.00 Ways on: [A0] ? help")
+  expect splayed.lines().all(typed => screen.contains(typed))
+  expect editor.press("\t").contains("No passages join into a loop yet.")
+}
+
+test "a splay doesn't anchor the cave, or tie a passage in" {
+  var editor = open("B0 - 180 0 2\nA0 A1 90 0 10\nA1 - 0 0 2\nB0 B1 90 0 6")
+  expect editor.press("").contains("2 stations unconnected 16 m long")
+  expect editor.press("/A0\r").contains("At A0 east 0.00 north 0.00 altitude 0.00")
+  name = each("B0", "B1")
+  expect editor.press("/{name}\r").contains("At {name} unconnected")
+}
+
+test "a splay can be added, changed and removed, and all of it undone" {
+  shot = "A0 A1 90 0 10\n"
+  var editor = open(shot)
+  expect editor.press("aA1  - 045 +5 2 # wall\r").contains("Tab types A1 A2")
+  editor.press("\res\r")
+  expect editor.app.notebook.text() == "{shot}A1  - 045 +5 2 # walls\n"
+  editor.press("x")
+  expect editor.app.notebook.text() == shot
+  editor.press("uu")
+  expect editor.app.notebook.text() == "{shot}A1  - 045 +5 2 # wall\n"
+}
+
+test "a line that misuses a name or a reading is refused, and leaves the notebook as it was" {
+  before = "fix A0 0 0 0\n"
+  var editor = open(before)
+  typed = each("fix - 0 0 0", "- - 90 0 5", "A0 - 400 0 2")
+  expect editor.press("a{typed}\r").contains("Not accepted")
+  expect editor.app.notebook.text() == before
+}
