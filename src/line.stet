@@ -44,6 +44,12 @@ pub type Line { pub readonly text: Text, pub readonly entry: Entry }
   // The readings in use are the ones that the text gives.
   claim spells(words_of(@text), @entry)
 
+  // Only a shot or a fix makes a station, and never out of a word that means something else.
+  claim if @entry is :shot(shot) { can_name_station(shot.from) and can_name_station(shot.to) }
+  claim if @entry is :fix(fix) { can_name_station(fix.station) }
+
+spec fn can_name_station(word: Str) -> Bool { word != "-" and word != "fix" and word != "trip" }
+
 // What the words before any comment mean. This is the syntax above, apart from a trip's title.
 spec fn spells(words: [Str], entry: Entry) -> Bool {
   match entry {
