@@ -13,8 +13,8 @@
   shots were named for under one lone blunder in 1,000, but for one bad loop in 16 with three blunders.
 - Should a wrong station name be looked for? Here it isn't, and in made-up caves a reading was blamed
   instead for one in seven.
-- Should `Fix`, `FIX` and `-` be refused as station names? Here they're allowed. So `Fix A0 0 0 350` is
-  a shot of 350 m, and splay shots that are all written to `-` meet at one station and make bad loops.
+- Should `Fix` and `FIX` be refused as station names? Here they're allowed. So `Fix A0 0 0 350` is
+  a shot of 350 m.
 - Should a shot that's taken twice, as with a backsight, count once toward the length? Here it's twice.
 - Should a rescue after a signal exit with 1? Here the program still ends by that signal, as shells
   expect. If the terminal has been closed, nobody sees the message that names `unsaved-N.cave`.
@@ -30,9 +30,12 @@
 7. What I've entered is still there next time, and saving never wipes out someone else's work.
 8. Once I've quit, what I entered is in my file, or I've been told where it is, and nobody else's work
    is overwritten.
+9. Adding or removing a splay changes nothing in the survey.
 
 ## Other rules
 - Station names are case-sensitive, have no spaces or `#`, and can't be `fix` or `trip`.
+- A splay's readings are checked as any shot's are. A shot from `-` to `-` is refused, as is a fix of `-`.
+- On a splay's line, as on a comment's, the caver is at no station. Tab then goes on from the last shot.
 - A number may have up to six decimal places. One with more is refused, and not rounded.
 - A paste of more than one line is refused.
 - A file with a line that can't be read isn't opened, and the message gives the line's number.

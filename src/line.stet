@@ -4,6 +4,7 @@
 //     fix A0 1000 2000 350           # station, east, north, altitude
 //     A0 A1 123.5 -5 12.34           # from, to, compass, slope, tape
 //     A1 A2 98 -12 7.10 1 2 0.5 1.5  # and the walls at A2: left, right, up, down
+//     A2 - 180 0 2.4                 # a splay, which is a shot to the wall
 
 // Readings are exact, so that none is ever rounded.
 pub type Number = Decimal(6)
@@ -34,10 +35,13 @@ pub fn is_vertical(slope: Slope) -> Bool { slope == 90 or slope == -90 }
 // The way that a shot faces. One with no compass faces north, which only places its walls.
 pub fn Shot.bearing(self) -> Compass { @compass else 0 }
 
+const wall = "-"
+
 pub data Fix { station: Text, east: Number, north: Number, altitude: Number }
 
-// A remark is a line that's blank or has only a comment.
-pub type Entry = shot(Shot) | fix(Fix) | trip(Text) | remark
+// A splay has `wall` for one of its stations, and is no part of the survey. A remark is a line
+// that's blank or has only a comment.
+pub type Entry = shot(Shot) | splay(Shot) | fix(Fix) | trip(Text) | remark
 
 // `text` is what the caver typed, and is what gets saved.
 pub type Line { pub readonly text: Text, pub readonly entry: Entry }
@@ -45,8 +49,15 @@ pub type Line { pub readonly text: Text, pub readonly entry: Entry }
   claim spells(words_of(@text), @entry)
 
   // Only a shot or a fix makes a station, and never out of a word that means something else.
-  claim if @entry is :shot(shot) { can_name_station(shot.from) and can_name_station(shot.to) }
-  claim if @entry is :fix(fix) { can_name_station(fix.station) }
+  claim has_proper_names(@entry)
+
+spec fn has_proper_names(entry: Entry) -> Bool {
+  match entry {
+    :shot(shot) => can_name_station(shot.from) and can_name_station(shot.to)
+    :fix(fix) => can_name_station(fix.station)
+    :splay(_) | :trip(_) | :remark => true
+  }
+}
 
 spec fn can_name_station(word: Str) -> Bool { word != "-" and word != "fix" and word != "trip" }
 
@@ -57,6 +68,7 @@ spec fn spells(words: [Str], entry: Entry) -> Bool {
     :trip(_) => words.size > 0 and words[0] == "trip"
     :fix(fix) => words.size > 0 and words[0] == "fix" and spells_fix(words[1..], fix)
     :shot(shot) => spells_shot(words, shot)
+    :splay(shot) => spells_shot(words, shot) and (shot.from == "-") != (shot.to == "-")
   }
 }
 
@@ -99,6 +111,7 @@ pub table Problem | message: LogLine {
   shot_shape      | "a shot is: from to compass slope tape, and maybe left right up down"
   fix_shape       | "a fix is: fix station east north altitude"
   reserved_name   | "a station can't be called fix or trip"
+  fixed_wall      | "- is the far end of a splay, and can't be fixed"
   same_station    | "a shot needs two different stations"
   bad_compass     | "the compass is 0 to 360 degrees, or - for a vertical shot"
   bad_slope       | "the slope is -90 to 90 degrees"
@@ -122,18 +135,22 @@ pub fn Line.parse(text: Str) -> Line {
 }
 
 fn parse_entry(words: [Str]) -> Entry {
-  claim if succeeds { spells(words, result) }
+  claim if succeeds { spells(words, result) and has_proper_names(result) }
 
   match words {
     [] => :remark
     ["trip", ..] => :trip(words[1..].join(" "))
     ["fix", ..] => :fix(parse_fix(words[1..]))
-    else => :shot(parse_shot(words))
+    else => {
+      shot = parse_shot(words)
+      if shot.from == wall or shot.to == wall { :splay(shot) } else { :shot(shot) }
+    }
   }
 }
 
 fn parse_fix(words: [Str]) -> Fix {
   [station, east, north, altitude] = words else fail Problem.fix_shape
+  if station == wall { fail Problem.fixed_wall }
   Fix {
     station: parse_name(station),
     east: parse_coordinate(east),

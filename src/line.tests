@@ -18,6 +18,23 @@ test "only a vertical shot can do without a compass" {
   expect entry("a b - -89 20") fails Problem.bad_compass
 }
 
+test "a shot with - for either station is a splay, and is checked like any other" {
+  (from, to) = each(("a", "-"), ("-", "a"))
+  expect entry("{from} {to} - -90 2")
+    == :splay(Shot { from, to, compass: none, slope: -90, tape: 2 })
+  expect entry("{from} {to} 400 0 2") fails Problem.bad_compass
+  expect entry("{from} {to} 0 91 2") fails Problem.bad_slope
+  expect entry("{from} {to} 0 0 -2") fails Problem.bad_tape
+  expect entry("{from} {to} 0 0 2 1 1 -1 1") fails Problem.bad_walls
+  expect entry("{from} {to} 0 0") fails Problem.shot_shape
+}
+
+test "- alone is no station, though a name may have one in it" {
+  expect entry("- - 90 0 5") fails Problem.same_station
+  expect entry("fix - 0 0 0") fails Problem.fixed_wall
+  expect entry("-- a-1 90 0 5") is :shot(_)
+}
+
 test "fixes, trips and remarks" {
   expect entry("fix A0 412345.678 -20 350")
     == :fix(Fix { station: "A0", east: 412345.678, north: -20, altitude: 350 })

@@ -34,7 +34,7 @@ fn style_of(app: App, line: Size) -> Style {
 
 fn line_row(line: Line, style: Style) {
   match line.entry {
-    :shot(_) => shot_row(line.words(), style)
+    :shot(_) | :splay(_) => shot_row(line.words(), style)
     :fix(_) => ui.label(line.text, style: Style { color: :green })
     :trip(title) => ui.label("Trip {title}", style: Style { bold: true })
     :remark => ui.label(line.text, style: Style { dim: true })

@@ -214,12 +214,12 @@ test "an unconnected shot is dashed even when it's chosen, in a bad loop or a su
 
 // With so few names, passages often join up.
 type Name = Int where 0 <= it < 7
-type Typing = shot(Name, Name) | fix(Name) | remove(u8) | undo
+type Typing = shot(Name, Name) | splay(Name) | fix(Name) | remove(u8) | undo
 type Typings = List<Typing> where it.size <= 12
 
 // Works from the saved text alone. It returns each station's name, and whether it's tied in.
 fn flood(text: Str) -> Map<Text, Bool> {
-  rows = text.lines().map(row => row.words().list())
+  rows = text.lines().map(row => row.words().list()).filter(row => row[0] != "-" and row[1] != "-")
   (fixes, shots) = (rows.filter(row => row[0] == "fix"), rows.filter(row => row[0] != "fix"))
   var is_tied = Map<Text, Bool>()
   for shot in shots {
@@ -243,6 +243,7 @@ test "after any edits, the screen calls just the right stations unconnected" (ty
   for typing in typings {
     screen = editor.press(match typing {
       :shot(from, to) => "as{from} s{to} {from * 50} 0 {to + 1}\r{escape}"
+      :splay(name) => "as{name} - 0 0 2\r{escape}"
       :fix(name) => "afix s{name} {name} 0 0\r{escape}"
       :remove(above) => "{up.repeat(above % 4)}x"
       :undo => "u"
@@ -389,7 +390,7 @@ const looking_keys: [Str; 22] = [
   "?\x1b",
 ]
 
-const editing_keys: [Str; 12] = [
+const editing_keys: [Str; 13] = [
   "x",
   "u",
   "r",
@@ -398,6 +399,7 @@ const editing_keys: [Str; 12] = [
   "a\t10 5 7\r",
   "i\t0 0 0 1 1 1 1\r",
   "aB3 G1 0 0 9\r",
+  "iB3 - 0 0 2 1 1 1 1\r",
   "f1 2 3\r",
   "n\r",
   "a",
