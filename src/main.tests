@@ -52,6 +52,15 @@ test "it says which line of a file it can't read" with scenarios {
   })
 }
 
+test "a file that uses a reserved word as a station isn't opened" with scenarios {
+  scenarios.run(main, autostart: false, () => {
+    write_file("pot.cave", "A0 A1 90 0 10\nA1 Fix 0 0 5\n")
+    outcome = run_command("pot.cave")
+    expect outcome.exit_code == 1
+    expect outcome.stderr == "cave: line 2: a station can't be called fix or trip\n"
+  })
+}
+
 test "it says so if there's no terminal" with scenarios {
   scenarios.run(main, autostart: false, () => {
     write_file("pot.cave", "")

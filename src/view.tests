@@ -469,7 +469,24 @@ test "a splay can be added, changed and removed, and all of it undone" {
 test "a line that misuses a name or a reading is refused, and leaves the notebook as it was" {
   before = "fix A0 0 0 0\n"
   var editor = open(before)
-  typed = each("fix - 0 0 0", "- - 90 0 5", "A0 - 400 0 2")
+  typed = each(
+    "fix - 0 0 0",
+    "- - 90 0 5",
+    "A0 - 400 0 2",
+    "A0 Fix 90 0 5",
+    "fix Trip 0 0 0",
+    "FIX A0 1 1 1",
+  )
   expect editor.press("a{typed}\r").contains("Not accepted")
   expect editor.app.notebook.text() == before
+}
+
+test "fix and trip are read in capitals too, and kept as they were typed" {
+  before = "TRIP 2026-03-14 Ann\nFix A0 0 0 350\nA0 A1 90 0 10\n"
+  var editor = open(before)
+  screen = editor.press("/A1\r")
+  expect screen.contains("not saved 10 m long")
+  expect screen.contains("At A1 east 10.00 north 0.00 altitude 350.00")
+  editor.press("aA1 A2 0 0 5\r")
+  expect editor.app.notebook.text() == "{before}A1 A2 0 0 5\n"
 }
