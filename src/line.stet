@@ -59,14 +59,18 @@ spec fn has_proper_names(entry: Entry) -> Bool {
   }
 }
 
-spec fn can_name_station(word: Str) -> Bool { word != "-" and word != "fix" and word != "trip" }
+spec fn can_name_station(word: Str) -> Bool {
+  word != "-" and not spells_word(word, "fix") and not spells_word(word, "trip")
+}
+
+spec fn spells_word(word: Str, wanted: Str) -> Bool { word.equals_no_case_ascii(wanted) }
 
 // What the words before any comment mean. This is the syntax above, apart from a trip's title.
 spec fn spells(words: [Str], entry: Entry) -> Bool {
   match entry {
     :remark => words.size == 0
-    :trip(_) => words.size > 0 and words[0] == "trip"
-    :fix(fix) => words.size > 0 and words[0] == "fix" and spells_fix(words[1..], fix)
+    :trip(_) => words.size > 0 and spells_word(words[0], "trip")
+    :fix(fix) => words.size > 0 and spells_word(words[0], "fix") and spells_fix(words[1..], fix)
     :shot(shot) => spells_shot(words, shot)
     :splay(shot) => spells_shot(words, shot) and (shot.from == "-") != (shot.to == "-")
   }
@@ -82,8 +86,8 @@ spec fn spells_fix(words: [Str], fix: Fix) -> Bool {
 
 spec fn spells_shot(words: [Str], shot: Shot) -> Bool {
   words.size >= 5
-    and words[0] != "fix"
-    and words[0] != "trip"
+    and not spells_word(words[0], "fix")
+    and not spells_word(words[0], "trip")
     and words[0] == shot.from
     and words[1] == shot.to
     and (if shot.compass is some(compass) {

@@ -76,3 +76,30 @@ test "a corrected line reads back as the correction" (
   expect entry(Line.parse(each("a b - -90 3", "a b 0 0 0 # x")).with_readings_of(shot))
     == :shot(shot)
 }
+
+// Each bit of `capitals` stands for one letter.
+fn in_capitals(word: Str, capitals: Int) -> Text {
+  var text = ""
+  for at in 0..word.size {
+    letter = word[at..at + 1]
+    text.add(if ((capitals >> at) & 1) == 1 { letter.upper_ascii() } else { "{letter}" })
+  }
+
+  text
+}
+
+test "fix and trip mean the same in any mix of capitals, and never name a station" {
+  capitals = each(0..16)
+  (fix, trip) = (in_capitals("fix", capitals), in_capitals("trip", capitals))
+  expect entry("{fix} Ab 0 0 350") == :fix(Fix { station: "Ab", east: 0, north: 0, altitude: 350 })
+  expect entry("{trip} Ab 0 0 350") == :trip("Ab 0 0 350")
+  word = each(fix, trip)
+  expect entry(
+    each("a {word} 0 0 1", "- {word} 0 0 1", "{fix} {word} 0 0 1")
+  ) fails Problem.reserved_name
+}
+
+test "other names keep their capitals, and may begin with those words" {
+  (from, to) = each(("a", "A"), ("Fix1", "fix1"), ("Trips", "TRIPS"))
+  expect entry("{from} {to} 0 0 1") == :shot(Shot { from, to, compass: 0, slope: 0, tape: 1 })
+}

@@ -490,3 +490,11 @@ test "fix and trip are read in capitals too, and kept as they were typed" {
   editor.press("aA1 A2 0 0 5\r")
   expect editor.app.notebook.text() == "{before}A1 A2 0 0 5\n"
 }
+
+test "the prompt's hint is for the kind of line that's being typed, in any capitals" {
+  (word, hint) = each(("fix", "station east north"), ("trip", "date, place and team"))
+  typed = each("{word}", word.upper_ascii(), word[..1].upper_ascii() + word[1..])
+  var editor = open("")
+  expect editor.press("a{typed} ").contains(hint)
+  expect editor.press("\x7f1 ").contains("from to compass")
+}
