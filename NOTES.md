@@ -13,8 +13,6 @@
   shots were named for under one lone blunder in 1,000, but for one bad loop in 16 with three blunders.
 - Should a wrong station name be looked for? Here it isn't, and in made-up caves a reading was blamed
   instead for one in seven.
-- Should `Fix` and `FIX` be refused as station names? Here they're allowed. So `Fix A0 0 0 350` is
-  a shot of 350 m.
 - Should a shot that's taken twice, as with a backsight, count once toward the length? Here it's twice.
 - Should a rescue after a signal exit with 1? Here the program still ends by that signal, as shells
   expect. If the terminal has been closed, nobody sees the message that names `unsaved-N.cave`.
@@ -33,7 +31,8 @@
 9. Adding or removing a splay changes nothing in the survey.
 
 ## Other rules
-- Station names are case-sensitive, have no spaces or `#`, and can't be `fix` or `trip`.
+- `fix` and `trip` are read in any mix of capitals, and a line that begins with one is never a shot.
+- Station names are case-sensitive, have no spaces or `#`, and can't be `fix` or `trip` in any capitals.
 - A splay's readings are checked as any shot's are. A shot from `-` to `-` is refused, as is a fix of `-`.
 - On a splay's line, as on a comment's, the caver is at no station. Tab then goes on from the last shot.
 - A number may have up to six decimal places. One with more is refused, and not rounded.

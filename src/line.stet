@@ -138,14 +138,23 @@ pub fn Line.parse(text: Str) -> Line {
   Line { text, entry: parse_entry(words_of(text)) }
 }
 
+// The words that begin a line that isn't a shot.
+pub type Keyword = fix | trip
+
+// They may be in any mix of capitals.
+pub fn Keyword.read(word: Str) -> Keyword? {
+  if word.equals_no_case_ascii("fix") { return :fix }
+  if word.equals_no_case_ascii("trip") { :trip } else { none }
+}
+
 fn parse_entry(words: [Str]) -> Entry {
   claim if succeeds { spells(words, result) and has_proper_names(result) }
 
-  match words {
-    [] => :remark
-    ["trip", ..] => :trip(words[1..].join(" "))
-    ["fix", ..] => :fix(parse_fix(words[1..]))
-    else => {
+  first = words.first() else return :remark
+  match Keyword.read(first) {
+    some(:trip) => :trip(words[1..].join(" "))
+    some(:fix) => :fix(parse_fix(words[1..]))
+    none => {
       shot = parse_shot(words)
       if shot.from == wall or shot.to == wall { :splay(shot) } else { :shot(shot) }
     }
@@ -189,7 +198,7 @@ fn parse_walls(words: [Str]) -> Walls {
 }
 
 fn parse_name(word: Str) -> Text {
-  if word == "fix" or word == "trip" { fail Problem.reserved_name }
+  if Keyword.read(word) is not none { fail Problem.reserved_name }
   word
 }
 

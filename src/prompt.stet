@@ -2,6 +2,7 @@
 import extra/term_ui as ui
 import extra/tui { Style }
 import ./app { App, Purpose }
+import ./line { Keyword }
 
 // Takes three rows.
 pub fn show(edit app: App, purpose: Purpose) {
@@ -45,7 +46,10 @@ fn title(purpose: Purpose) -> Text {
 
 fn hint(purpose: Purpose, typed: Str) -> Str {
   if purpose is :find { return "" }
-  if typed.starts_with("fix ") { return "fix  station  east  north  altitude" }
-  if typed.starts_with("trip ") { return "trip  date, place and team" }
-  "from  to  compass  slope  tape  [left right up down]  [# comment]"
+  keyword = if typed.cut(' ') is (first, some(_)) { Keyword.read(first) } else { none }
+  match keyword {
+    some(:fix) => "fix  station  east  north  altitude"
+    some(:trip) => "trip  date, place and team"
+    none => "from  to  compass  slope  tape  [left right up down]  [# comment]"
+  }
 }

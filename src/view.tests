@@ -220,7 +220,8 @@ type Typings = List<Typing> where it.size <= 12
 // Works from the saved text alone. It returns each station's name, and whether it's tied in.
 fn flood(text: Str) -> Map<Text, Bool> {
   rows = text.lines().map(row => row.words().list()).filter(row => row[0] != "-" and row[1] != "-")
-  (fixes, shots) = (rows.filter(row => row[0] == "fix"), rows.filter(row => row[0] != "fix"))
+  fixes = rows.filter(row => row[0].lower_ascii() == "fix")
+  shots = rows.filter(row => row[0].lower_ascii() != "fix")
   var is_tied = Map<Text, Bool>()
   for shot in shots {
     for name in shot[..2] { is_tied[name] = fixes.is_empty() and name == shots[0][0] }
@@ -244,7 +245,7 @@ test "after any edits, the screen calls just the right stations unconnected" (ty
     screen = editor.press(match typing {
       :shot(from, to) => "as{from} s{to} {from * 50} 0 {to + 1}\r{escape}"
       :splay(name) => "as{name} - 0 0 2\r{escape}"
-      :fix(name) => "afix s{name} {name} 0 0\r{escape}"
+      :fix(name) => "a{["fix", "Fix", "FIX"][name % 3]} s{name} {name} 0 0\r{escape}"
       :remove(above) => "{up.repeat(above % 4)}x"
       :undo => "u"
     })
