@@ -499,3 +499,12 @@ test "the prompt's hint is for the kind of line that's being typed, in any capit
   expect editor.press("a{typed} ").contains(hint)
   expect editor.press("\x7f1 ").contains("from to compass")
 }
+
+test "a backsight counts once in the cave's length, and twice in its loop's" {
+  var editor = open("A0 A1 90 0 10\nA1 A0 270 0 14\nA1 A2 0 0 5")
+  screen = editor.press("\t")
+  expect screen.contains("1 bad loop 17 m long")
+  expect screen.contains("1 A1-A0 4.00 m") and screen.contains("2 shots, 24 m.")
+  mended = editor.press("\t/A0\r{down}e\x7f0\r\t")
+  expect mended.contains("not saved 15 m long") and mended.contains("1 A1-A0 0.00 m 0.0× good")
+}
