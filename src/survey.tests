@@ -91,3 +91,45 @@ test "the same holds in a large maze, with README.md's weights and coordinates o
 
   expect gradient[1..899].all(pull => pull.length() < 1e-4)
 }
+
+// With so few stations, most ways are shot several times and in both directions.
+type Few = Int where 0 <= it < 4
+
+test "the way between two stations counts once, at the mean of its tapes" (
+  shots: List<(Few, Few, u16)>,
+  fixes: Set<Few>,
+) {
+  var text = ""
+  for (from, to, tape) in shots {
+    if from != to { text.add("{from} {to} 0 0 {tape}\n") }
+  }
+
+  for name in fixes { text.add("fix {name} 0 0 0\n") }
+  var expected = 0.0
+  for a in 0..4 {
+    for b in 0..a {
+      between = shots.filter(((from, to, _)) => (from == a and to == b) or (from == b and to == a))
+      if between.size > 0 {
+        expected += between.sum(shot => F64(shot.2)) / F64(between.size)
+      }
+    }
+  }
+
+  expect (survey(text).length() - expected).abs() < 1e-6
+}
+
+test "shooting a way again, however often and from either end, makes the cave no longer" (
+  repeats: List<(Name, Bool)>,
+) {
+  // This is a ring of nine shots, from 1 to 9 m long.
+  var text = ""
+  for (from, is_backward) in List.filled_by(9, n => (Name(n), false)) + repeats {
+    to = (from + 1) % 9
+    text.add(
+      if is_backward { "{to} {from} 180 0 {from + 1}\n" } else { "{from} {to} 0 0 {from + 1}\n" }
+    )
+  }
+
+  cave = survey(text)
+  expect cave.length() == 45.0 and cave.loops.size == 1 + repeats.size
+}
