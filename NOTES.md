@@ -13,7 +13,6 @@
   shots were named for under one lone blunder in 1,000, but for one bad loop in 16 with three blunders.
 - Should a wrong station name be looked for? Here it isn't, and in made-up caves a reading was blamed
   instead for one in seven.
-- Should a shot that's taken twice, as with a backsight, count once toward the length? Here it's twice.
 - Should a rescue after a signal exit with 1? Here the program still ends by that signal, as shells
   expect. If the terminal has been closed, nobody sees the message that names `unsaved-N.cave`.
 - The spec names no units. Here they're metres and degrees, and no magnetic declination is applied.
@@ -29,6 +28,7 @@
 8. Once I've quit, what I entered is in my file, or I've been told where it is, and nobody else's work
    is overwritten.
 9. Adding or removing a splay changes nothing in the survey.
+10. The way between two stations counts once in the length, however often it's shot.
 
 ## Other rules
 - `fix` and `trip` are read in any mix of capitals, and a line that begins with one is never a shot.

@@ -42,7 +42,7 @@ test "the survey and the map are just as if the splays weren't there" (rows: Row
   expect cave.network.legs_at == expected.network.legs_at
   expect cave.positions == expected.positions and cave.is_tied_in == expected.is_tied_in
   expect cave.loops == expected.loops and cave.suspects == expected.suspects
-  expect cave.length() == expected.length() and cave.depth() == expected.depth()
+  expect cave.length == expected.length and cave.depth() == expected.depth()
 
   // The lines have other numbers, and each leg still leads back to its own.
   expect cave.network.legs.map(leg => splayed.lines[leg.line].text)

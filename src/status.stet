@@ -24,7 +24,7 @@ pub fn show_totals(app: App) {
     runs.push(Run { text: "{bad.with_noun("bad loop", "bad loops")}  ", style: Ink.bad_loop.style })
   }
 
-  runs.push(Run { text: "{cave.length().to_fixed(0)} m long, {cave.depth().to_fixed(0)} m deep" })
+  runs.push(Run { text: "{cave.length.to_fixed(0)} m long, {cave.depth().to_fixed(0)} m deep" })
   ui.styled_text(runs, wraps: false, width: :fill)
 }
 

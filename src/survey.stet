@@ -2,7 +2,7 @@
 import vectors { vec3 }
 import ./adjust
 import ./blame { Suspect, closes_loop }
-import ./leg { Point, origin }
+import ./leg { Leg, Point, origin }
 import ./line { Line }
 import ./loops { Loop }
 import ./network {
@@ -22,6 +22,8 @@ pub type Survey {
   pub readonly loops: List<Loop>,
   // For each loop, the corrections that would explain it equally well.
   pub readonly suspects: List<List<Suspect>>,
+  // Of all the passages, whether or not they're tied in.
+  pub readonly length: F64,
 }
 
 pub fn Survey.of(lines: [Line]) -> Survey {
@@ -88,6 +90,7 @@ pub fn Survey.of(lines: [Line]) -> Survey {
     positions: adjust.positions(held_stations(cave.fixes, piece_of), cave.legs),
     suspects: blame.suspects_of(lines, cave, ranked),
     loops: ranked,
+    length: length_of(cave.legs),
     network: cave,
   }
 }
@@ -117,8 +120,20 @@ fn held_stations(fixes: [Point?], piece_of: [Size]) -> List<Point?> {
   })
 }
 
-// The length of all the shots, whether or not they're tied in.
-pub fn Survey.length(self) -> F64 { @network.legs.sum(leg => leg.length) }
+// The tapes of all the shots between two stations.
+data Tapes { total: F64 = 0.0, count: Int = 0 }
+
+// The way between two stations counts once, at the mean of its tapes.
+fn length_of(legs: [Leg]) -> F64 {
+  var ways = Map<(Size, Size), Tapes>()
+  for leg in legs {
+    edit tapes = ways.get_or_insert((min(leg.from, leg.to), max(leg.from, leg.to)), Tapes {})
+    tapes.total += leg.length
+    tapes.count += 1
+  }
+
+  ways.values().sum(tapes => tapes.total / F64(tapes.count))
+}
 
 // From the highest station that's tied in to the lowest.
 pub fn Survey.depth(self) -> F64 {

@@ -115,7 +115,7 @@ test "the way between two stations counts once, at the mean of its tapes" (
     }
   }
 
-  expect (survey(text).length() - expected).abs() < 1e-6
+  expect (survey(text).length - expected).abs() < 1e-6
 }
 
 test "shooting a way again, however often and from either end, makes the cave no longer" (
@@ -131,5 +131,5 @@ test "shooting a way again, however often and from either end, makes the cave no
   }
 
   cave = survey(text)
-  expect cave.length() == 45.0 and cave.loops.size == 1 + repeats.size
+  expect cave.length == 45.0 and cave.loops.size == 1 + repeats.size
 }

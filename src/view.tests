@@ -72,7 +72,7 @@ const fork = "fix a 100 200 50\na b 0 0 10\nb c 80 0 5\nd b 190 0 5 # boulders\n
 
 test "the top line sums up the cave" {
   var editor = open("{fork}\nc e - -90 7\ne c - 90 9")
-  expect editor.press("").contains("2 stations unconnected 1 bad loop 66 m long, 8 m deep")
+  expect editor.press("").contains("2 stations unconnected 1 bad loop 58 m long, 8 m deep")
 }
 
 test "walking takes the straightest way on, and can be retraced" {
