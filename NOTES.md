@@ -1,21 +1,8 @@
 # Notes
 
 ## Open questions
-- The spec doesn't say what "tied in" means before any station is fixed. Here the notebook's first
-  station then stands in as the entrance. Once there's a fix, only fixes tie a passage in.
-- The spec doesn't say which ways round count as a shot's loops, and a maze has too many to try. Here
-  they're the listed loops and the tightest others. So once more than six loops interlock, a suspect's
-  correction may make a looser way round bad, as some did in one in five made-up mazes of 12 loops with
-  two blunders. And a way round that's a little past the limit may not be listed at all.
-- Should a shot that only just misses the rule for blame be named beside those that meet it? Here it
-  isn't. So the real blunder can be left out, and another shot called likely, if correcting it leaves
-  just over half the gap, or widens a loop that has a second blunder. In made-up caves only innocent
-  shots were named for under one lone blunder in 1,000, but for one bad loop in 16 with three blunders.
-- Should a wrong station name be looked for? Here it isn't, and in made-up caves a reading was blamed
-  instead for one in seven.
 - Should a rescue after a signal exit with 1? Here the program still ends by that signal, as shells
   expect. If the terminal has been closed, nobody sees the message that names `unsaved-N.cave`.
-- The spec names no units. Here they're metres and degrees, and no magnetic declination is applied.
 
 ## Rules that must always hold
 1. My readings stay exactly as I typed them, until I change them myself.
@@ -31,6 +18,9 @@
 10. The way between two stations counts once in the length, however often it's shot.
 
 ## Other rules
+- Readings are metres and degrees, and no magnetic declination is applied.
+- With no fix, the first station of the first shot that isn't a splay anchors the cave. Once there's a
+  fix, only fixes tie a passage in.
 - `fix` and `trip` are read in any mix of capitals, and a line that begins with one is never a shot.
 - Station names are case-sensitive, have no spaces or `#`, and can't be `fix` or `trip` in any capitals.
 - A splay's readings are checked as any shot's are. A shot from `-` to `-` is refused, as is a fix of `-`.
@@ -51,19 +41,22 @@
 - An accepted correction keeps the old readings in the line's comment.
 - A suspected blunder still takes part in the adjustment until the caver corrects it.
 - Each shot that closes a loop lists one loop: the way round with the fewest shots among those above it.
-  If that isn't bad and the tightest way is, the tightest is listed instead.
+  If that isn't bad and the tightest way is, the tightest is listed instead. A way round that's just
+  past the limit may go unlisted.
+- A shot that just misses the rule for blame isn't named, even beside others that meet it.
 - Corrections fit equally well if they take as many loops from bad to fair or good, and their
   chi-squares on the loop are within 8 of the best. Definite slips, such as a backward compass, are
   listed before misreadings.
-- Where more than six loops interlock, a suspect is tried on up to 32 of its ways round, in a search
-  that gives up after 2,000 steps. An unlisted way round that's bad already may get worse.
+- Where more than six loops interlock, a suspect is tried on only the tightest of its ways round, up to
+  32 of them, in a search that gives up after 2,000 steps. So its correction may make a looser one bad.
+  An unlisted way round that's bad already may get worse.
 - If a bad loop and another close well when what they share is left out, no shot is blamed for the
   bad one whose correction would spoil that way round, however large the cave is.
 - A shot with `-` for its compass is taken to be plumb, so only its tape or its sign can be blamed.
 - A misread tape may be corrected to 0.00, if the one that fits best would be shorter still.
 - Suspects that don't all fit on the screen are shown a page at a time, with the page's place below.
-- Only readings are blamed. A wrong station name or fix shows as a bad loop that nothing explains,
-  unless a reading happens to fit.
+- Only readings are blamed. A wrong station name or fix isn't looked for, and shows as a bad loop that
+  nothing explains, unless a reading happens to fit.
 - An unconnected piece is adjusted by itself, drawn dashed below the cave, and given no coordinates.
   It counts toward the cave's length, but not its depth.
 - A section is a projection onto an upright plane, and isn't unrolled along the passage.
