@@ -1,8 +1,9 @@
 # Notes
 
 ## Open questions
-- Should a rescue after a signal exit with 1? Here the program still ends by that signal, as shells
-  expect. If the terminal has been closed, nobody sees the message that names `unsaved-N.cave`.
+- Should a splay show `Used`? Here it does, as any other shot would, though the survey leaves it out.
+- If a slope is corrected all the way to vertical, can the whole shot be blamed as backward? Here it
+  can, and the slope that's offered is the opposite plumb, since nothing else exactly reverses it.
 
 ## Rules that must always hold
 1. My readings stay exactly as I typed them, until I change them myself.
@@ -16,15 +17,32 @@
    is overwritten.
 9. Adding or removing a splay changes nothing in the survey.
 10. The way between two stations counts once in the length, however often it's shot.
+11. A cave with settings has the same stations, loops, totals and map as if I'd typed the values used,
+    in metres.
+12. No setting changes a reading as I typed it.
+13. A setting inside one trip never changes the values used in another.
+14. A suspect's gap is the one that accepting it really leaves.
 
 ## Other rules
-- Readings are metres and degrees, and no magnetic declination is applied.
+- A `set` line that isn't one of the five settings, or is out of range, is refused with what's allowed.
+- `s` adds a setting at the end of the notebook, and like `a` works only among the readings.
+- `Used` is at the foot of the left pane, among the loops too. It's rounded to 0.1° and 1 cm, but is
+  shown for any difference in the compass, slope or tape, however small. 360° is no different from 0°.
+- Slips are looked for in the typed reading. A suspect's readings, and what `c` types, are uncorrected
+  and in the shot's units.
+- A whole shot backward is offered only if some readings exactly reverse the shot once corrected. A
+  slope of 90 or -90 would be a plumb, so it's offered only to reverse a vertical shot.
+- A misread reading is replaced by the one that fits best once corrected, to 0.1° or a hundredth of the
+  shot's units. Where a correction puts the best value out of reach, that may be a plumb or 89.9 for
+  a slope, and 0.00 or 0.01 for a tape.
 - With no fix, the first station of the first shot that isn't a splay anchors the cave. Once there's a
   fix, only fixes tie a passage in.
-- `fix` and `trip` are read in any mix of capitals, and a line that begins with one is never a shot.
-- Station names are case-sensitive, have no spaces or `#`, and can't be `fix` or `trip` in any capitals.
+- `fix`, `trip` and `set` are read in any capitals, and a line that begins with one is never a shot.
+- Station names are case-sensitive, have no spaces or `#`, and can't be `fix`, `trip` or `set` in any
+  capitals. An older file that has a station called `set` doesn't open until that's renamed.
 - A splay's readings are checked as any shot's are. A shot from `-` to `-` is refused, as is a fix of `-`.
-- On a splay's line, as on a comment's, the caver is at no station. Tab then goes on from the last shot.
+- On a splay's or a setting's line, as on a comment's, the caver is at no station. Tab then goes on from
+  the last shot.
 - A number may have up to six decimal places. One with more is refused, and not rounded.
 - A paste of more than one line is refused.
 - A file with a line that can't be read isn't opened, and the message gives the line's number.
@@ -36,7 +54,7 @@
   failed save may have touched it. If it's gone, it's written again.
 - If something else has changed the file by then, even just by adding lines, or it can't be saved, the
   notebook is rescued. It goes to `unsaved-N.cave` in the working folder, or failing that is printed.
-  A message says which, and the exit code is 1, unless a signal ended the program.
+  A message says which, and the exit code is 1. After a signal, the program still ends by that signal.
 - A file that already holds just what's being saved doesn't count as changed by something else.
 - An accepted correction keeps the old readings in the line's comment.
 - A suspected blunder still takes part in the adjustment until the caver corrects it.
@@ -55,8 +73,8 @@
 - A shot with `-` for its compass is taken to be plumb, so only its tape or its sign can be blamed.
 - A misread tape may be corrected to 0.00, if the one that fits best would be shorter still.
 - Suspects that don't all fit on the screen are shown a page at a time, with the page's place below.
-- Only readings are blamed. A wrong station name or fix isn't looked for, and shows as a bad loop that
-  nothing explains, unless a reading happens to fit.
+- Only readings are blamed. A wrong station name, fix or setting isn't looked for, and shows as a bad
+  loop that nothing explains, unless a reading happens to fit.
 - An unconnected piece is adjusted by itself, drawn dashed below the cave, and given no coordinates.
   It counts toward the cave's length, but not its depth.
 - A section is a projection onto an upright plane, and isn't unrolled along the passage.
