@@ -1,6 +1,6 @@
 // The ways in which a shot may have been misread or miscopied, and what it would then have been.
 import ./leg { Point }
-import ./line { Compass, Metres, Number, Shot, Slope, format, is_vertical }
+import ./line { Compass, Length, Number, Shot, Slope, format, is_vertical }
 
 pub type Reading = compass | slope | tape | both_angles
 
@@ -92,7 +92,7 @@ fn with_slopes(shot: Shot, numbers: [Number]) -> List<Shot> {
 }
 
 fn with_tapes(shot: Shot, numbers: [Number]) -> List<Shot> {
-  numbers.filter_map(number => Shot { ..shot, tape: try Metres.of(number) })
+  numbers.filter_map(number => Shot { ..shot, tape: try Length.of(number) })
 }
 
 fn opposite(compass: Compass) -> Compass {
@@ -119,7 +119,7 @@ fn digit_swaps(number: Number, width: Size) -> List<Number> {
   swapped
 }
 
-fn point_shifts(tape: Metres) -> List<Number> {
+fn point_shifts(tape: Length) -> List<Number> {
   [(1, 100), (1, 10), (10, 1)].filter_map(((times, over)) => tape.mul_div(times, over, :half_even))
 }
 

@@ -1,7 +1,7 @@
 import vectors { vec3 }
 import ./line { Line }
 
-fn readings_for(mistake: Mistake, compass: Compass, slope: Slope, tape: Metres) -> List<Text> {
+fn readings_for(mistake: Mistake, compass: Compass, slope: Slope, tape: Length) -> List<Text> {
   shot = Shot { from: "a", to: "b", compass, slope, tape }
   found = corrections(shot, vec3(6.0, 8.0, 0.0)).filter(one => one.mistake == mistake)
   found.map(
@@ -52,7 +52,7 @@ test "a correction changes only the reading that it names" (
 
 test "nor does typing it in change any other word of the line" (
   angles: (Compass, Slope)?,
-  tape: Metres,
+  tape: Length,
   wanted: (i8, i8, i8),
 ) {
   typed = if angles is some((compass, slope)) { "{compass} {slope}" } else { each("- 90", "- -90") }

@@ -15,10 +15,11 @@ pub type Compass = Number where 0 <= it <= 360
 // Degrees above the horizontal.
 pub type Slope = Number where -90 <= it <= 90
 
-pub type Metres = Number where it >= 0
+// In the shot's units.
+pub type Length = Number where it >= 0
 
 // How far the walls are from a shot's second station, looking the way that the shot goes.
-pub data Walls { left: Metres, right: Metres, up: Metres, down: Metres }
+pub data Walls { left: Length, right: Length, up: Length, down: Length }
 
 pub data Shot {
   from: Text,
@@ -26,7 +27,7 @@ pub data Shot {
   // A plumbed shot may have none.
   compass: Compass?,
   slope: Slope,
-  tape: Metres,
+  tape: Length,
   walls: Walls? = none,
 } where compass is not none or is_vertical(slope)
 
@@ -182,7 +183,7 @@ fn parse_shot(words: [Str]) -> Shot {
     to: parse_name(to),
     compass: parse_compass(compass, slope),
     slope,
-    tape: parse_metres(tape) else fail Problem.bad_tape,
+    tape: parse_length(tape) else fail Problem.bad_tape,
     walls,
   }
 }
@@ -190,10 +191,10 @@ fn parse_shot(words: [Str]) -> Shot {
 fn parse_walls(words: [Str]) -> Walls {
   [left, right, up, down] = words else fail Problem.shot_shape
   Walls {
-    left: parse_metres(left) else fail Problem.bad_walls,
-    right: parse_metres(right) else fail Problem.bad_walls,
-    up: parse_metres(up) else fail Problem.bad_walls,
-    down: parse_metres(down) else fail Problem.bad_walls,
+    left: parse_length(left) else fail Problem.bad_walls,
+    right: parse_length(right) else fail Problem.bad_walls,
+    up: parse_length(up) else fail Problem.bad_walls,
+    down: parse_length(down) else fail Problem.bad_walls,
   }
 }
 
@@ -212,7 +213,7 @@ fn parse_compass(word: Str, slope: Slope) -> Compass? {
 
 fn parse_slope(word: Str) -> Slope? { Slope.of(try Number.read(word)) }
 
-fn parse_metres(word: Str) -> Metres? { Metres.of(try Number.read(word)) }
+fn parse_length(word: Str) -> Length? { Length.of(try Number.read(word)) }
 
 // The words before any comment, as they were typed.
 pub fn Line.words(self) -> List<Str> { words_of(@text) }

@@ -70,7 +70,7 @@ test "a corrected line remembers its old readings" {
 test "a corrected line reads back as the correction" (
   compass: Compass,
   slope: Slope,
-  tape: Metres,
+  tape: Length,
 ) {
   shot = Shot { from: "a", to: "b", compass, slope, tape }
   expect entry(Line.parse(each("a b - -90 3", "a b 0 0 0 # x")).with_readings_of(shot))
