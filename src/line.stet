@@ -1,6 +1,7 @@
 // One line of a notebook. The file and the editor both use this syntax:
 //
 //     trip 2026-03-14 Ann and Bo
+//     set declination 2.5            # or compass, slope, tape or units
 //     fix A0 1000 2000 350           # station, east, north, altitude
 //     A0 A1 123.5 -5 12.34           # from, to, compass, slope, tape
 //     A1 A2 98 -12 7.10 1 2 0.5 1.5  # and the walls at A2: left, right, up, down
@@ -40,9 +41,17 @@ const wall = "-"
 
 pub data Fix { station: Text, east: Number, north: Number, altitude: Number }
 
+// Degrees clockwise, to be added to a compass reading.
+pub type Turn = Number where -180 <= it <= 180
+
+pub type Units = metres | feet
+
+// Each number is a correction, which is added to the readings below it.
+pub type Setting = declination(Turn) | compass(Turn) | slope(Slope) | tape(Number) | units(Units)
+
 // A splay has `wall` for one of its stations, and is no part of the survey. A remark is a line
 // that's blank or has only a comment.
-pub type Entry = shot(Shot) | splay(Shot) | fix(Fix) | trip(Text) | remark
+pub type Entry = shot(Shot) | splay(Shot) | fix(Fix) | set(Setting) | trip(Text) | remark
 
 // `text` is what the caver typed, and is what gets saved.
 pub type Line { pub readonly text: Text, pub readonly entry: Entry }
@@ -56,12 +65,15 @@ spec fn has_proper_names(entry: Entry) -> Bool {
   match entry {
     :shot(shot) => can_name_station(shot.from) and can_name_station(shot.to)
     :fix(fix) => can_name_station(fix.station)
-    :splay(_) | :trip(_) | :remark => true
+    :splay(_) | :set(_) | :trip(_) | :remark => true
   }
 }
 
 spec fn can_name_station(word: Str) -> Bool {
-  word != "-" and not spells_word(word, "fix") and not spells_word(word, "trip")
+  word != "-"
+    and not spells_word(word, "fix")
+    and not spells_word(word, "trip")
+    and not spells_word(word, "set")
 }
 
 spec fn spells_word(word: Str, wanted: Str) -> Bool { word.equals_no_case_ascii(wanted) }
@@ -72,6 +84,9 @@ spec fn spells(words: [Str], entry: Entry) -> Bool {
     :remark => words.size == 0
     :trip(_) => words.size > 0 and spells_word(words[0], "trip")
     :fix(fix) => words.size > 0 and spells_word(words[0], "fix") and spells_fix(words[1..], fix)
+    :set(setting) => words.size == 3
+      and spells_word(words[0], "set")
+      and spells_setting(words[1], words[2], setting)
     :shot(shot) => spells_shot(words, shot)
     :splay(shot) => spells_shot(words, shot) and (shot.from == "-") != (shot.to == "-")
   }
@@ -85,10 +100,28 @@ spec fn spells_fix(words: [Str], fix: Fix) -> Bool {
     and spells_number(words[3], fix.altitude)
 }
 
+spec fn spells_setting(name: Str, value: Str, setting: Setting) -> Bool {
+  match setting {
+    :declination(turn) => spells_word(name, "declination") and spells_number(value, turn)
+    :compass(turn) => spells_word(name, "compass") and spells_number(value, turn)
+    :slope(tilt) => spells_word(name, "slope") and spells_number(value, tilt)
+    :tape(extra) => spells_word(name, "tape") and spells_number(value, extra)
+    :units(units) => spells_word(name, "units") and spells_units(value, units)
+  }
+}
+
+spec fn spells_units(word: Str, units: Units) -> Bool {
+  match units {
+    :feet => spells_word(word, "feet")
+    :metres => spells_word(word, "metres") or spells_word(word, "meters")
+  }
+}
+
 spec fn spells_shot(words: [Str], shot: Shot) -> Bool {
   words.size >= 5
     and not spells_word(words[0], "fix")
     and not spells_word(words[0], "trip")
+    and not spells_word(words[0], "set")
     and words[0] == shot.from
     and words[1] == shot.to
     and (if shot.compass is some(compass) {
@@ -115,14 +148,20 @@ pub table Problem | message: LogLine {
   unprintable     | "a line can't hold control characters"
   shot_shape      | "a shot is: from to compass slope tape, and maybe left right up down"
   fix_shape       | "a fix is: fix station east north altitude"
-  reserved_name   | "a station can't be called fix or trip"
+  setting_shape   | "set declination, compass, slope, tape or units, and one value"
+  reserved_name   | "a station can't be called fix, trip or set"
   fixed_wall      | "- is the far end of a splay, and can't be fixed"
   same_station    | "a shot needs two different stations"
   bad_compass     | "the compass is 0 to 360 degrees, or - for a vertical shot"
   bad_slope       | "the slope is -90 to 90 degrees"
-  bad_tape        | "the tape is a number of metres, 0 or more"
-  bad_walls       | "left, right, up and down are numbers of metres, 0 or more"
+  bad_tape        | "the tape is a number of metres or feet, 0 or more"
+  bad_walls       | "left, right, up and down are metres or feet, 0 or more"
   bad_position    | "east, north and altitude are numbers of metres"
+  bad_declination | "set declination takes one number, from -180 to 180 degrees"
+  bad_compass_set | "set compass takes one number, from -180 to 180 degrees"
+  bad_slope_set   | "set slope takes one number, from -90 to 90 degrees"
+  bad_tape_set    | "set tape takes one number, in the shots' units"
+  bad_units       | "set units takes one word: feet, metres or meters"
   fixed_twice     | "another line already fixes that station"
 }
 
@@ -140,11 +179,12 @@ pub fn Line.parse(text: Str) -> Line {
 }
 
 // The words that begin a line that isn't a shot.
-pub type Keyword = fix | trip
+pub type Keyword = fix | set | trip
 
 // They may be in any mix of capitals.
 pub fn Keyword.read(word: Str) -> Keyword? {
   if word.equals_no_case_ascii("fix") { return :fix }
+  if word.equals_no_case_ascii("set") { return :set }
   if word.equals_no_case_ascii("trip") { :trip } else { none }
 }
 
@@ -155,6 +195,7 @@ fn parse_entry(words: [Str]) -> Entry {
   match Keyword.read(first) {
     some(:trip) => :trip(words[1..].join(" "))
     some(:fix) => :fix(parse_fix(words[1..]))
+    some(:set) => :set(parse_setting(words[1..]))
     none => {
       shot = parse_shot(words)
       if shot.from == wall or shot.to == wall { :splay(shot) } else { :shot(shot) }
@@ -170,6 +211,37 @@ fn parse_fix(words: [Str]) -> Fix {
     east: parse_coordinate(east),
     north: parse_coordinate(north),
     altitude: parse_coordinate(altitude),
+  }
+}
+
+fn parse_setting(words: [Str]) -> Setting {
+  name = words.first() else fail Problem.setting_shape
+
+  // With no value, or several, the message is still the one for the thing that was named.
+  value = if words.size == 2 { words[1] } else { "" }
+  if name.equals_no_case_ascii("declination") {
+    :declination(parse_turn(value) else fail Problem.bad_declination)
+  } else if name.equals_no_case_ascii("compass") {
+    :compass(parse_turn(value) else fail Problem.bad_compass_set)
+  } else if name.equals_no_case_ascii("slope") {
+    :slope(parse_slope(value) else fail Problem.bad_slope_set)
+  } else if name.equals_no_case_ascii("tape") {
+    :tape(Number.read(value) else fail Problem.bad_tape_set)
+  } else if name.equals_no_case_ascii("units") {
+    :units(parse_units(value) else fail Problem.bad_units)
+  } else {
+    fail Problem.setting_shape
+  }
+}
+
+fn parse_turn(word: Str) -> Turn? { Turn.of(try Number.read(word)) }
+
+fn parse_units(word: Str) -> Units? {
+  if word.equals_no_case_ascii("feet") { return :feet }
+  if word.equals_no_case_ascii("metres") or word.equals_no_case_ascii("meters") {
+    :metres
+  } else {
+    none
   }
 }
 

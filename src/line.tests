@@ -42,6 +42,41 @@ test "fixes, trips and remarks" {
   expect entry(each("", "  ", "# a b 1 2 3")) == :remark
 }
 
+test "a setting names one thing and its value, in any capitals, and may have a comment" {
+  (typed, setting) = each(
+    ("set declination 2.5", Setting.declination(2.5)),
+    ("set declination -180", :declination(-180)),
+    ("set compass +180", :compass(180)),
+    ("set slope -90", :slope(-90)),
+    ("set tape -9000000000000", :tape(-9000000000000)),
+    ("set units feet", :units(:feet)),
+    ("set units metres", :units(:metres)),
+    ("set units meters", :units(:metres)),
+  )
+  text = each("{typed}", typed.upper_ascii(), in_capitals(typed, 0x55555555), " {typed}# new")
+  expect entry(text) == :set(setting)
+}
+
+test "any other line that begins with set is refused, with what's allowed" {
+  expect entry(
+    each("set", "set # x", "set depth 3", "set A1 90 0 5", "set - 90 0 5")
+  ) fails Problem.setting_shape
+  turn = each("", "180.000001", "-181", "2 east", "east")
+  expect entry("set declination {turn}") fails Problem.bad_declination
+  expect entry("set compass {turn}") fails Problem.bad_compass_set
+  expect entry("set slope {each("", "-91", "90.1", "90 0 5")}") fails Problem.bad_slope_set
+  expect entry("set tape {each("", "1 m", "nan", "0.0000001")}") fails Problem.bad_tape_set
+  expect entry("set units {each("", "yards", "feet feet")}") fails Problem.bad_units
+}
+
+test "set never names a station, in any capitals, though a name may begin with it" {
+  word = in_capitals("set", each(0..8))
+  expect entry(
+    each("a {word} 0 0 1", "- {word} 0 0 1", "fix {word} 0 0 1")
+  ) fails Problem.reserved_name
+  expect entry("{word}1 {word}tle 0 0 1") is :shot(_)
+}
+
 test "a line that makes no sense is refused, with the reason" {
   expect entry(each("a b 1 2", "a b 1 2 3 4", "a b 1 2 3 1 1 1 1 1")) fails Problem.shot_shape
   expect entry(each("fix", "fix a 1 2", "fix a 1 2 3 4")) fails Problem.fix_shape

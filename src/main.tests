@@ -57,7 +57,7 @@ test "a file that uses a reserved word as a station isn't opened" with scenarios
     write_file("pot.cave", "A0 A1 90 0 10\nA1 Fix 0 0 5\n")
     outcome = run_command("pot.cave")
     expect outcome.exit_code == 1
-    expect outcome.stderr == "cave: line 2: a station can't be called fix or trip\n"
+    expect outcome.stderr == "cave: line 2: a station can't be called fix, trip or set\n"
   })
 }
 

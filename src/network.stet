@@ -42,7 +42,7 @@ pub fn Network.of(lines: [Line]) -> Network {
         station = network.station(fix.station)
         network.fixes[station] = point_of(fix)
       }
-      :splay(_) | :trip(_) | :remark => {}
+      :splay(_) | :set(_) | :trip(_) | :remark => {}
     }
   }
 

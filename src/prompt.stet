@@ -49,6 +49,7 @@ fn hint(purpose: Purpose, typed: Str) -> Str {
   keyword = if typed.cut(' ') is (first, some(_)) { Keyword.read(first) } else { none }
   match keyword {
     some(:fix) => "fix  station  east  north  altitude"
+    some(:set) => "set  declination|compass|slope degrees  or  tape length  or  units feet|metres"
     some(:trip) => "trip  date, place and team"
     none => "from  to  compass  slope  tape  [left right up down]  [# comment]"
   }

@@ -36,6 +36,7 @@ fn line_row(line: Line, style: Style) {
   match line.entry {
     :shot(_) | :splay(_) => shot_row(line.words(), style)
     :fix(_) => ui.label(line.text, style: Style { color: :green })
+    :set(_) => ui.label(line.text, style: Style { color: :cyan })
     :trip(title) => ui.label("Trip {title}", style: Style { bold: true })
     :remark => ui.label(line.text, style: Style { dim: true })
   }

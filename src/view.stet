@@ -71,6 +71,7 @@ fn is_typed(letter: Char) -> Bool { ui.is_pressed(:char(letter)) }
 fn readings_keys(edit app: App) {
   if is_typed('a') { app.open_prompt(:add) }
   if is_typed('n') { app.open_prompt(:add, "trip ") }
+  if is_typed('s') { app.open_prompt(:add, "set ") }
   if is_typed('f') { app.start_fix() }
   if is_typed('i') { app.open_prompt(:insert(app.selected)) }
   if is_typed('x') or ui.is_pressed(:delete) { app.remove_line() }

@@ -391,7 +391,7 @@ const looking_keys: [Str; 22] = [
   "?\x1b",
 ]
 
-const editing_keys: [Str; 13] = [
+const editing_keys: [Str; 15] = [
   "x",
   "u",
   "r",
@@ -403,6 +403,8 @@ const editing_keys: [Str; 13] = [
   "iB3 - 0 0 2 1 1 1 1\r",
   "f1 2 3\r",
   "n\r",
+  "sunits feet\r",
+  "iset slope 45\r",
   "a",
   escape,
 ]
@@ -493,7 +495,11 @@ test "fix and trip are read in capitals too, and kept as they were typed" {
 }
 
 test "the prompt's hint is for the kind of line that's being typed, in any capitals" {
-  (word, hint) = each(("fix", "station east north"), ("trip", "date, place and team"))
+  (word, hint) = each(
+    ("fix", "station east north"),
+    ("trip", "date, place and team"),
+    ("set", "units feet|metres"),
+  )
   typed = each("{word}", word.upper_ascii(), word[..1].upper_ascii() + word[1..])
   var editor = open("")
   expect editor.press("a{typed} ").contains(hint)
@@ -507,4 +513,43 @@ test "a backsight counts once in the cave's length, and twice in its loop's" {
   expect screen.contains("1 A1-A0 4.00 m") and screen.contains("2 shots, 24 m.")
   mended = editor.press("\t/A0\r{down}e\x7f0\r\t")
   expect mended.contains("not saved 15 m long") and mended.contains("1 A1-A0 0.00 m 0.0× good")
+}
+
+test "s adds a setting, which is shown and saved as typed, and can be edited, removed and undone" {
+  shot = "A0 A1 90 0 10\n"
+  var editor = open(shot, (80, 24))
+  expect editor.press("s")
+    .contains("Add: set set declination|compass|slope degrees or tape length or units feet|metres")
+  expect editor.press("Tape  +1 # old\r\r").contains("│set Tape +1 # old")
+  editor.press("eer\r")
+  expect editor.app.notebook.text() == "{shot}set Tape  +1 # older\n"
+  editor.press("x")
+  expect editor.app.notebook.text() == shot
+  editor.press("uu")
+  expect editor.app.notebook.text() == "{shot}set Tape  +1 # old\n"
+  screen = editor.press("?")
+  expect screen.contains(
+    each("Keys (Esc closes)", "s set declination, compass, slope, tape or units", "the chosen loop")
+  )
+}
+
+test "a bad setting is refused with all of the reason, and so is a bad reading below a good one" {
+  before = "set declination -10\n"
+  var editor = open(before, (80, 24))
+  (typed, reason) = each(
+    ("set", "tape or units, and one value"),
+    ("set declination", "from -180 to 180 degrees"),
+    ("set declination 181", "from -180 to 180 degrees"),
+    ("set declination 2 east", "from -180 to 180 degrees"),
+    ("set slope -91", "from -90 to 90 degrees"),
+    ("set units yards", "feet, metres or meters"),
+    ("set depth 3", "tape or units, and one value"),
+    ("set A1 90 0 5", "tape or units, and one value"),
+    ("A0 Set 90 0 5", "fix, trip or set"),
+    ("fix SET 0 0 0", "fix, trip or set"),
+    ("A0 A1 365 0 5", "the compass is 0 to 360 degrees"),
+  )
+  screen = editor.press("a{typed}\r")
+  expect screen.contains("Not accepted") and screen.contains(reason)
+  expect editor.app.notebook.text() == before
 }
