@@ -226,12 +226,14 @@ fn Inquiry.candidates(self, rank: Size, step: Step, alibis: [Alibi]) -> List<Sus
 
   suspected = @cave.legs[step.leg]
   :shot(shot) = @lines[suspected.line].entry else panic("a leg's line is a shot")
+  settings = @cave.settings[suspected.line]
   crossings = @at_leg[step.leg]
   own = Crossing { rank, sign: step.sign() }
   corrections(shot, suspected.offset + @wanted_shift(own, crossings)).filter_map(correction => {
+    used = settings.used(correction.shot)
     change = Change {
-      shift: offset_of(correction.shot) - suspected.offset,
-      added_variance: variance_of(F64(correction.shot.tape)) - suspected.variance(),
+      shift: offset_of(used) - suspected.offset,
+      added_variance: variance_of(used.tape) - suspected.variance(),
     }
 
     on_loop = change.effect(@loops[rank].closure, own.sign)

@@ -1,6 +1,7 @@
 // The ways in which a shot may have been misread or miscopied, and what it would then have been.
 import ./leg { Point }
 import ./line { Compass, Length, Number, Shot, Slope, format, is_vertical }
+import ./settings { Used }
 
 pub type Reading = compass | slope | tape | both_angles
 
@@ -133,12 +134,12 @@ pub fn bearing_of(offset: Point) -> F64 { offset.x.atan2(offset.y).to_degrees().
 
 // The slope that points nearest to `wanted` on the shot's own bearing. It can't go past vertical.
 fn best_slope(shot: Shot, wanted: Point) -> F64 {
-  ahead = wanted.dot(leg.offset_of(Shot { ..shot, slope: 0, tape: 1 }))
+  ahead = wanted.dot(leg.offset_of(Used { compass: shot.compass, slope: 0, tape: 1.0 }))
   wanted.z.atan2(max(ahead, 0.0)).to_degrees()
 }
 
 // The tape that leads nearest to `wanted` in the shot's own direction. It can't go below nothing,
 // though ordinary errors may ask for that of a shot that's really very short.
 fn best_tape(shot: Shot, wanted: Point) -> F64 {
-  max(wanted.dot(leg.offset_of(Shot { ..shot, tape: 1 })), 0.0)
+  max(wanted.dot(leg.offset_of(Used { compass: shot.compass, slope: shot.slope, tape: 1.0 })), 0.0)
 }

@@ -5,7 +5,7 @@ fn readings_for(mistake: Mistake, compass: Compass, slope: Slope, tape: Length) 
   shot = Shot { from: "a", to: "b", compass, slope, tape }
   found = corrections(shot, vec3(6.0, 8.0, 0.0)).filter(one => one.mistake == mistake)
   found.map(
-    one => "{format(one.shot.bearing(), 1)} {format(one.shot.slope, 1)} {format(one.shot.tape, 2)}"
+    one => "{format(one.shot.compass else 0, 1)} {format(one.shot.slope, 1)} {format(one.shot.tape, 2)}"
   )
 }
 

@@ -69,7 +69,7 @@ data Total { offset: Place, expected_squared: F64 }
 const no_shots = Total { offset: vec3(0.0, 0.0, 0.0), expected_squared: 0.0 }
 
 fn Total.plus(self, shot: Shot, sign: F64) -> Total {
-  (compass, slope) = (F64(shot.bearing()).to_radians(), F64(shot.slope).to_radians())
+  (compass, slope) = (F64(shot.compass else 0).to_radians(), F64(shot.slope).to_radians())
   (tape, level) = (F64(shot.tape), F64(shot.tape) * slope.cos())
   offset = vec3(level * compass.sin(), level * compass.cos(), tape * slope.sin())
   Total {
@@ -223,8 +223,9 @@ fn Cave.total_of(self, one: Loop, at: Size, corrected: Shot) -> Total {
 fn judge_ties(truth: Cave, spoiled: Size) -> Int {
   var typed = copy truth, judged = 0
   typed.shots[spoiled].slope = -truth.shots[spoiled].slope
-  rows = typed.shots.map(shot => "{shot.from} {shot.to} {shot.bearing()} {shot.slope} {shot.tape}")
-    + typed.fixes.map(fix => "fix {fix.station} {fix.east} {fix.north} {fix.altitude}")
+  rows = typed.shots.map(
+    shot => "{shot.from} {shot.to} {shot.compass else 0} {shot.slope} {shot.tape}"
+  ) + typed.fixes.map(fix => "fix {fix.station} {fix.east} {fix.north} {fix.altitude}")
   survey = Survey.of(Notebook.parse(rows.join("\n")).lines)
   for rank, suspects in survey.suspects {
     one = survey.loops[rank]

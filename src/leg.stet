@@ -1,6 +1,7 @@
 // A shot as geometry: where it leads, and how far to trust it.
 import vectors { Vec3, vec3 }
-import ./line { Fix, Shot }
+import ./line { Fix }
+import ./settings { Used }
 
 // Metres east, north and up.
 pub type Point = Vec3<F64>
@@ -15,10 +16,10 @@ const angle_error = 1.0     // degrees
 pub const origin: Point = vec3(0.0, 0.0, 0.0)
 
 // The way from a shot's first station to its second.
-pub fn offset_of(shot: Shot) -> Point {
+pub fn offset_of(shot: Used) -> Point {
   compass = F64(shot.bearing()).to_radians()
   slope = F64(shot.slope).to_radians()
-  vec3(compass.sin() * slope.cos(), compass.cos() * slope.cos(), slope.sin()).scale(F64(shot.tape))
+  vec3(compass.sin() * slope.cos(), compass.cos() * slope.cos(), slope.sin()).scale(shot.tape)
 }
 
 pub fn point_of(fix: Fix) -> Point { vec3(F64(fix.east), F64(fix.north), F64(fix.altitude)) }
@@ -43,13 +44,6 @@ test "the compass runs clockwise from north, and the slope upward" {
     (270, -60, vec3(-5.0, 0.0, -8.660254)),
     (123, 90, vec3(0.0, 0.0, 10.0)),
   )
-  shot = Shot {
-    from: "a",
-    to: "b",
-    compass: line.Number(compass),
-    slope: line.Number(slope),
-    tape: 10,
-  }
-
+  shot = Used { compass: line.Number(compass), slope: line.Number(slope), tape: 10.0 }
   expect (offset_of(shot) - expected).length() < 1e-6
 }

@@ -34,9 +34,6 @@ pub data Shot {
 
 pub fn is_vertical(slope: Slope) -> Bool { slope == 90 or slope == -90 }
 
-// The way that a shot faces. One with no compass faces north, which only places its walls.
-pub fn Shot.bearing(self) -> Compass { @compass else 0 }
-
 const wall = "-"
 
 pub data Fix { station: Text, east: Number, north: Number, altitude: Number }

@@ -5,6 +5,7 @@ import graph { UnionFind }
 import ./leg { Leg, Point, offset_of, point_of }
 import ./line { Line, Shot }
 import ./notebook { has_no_double_fix }
+import ./settings { Settings, settings_by_line }
 
 // Stations are numbered in the order in which the notebook first names them.
 pub type Network {
@@ -12,6 +13,8 @@ pub type Network {
   pub readonly numbers: Map<Text, Size> = Map(),
   // Where the caver has fixed each station, if anywhere.
   pub readonly fixes: List<Point?> = [],
+  // What each line of the notebook is read with.
+  pub readonly settings: List<Settings>,
   // In the notebook's order.
   pub readonly legs: List<Leg> = [],
   // The numbers of the legs that meet at each station.
@@ -26,7 +29,7 @@ pub fn Network.of(lines: [Line]) -> Network {
   claim result.has_legs_of(lines)
   claim result.has_stations_of(lines)
 
-  var network = Network {}
+  var network = Network { settings: settings_by_line(lines) }
   for at, line in lines {
     invariant if has_no_double_fix(lines) { network.has_fixes_of(lines[..at]) }
     invariant network.has_legs_of(lines[..at])
@@ -36,7 +39,8 @@ pub fn Network.of(lines: [Line]) -> Network {
       :shot(shot) => {
         from = network.station(shot.from)
         to = network.station(shot.to)
-        network.add_leg(Leg { line: at, from, to, offset: offset_of(shot), length: F64(shot.tape) })
+        used = network.settings[at].used(shot)
+        network.add_leg(Leg { line: at, from, to, offset: offset_of(used), length: used.tape })
       }
       :fix(fix) => {
         station = network.station(fix.station)

@@ -12,7 +12,7 @@ spec fn Network.has_fixes_of(self, lines: [Line]) -> Bool {
   }
 }
 
-// Each shot is one leg, with that shot's stations and readings, and there are no other legs.
+// Each shot is one leg, with that shot's stations and values used, and there are no other legs.
 pub spec fn Network.has_legs_of(self, lines: [Line]) -> Bool {
   (every at, line in lines {
     if line.entry is :shot(_) {
@@ -28,8 +28,9 @@ pub spec fn Network.has_legs_of(self, lines: [Line]) -> Bool {
 spec fn Network.is_leg_of(self, leg: Leg, shot: Shot) -> Bool {
   @numbers.get(shot.from) == leg.from
     and @numbers.get(shot.to) == leg.to
-    and identical(leg.offset, offset_of(shot))
-    and identical(leg.length, F64(shot.tape))
+    and @settings.get(leg.line) is some(settings)
+    and identical(leg.offset, offset_of(settings.used(shot)))
+    and identical(leg.length, settings.used(shot).tape)
 }
 
 // A station is fixed just if a line fixes it. With no fix, the first shot starts at station 0.

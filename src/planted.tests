@@ -79,7 +79,7 @@ test "a blamed shot's correction closes its loop, and spoils no other" (seed: u3
     for suspect in suspects {
       var lines = copy typed
       shot = suspect.correction.shot
-      lines[suspect.leg] = "{shot.from} {shot.to} {shot.bearing()} {shot.slope} {shot.tape}"
+      lines[suspect.leg] = "{shot.from} {shot.to} {shot.compass else 0} {shot.slope} {shot.tape}"
       after = survey_of(lines)
       for other_rank, was in before.loops {
         now = closure_in(after, was)

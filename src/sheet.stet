@@ -3,6 +3,7 @@ import vectors { vec2 }
 import ./dots { Disc, Spot }
 import ./leg { Point }
 import ./line { Line, Shot }
+import ./settings { Settings }
 import ./survey { Survey }
 
 // A section is seen from the side, looking along a compass bearing.
@@ -96,7 +97,7 @@ fn tubes_of(lines: [Line], cave: Survey, projection: Projection, spots: [Spot]) 
   var tubes = List<Tube>(), room_at = Map<Size, Disc>()
   for leg in cave.network.legs {
     :shot(shot) = lines[leg.line].entry else panic("a leg's line is a shot")
-    far = room(shot, projection, spots[leg.to]) else continue
+    far = room(shot, cave.network.settings[leg.line], projection, spots[leg.to]) else continue
     near = room_at.get(leg.from) else Disc { centre: spots[leg.from], radius: far.radius }
     tubes.push(Tube { from: near, to: far })
     _ = room_at.get_or_insert(leg.to, far)
@@ -105,13 +106,14 @@ fn tubes_of(lines: [Line], cave: Survey, projection: Projection, spots: [Spot]) 
   tubes
 }
 
-fn room(shot: Shot, projection: Projection, station: Spot) -> Disc? {
+fn room(shot: Shot, settings: Settings, projection: Projection, station: Spot) -> Disc? {
   walls = try shot.walls
-  compass = F64(shot.bearing()).to_radians()
-  (behind, ahead, way) = match projection {
-    :plan => (F64(walls.left), F64(walls.right), vec2(compass.cos(), compass.sin()))
-    :section(_) => (F64(walls.up), F64(walls.down), vec2(0.0, 1.0))
+  compass = F64(settings.used(shot).bearing()).to_radians()
+  (one_wall, other_wall, way) = match projection {
+    :plan => (walls.left, walls.right, vec2(compass.cos(), compass.sin()))
+    :section(_) => (walls.up, walls.down, vec2(0.0, 1.0))
   }
 
+  (behind, ahead) = (settings.metres(one_wall), settings.metres(other_wall))
   Disc { centre: station + way.scale((ahead - behind) / 2.0), radius: (ahead + behind) / 2.0 }
 }

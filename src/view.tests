@@ -310,7 +310,7 @@ test "however many corrections fit equally well, the arrows show each in turn" {
     reading = if mistake.reading is :tape {
       format(shot.tape, 2)
     } else {
-      format(shot.bearing(), 1)
+      format(shot.compass else 0, 1)
     }
 
     below = screen.cut_text("> {shot.from}-{shot.to} {mistake.description} ").1 else ""
@@ -552,4 +552,83 @@ test "a bad setting is refused with all of the reason, and so is a bad reading b
   screen = editor.press("a{typed}\r")
   expect screen.contains("Not accepted") and screen.contains(reason)
   expect editor.app.notebook.text() == before
+}
+
+// Goes to a station, and returns its east, north and altitude.
+fn Editor.position_of(edit self, name: Str) -> Text {
+  screen = @press("/{name}\r")
+  words = (screen.cut_text("At {name} east ").1 else panic("it isn't tied in")).words().list()
+  "{words[0]} {words[2]} {words[4]}"
+}
+
+const turned = "set declination 3\nset compass -1\nA0 A1 88 0 10\nA1 A2 359 0 10\n"
+
+test "the compass is corrected on the map, and stays as typed among the readings" {
+  var editor = open(turned, (80, 24))
+  expect editor.position_of("A1") == "10.00 0.00 0.00"
+  expect editor.position_of("A2") == "10.17 10.00 0.00"
+  expect editor.press("").contains(each("A0 A1 88 0 10", "A1 A2 359 0 10"))
+}
+
+const three_trips = """
+  set units feet
+  trip one
+  set declination 90
+  A0 A1 0 0 100
+  trip two
+  A1 A2 0 0 100
+  Set Units Meters # new tape
+  A2 A3 0 0 10
+  trip three
+  A3 A4 0 0 100
+
+  """
+
+test "each trip starts from the cave's default, and removing its line joins it to the last" {
+  var editor = open(three_trips)
+  expect editor.press("").contains("101 m long")
+  expect ["A1", "A2", "A3", "A4"].map(name => editor.position_of(name))
+    == ["30.48 0.00 0.00", "30.48 30.48 0.00", "30.48 40.48 0.00", "30.48 70.96 0.00"]
+  expect editor.press("{up.repeat(5)}x").contains("Removed (u undoes it): trip two")
+  expect editor.position_of("A4") == "70.96 30.48 0.00"
+  editor.press("u")
+  expect editor.position_of("A4") == "30.48 70.96 0.00"
+  expect editor.app.notebook.text() == three_trips
+}
+
+const pitches = """
+  set slope 2
+  set tape -0.5
+  A0 A1 - -90 10.5
+  A1 A2 0 89 5.5
+  A2 A3 0 0 0.3
+  A3 A4 90 -2 4.5
+  set tape 0.5
+  A4 B0 0 0 0
+  """
+
+test "the totals and positions go by the corrected slopes and tapes" {
+  var editor = open(pitches)
+  expect editor.press("").contains("19 m long, 10 m deep")
+  expect editor.position_of("A1") == "0.00 0.00 -10.00"
+  expect editor.position_of(each("A2", "A3")) == "0.00 0.00 -5.00"
+  expect editor.position_of(each("A4", "B0")) == "4.00 0.00 -5.00"
+}
+
+test "setting the declination closes a sound traverse between two fixes" {
+  shots = "A0 A1 357 0 25\nA1 A2 357 0 25\nA2 A3 357 0 25\nA3 A4 357 0 25"
+  var editor = open("fix A0 0 0 0\nfix A4 0 100 0\n{shots}")
+  expect editor.press("\t").contains(each("1 bad loop", "A4 5.24 m"))
+  screen = editor.press("\t\x1b[H{down}{down}iset declination 3\r\r\t")
+  expect screen.contains("A4 0.00 m 0.0× good") and screen.contains("nothing is blamed")
+}
+
+test "a fix is in metres whatever the units, and a shot in feet agrees with its backsight" {
+  var editor = open(
+    "set units feet\nfix A0 100 0 0\nset tape -1\nA0 A1 90 0 101\n"
+      + "trip two\nset units metres\nset tape 0\nA1 A0 270 0 30.48"
+  )
+  expect editor.position_of("A1") == "130.48 0.00 0.00"
+  screen = editor.press("\t")
+  expect screen.contains("not saved 30 m long") and screen.contains("1 A1-A0 0.00 m 0.0× good")
 }
