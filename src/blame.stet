@@ -229,7 +229,8 @@ fn Inquiry.candidates(self, rank: Size, step: Step, alibis: [Alibi]) -> List<Sus
   settings = @cave.settings[suspected.line]
   crossings = @at_leg[step.leg]
   own = Crossing { rank, sign: step.sign() }
-  corrections(shot, suspected.offset + @wanted_shift(own, crossings)).filter_map(correction => {
+  wanted = suspected.offset + @wanted_shift(own, crossings)
+  corrections(shot, settings, wanted).filter_map(correction => {
     used = settings.used(correction.shot)
     change = Change {
       shift: offset_of(used) - suspected.offset,

@@ -71,7 +71,7 @@ pub fn Settings.slope_used(self, reading: Slope) -> Slope {
 }
 
 // A reading of 0 only joins two names.
-fn Settings.tape_used(self, reading: Length) -> F64 {
+pub fn Settings.tape_used(self, reading: Length) -> F64 {
   if reading == 0 { return 0.0 }
 
   // A sum that's too large for a Number still fits in a float.

@@ -632,3 +632,35 @@ test "a fix is in metres whatever the units, and a shot in feet agrees with its 
   screen = editor.press("\t")
   expect screen.contains("not saved 30 m long") and screen.contains("1 A1-A0 0.00 m 0.0× good")
 }
+
+test "a shot in feet is blamed and corrected in the readings that are on the paper" {
+  (typed, suspect, corrected) = each(
+    ("320 0 67", "tape misread", "320 0 50.00"),
+    ("230 0 50", "compass digits swapped", "320.0 0 50"),
+    ("275 0 50", "compass misread", "320.0 0 50"),
+  )
+  var editor = open(
+    "set units feet\nset declination 10\nA0 A1 80 0 50\nA1 A2 {typed}\nA2 A0 200 0 50",
+    (80, 24),
+  )
+  screen = editor.press("\t")
+  change = if suspect == "tape misread" { "67 → 50.00" } else { "{typed[..3]} → 320.0" }
+  expect screen.contains(
+    each("1 bad loop", "Likely blunder:", "> A1-A2 {suspect}", "{change} leaves 0.00 m")
+  )
+  expect suspect != "tape misread" or screen.contains("1 A2-A0 5.18 m")
+  expect editor.press("c\r").contains("1 A2-A0 0.00 m")
+  expect editor.app.notebook.lines[3].text == "A1 A2 {corrected}  # was {typed}"
+}
+
+test "a wrong sign is in the typed slope, and a backward shot is reversed once it's corrected" {
+  (typed, suspect, change, corrected) = each(
+    ("0 -28 20", "slope has the wrong sign", "-28 → 28.0", "0 28.0 20"),
+    ("180 -32 20", "whole shot backward", "→ 0.0 28.0", "0.0 28.0 20"),
+  )
+  var editor = open("fix A0 0 0 0\nfix A1 0 17.32 10\nset slope 2\nA0 A1 {typed}", (80, 24))
+  screen = editor.press("\t")
+  expect screen.contains(each("Likely blunder:", "> A0-A1 {suspect}", "{change} leaves 0.00 m"))
+  expect editor.press("c\r").contains("A1 0.00 m")
+  expect editor.app.notebook.lines[3].text == "A0 A1 {corrected}  # was {typed}"
+}
