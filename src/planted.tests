@@ -3,6 +3,7 @@
 import random { Rng }
 import vectors { vec3 }
 import ./correction { Correction, bearing_of }
+import ./line { Line }
 import ./loops { Closure, Loop }
 import ./notebook { Notebook }
 import ./survey { Survey }
@@ -126,4 +127,60 @@ test "with real instruments, a lone blunder is nearly always found, and clean ma
     and found * 100 >= noticed * 98
     and alone * 100 >= noticed * 75
     and false_alarms <= 2
+}
+
+// Returns a trip's lines for each shot, with its own settings, and changes the shots to what such
+// instruments would have shown.
+fn miscalibrate(edit rng: Rng, edit shots: [Readings]) -> List<Text> {
+  var headings = List<Text>()
+  for edit shot in shots {
+    (declination, compass) = (rng.below(361) - 180, rng.below(11) - 5)
+    (slope, tape, is_feet) = (rng.below(21) - 10, rng.below(5) - 2, rng.chance(0.5))
+    shot.compass -= F64(declination + compass)
+    shot.slope -= F64(slope)
+    shot.tape = shot.tape / (if is_feet { 0.3048 } else { 1.0 }) - F64(tape)
+    headings.push(
+      "trip\nset declination {declination}\nset compass {compass}\nset slope {slope}\n"
+        + "set tape {tape}\nset units {if is_feet { "feet" } else { "metres" }}"
+    )
+  }
+
+  headings
+}
+
+fn written_up(headings: [Text], shots: [Readings]) -> Notebook {
+  Notebook.parse(List.filled_by(shots.size, at => "{headings[at]}\n{shots[at].text()}").join("\n"))
+}
+
+test "with any settings, a suspect's gap is the one that accepting it leaves" (seed: u32) {
+  var rng = random.new(seed), shots = maze(edit rng, 1.0)
+  headings = miscalibrate(edit rng, edit shots)
+  for _ in 0..=rng.below(3) { _ = plant(edit rng, edit shots) }
+  notebook = written_up(headings, shots)
+  before = Survey.of(notebook.lines)
+  for rank, suspects in before.suspects {
+    for suspect in suspects {
+      at = before.network.legs[suspect.leg].line
+      var lines = copy notebook.lines.value
+      lines[at] = Line.parse(lines[at].with_readings_of(suspect.correction.shot))
+      (left, promised) = (closure_in(Survey.of(lines), before.loops[rank]), suspect.on_loop.after)
+      expect (left.gap - promised.gap).length() < 1e-6
+      expect (left.variance - promised.variance).abs() < 1e-6
+    }
+  }
+}
+
+test "with any settings, a lone blunder is a suspect in every loop that it spoils, and in no other" (
+  seed: u32,
+) {
+  var rng = random.new(seed), shots = maze(edit rng, 0.0)
+  headings = miscalibrate(edit rng, edit shots)
+  expect Survey.of(written_up(headings, shots).lines).loops
+    .all(one => one.closure.gap.length() < 0.2)
+  spoiled = plant(edit rng, edit shots)
+  cave = Survey.of(written_up(headings, shots).lines)
+  for rank, one in cave.loops {
+    expect (one.closure.grade() == :bad)
+      == cave.suspects[rank].any(suspect => suspect.leg == spoiled)
+  }
 }
