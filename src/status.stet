@@ -1,8 +1,10 @@
-// The lines above and below the panes, which sum up the cave and say where the caver is.
+// The lines around the panes, which sum up the cave and say where the caver is.
 import extra/term_ui as ui
 import extra/tui { Run, Style }
 import ./app { App, Saving }
 import ./dots { Ink }
+import ./line { Compass, Number, Shot, format }
+import ./settings { Used }
 import ./walk
 
 const dim = Style { dim: true }
@@ -99,4 +101,33 @@ fn ways_on(app: App, station: Size) -> List<Run> {
   })
 
   runs
+}
+
+// Shows nothing unless the chosen line is a shot whose values used differ from its readings.
+pub fn show_values_used(app: App) {
+  :shot(shot) | :splay(shot) = (app.notebook.lines.get(app.selected) else return).entry else return
+  used = app.survey.network.settings[app.selected].used(shot)
+  if is_as_typed(used, shot) { return }
+  compass = if used.compass is some(angle) {
+    "{format(wrapped(to_tenths(angle)), 1)}°"
+  } else {
+    "-"
+  }
+
+  ui.text(
+    "Used: {compass} {format(to_tenths(used.slope), 1)}° {metres(used.tape)} m",
+    style: Ink.passage.style,
+  )
+}
+
+fn is_as_typed(used: Used, shot: Shot) -> Bool {
+  wrapped(used.bearing()) == wrapped(shot.compass else 0)
+    and used.slope == shot.slope
+    and used.tape == F64(shot.tape)
+}
+
+fn to_tenths(angle: Number) -> Number { angle.round(1, :half_up) else panic("an angle is small") }
+
+fn wrapped(compass: Number) -> Number {
+  if compass == 360 { 0 } else { compass }
 }

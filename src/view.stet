@@ -60,9 +60,14 @@ spec fn was_pressed(wanted: Key) -> Bool {
 
 fn show_side(edit app: App) {
   title = if app.pane is :readings { "Readings" } else { "Loops, worst first" }
-  ui.panel(title, width: :fixed(side_width), height: :fill, () => match app.pane {
-    :readings => readings_pane.show(edit app)
-    :loops => loops_pane.show(edit app)
+  ui.panel(title, width: :fixed(side_width), height: :fill, () => {
+    match app.pane {
+      :readings => readings_pane.show(edit app)
+      :loops => loops_pane.show(edit app)
+    }
+
+    // It's in here so that the map doesn't change size as this comes and goes.
+    status.show_values_used(app)
   })
 }
 

@@ -664,3 +664,58 @@ test "a wrong sign is in the typed slope, and a backward shot is reversed once i
   expect editor.press("c\r").contains("A1 0.00 m")
   expect editor.app.notebook.lines[3].text == "A0 A1 {corrected}  # was {typed}"
 }
+
+test "the chosen shot's values used are shown if they differ from its readings" {
+  (text, line, shown) = each(
+    (turned, 2, "Used: 90.0° 0.0° 10.00 m"),
+    (turned, 3, "Used: 1.0° 0.0° 10.00 m"),
+    (three_trips, 5, "Used: 0.0° 0.0° 30.48 m"),
+    (pitches, 2, "Used: - -90.0° 10.00 m"),
+    (pitches, 7, "Used: 0.0° 2.0° 0.00 m"),
+    ("set slope -3.5\na - 360 0 2", 1, "Used: 0.0° -3.5° 2.00 m"),
+    ("set compass -0.04\nset slope -0.04\na b 0 0 2", 2, "Used: 0.0° 0.0° 2.00 m"),
+  )
+  var editor = open(text, (80, 24))
+  expect editor.press(down.repeat(line)).contains(shown)
+  expect editor.press(each("e", "\t", "r")).contains(shown)
+}
+
+test "nothing more is shown for other lines, or for a shot that's used as it was typed" {
+  (text, line) = each(
+    (turned, 1),
+    (three_trips, 7),
+    ("set tape 0.5\nset units feet\na b 0 0 0", 2),
+    ("a b 360 0 2", 0),
+    ("set compass 2\nset declination -2\na b 10 0 2", 2),
+    ("set compass 180\nset declination 180\na b 360 0 2", 2),
+    ("set compass 2\nset slope 2\na b - 90 2", 2),
+  )
+  var editor = open(text, (80, 24))
+  expect not editor.press(down.repeat(line)).contains("Used")
+}
+
+test "the values used hide neither the chosen line nor a suspect, and leave the map as it is" {
+  var editor = open("set tape 0.01\n{long_loop("s")}", (80, 24))
+  scale_bar = editor.place_of('━')
+  expect editor.press("\x1b[F").contains(each("s59 s0 270 0 5", "Used: 270.0° 0.0° 5.01 m"))
+  expect scale_bar is not none and editor.place_of('━') == scale_bar
+  editor.press("\t")
+  for suspect in copy editor.app.survey.suspects[0] {
+    shot = suspect.correction.shot
+    screen = editor.press("")
+    expect screen.contains("> {shot.from}-{shot.to} ") and screen.contains("for the rest")
+    expect screen.contains("Used: ")
+    editor.press(right)
+  }
+}
+
+test "the largest readings can take the largest corrections" {
+  huge = "9223372036854"
+  var editor = open(
+    "set units {each("feet", "metres")}\nset tape {each("", "-")}{huge}\n"
+      + "a b 10 10 {huge} {huge} 0 {huge} 0\nb c 0 0 0\nc a 0 0 0.000001\nb c 0 0 {huge}",
+    (80, 24),
+  )
+  expect editor.press("{down}{down}").contains("Used: 10.0° 10.0°")
+  expect not editor.press("\tc\r{down}").contains(each("NaN", "inf"))
+}
