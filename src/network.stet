@@ -5,7 +5,7 @@ import graph { UnionFind }
 import ./leg { Leg, Point, offset_of, point_of }
 import ./line { Line, Shot }
 import ./notebook { has_no_double_fix }
-import ./settings { Settings, settings_by_line }
+import ./settings { Settings, in_force, settings_by_line }
 
 // Stations are numbered in the order in which the notebook first names them.
 pub type Network {
@@ -28,12 +28,14 @@ pub fn Network.of(lines: [Line]) -> Network {
   claim if has_no_double_fix(lines) { result.has_fixes_of(lines) }
   claim result.has_legs_of(lines)
   claim result.has_stations_of(lines)
+  claim result.has_settings_of(lines)
 
   var network = Network { settings: settings_by_line(lines) }
   for at, line in lines {
     invariant if has_no_double_fix(lines) { network.has_fixes_of(lines[..at]) }
     invariant network.has_legs_of(lines[..at])
     invariant network.has_stations_of(lines[..at])
+    invariant network.has_settings_of(lines)
 
     match line.entry {
       :shot(shot) => {

@@ -12,6 +12,11 @@ spec fn Network.has_fixes_of(self, lines: [Line]) -> Bool {
   }
 }
 
+pub spec fn Network.has_settings_of(self, lines: [Line]) -> Bool {
+  @settings.size == lines.size
+    and every at, settings in @settings { settings == in_force(lines[..at]) }
+}
+
 // Each shot is one leg, with that shot's stations and values used, and there are no other legs.
 pub spec fn Network.has_legs_of(self, lines: [Line]) -> Bool {
   (every at, line in lines {

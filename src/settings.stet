@@ -1,4 +1,6 @@
 // What the `set` lines put in force, and the values that a shot's readings then stand for.
+part settings_rules
+
 import ./line { Compass, Length, Line, Number, Setting, Shot, Slope, Turn, Units, is_vertical }
 
 // A notebook starts with these defaults.
@@ -23,9 +25,18 @@ fn Settings.after(self, setting: Setting) -> Settings {
 
 // Returns what each line of the notebook is read with.
 pub fn settings_by_line(lines: [Line]) -> List<Settings> {
+  claim result.size == lines.size
+  claim every at, settings in result { settings == in_force(lines[..at]) }
+
   var found = List<Settings>(), current = Settings {}
   var cave_default: Settings? = none
-  for line in lines {
+  for at, line in lines {
+    invariant found.size == at
+      and every done, settings in found { settings == in_force(lines[..done]) }
+    invariant current == in_force(lines[..at])
+    invariant cave_default
+      == if has_trip(lines[..at]) { some(default_of(lines[..at])) } else { none }
+
     found.push(current)
     match line.entry {
       :set(setting) => current = current.after(setting)
@@ -47,6 +58,21 @@ pub data Used { compass: Compass?, slope: Slope, tape: F64 }
 pub fn Used.bearing(self) -> Compass { @compass else 0 }
 
 pub fn Settings.used(self, shot: Shot) -> Used {
+  claim (result.compass is none) == (shot.compass is none)
+  claim if shot.compass is some(reading) {
+    ((result.bearing() - reading - @declination - @compass) % Number(360)) == 0
+  }
+
+  claim result.slope
+    == if shot.slope == 90 or shot.slope == -90 {
+      shot.slope
+    } else {
+      max(-90, min(shot.slope + @slope, 90))
+    }
+
+  // No correction parts two names for the same place.
+  claim if shot.tape == 0 { result.tape == 0.0 }
+
   Used {
     compass: shot.compass.map(reading => @compass_used(reading)),
     slope: @slope_used(shot.slope),

@@ -27,8 +27,9 @@ pub type Survey {
 }
 
 pub fn Survey.of(lines: [Line]) -> Survey {
-  // What's adjusted is the caver's shots, with the readings on their lines.
-  claim result.network.has_legs_of(lines)
+  // What's adjusted is the caver's shots, with the readings on their lines, corrected by the
+  // settings in force there.
+  claim result.network.has_legs_of(lines) and result.network.has_settings_of(lines)
 
   // A fixed station is exactly where the caver put it.
   claim if has_no_double_fix(lines) {
