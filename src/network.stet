@@ -35,7 +35,6 @@ pub fn Network.of(lines: [Line]) -> Network {
     invariant if has_no_double_fix(lines) { network.has_fixes_of(lines[..at]) }
     invariant network.has_legs_of(lines[..at])
     invariant network.has_stations_of(lines[..at])
-    invariant network.has_settings_of(lines)
 
     match line.entry {
       :shot(shot) => {

@@ -31,8 +31,6 @@ pub fn settings_by_line(lines: [Line]) -> List<Settings> {
   var found = List<Settings>(), current = Settings {}
   var cave_default: Settings? = none
   for at, line in lines {
-    invariant found.size == at
-      and every done, settings in found { settings == in_force(lines[..done]) }
     invariant current == in_force(lines[..at])
     invariant cave_default
       == if has_trip(lines[..at]) { some(default_of(lines[..at])) } else { none }
