@@ -14,24 +14,31 @@ PASSAGES = 1000
 SHOTS_PER_PASSAGE = 100
 
 
-def shot(places, start, end, compass_error=0):
+def shot(places, start, end, declination, unit, compass_error=0):
     east, north, up = (b - a for a, b in zip(places[start], places[end]))
     tape = math.hypot(east, north, up)
-    compass = (math.degrees(math.atan2(east, north)) + compass_error) % 360
-    return f"{start} {end} {compass:.1f} {math.degrees(math.asin(up / tape)):.1f} {tape:.2f} 1 1 1 1"
+    compass = (math.degrees(math.atan2(east, north)) - declination + compass_error) % 360
+    return f"{start} {end} {compass:.1f} {math.degrees(math.asin(up / tape)):.1f} {tape / unit:.2f} 1 1 1 1"
 
 
 def made_up_cave():
-    """Each passage branches from an earlier station, and rejoins itself near its end."""
+    """Each passage branches from an earlier station, and rejoins itself near its end.
+
+    Every other one is a trip in feet, with its own declination.
+    """
     rng = random.Random(1)
     places, lines = [(0, 0, 0)], []
     for passage in range(PASSAGES):
+        declination, unit = (0, 1) if passage % 2 else (passage % 41 - 20, 0.3048)
+        lines.append(f"trip {passage}")
+        if passage % 2 == 0:
+            lines += [f"set declination {declination}", "set units feet"]
         at = rng.randrange(len(places))
         for _ in range(SHOTS_PER_PASSAGE):
             places.append(tuple(c + rng.uniform(-8, 8) for c in places[at]))
-            lines.append(shot(places, at, len(places) - 1))
+            lines.append(shot(places, at, len(places) - 1, declination, unit))
             at = len(places) - 1
-        lines.append(shot(places, at, at - 5, compass_error=180 if passage == 500 else 0))
+        lines.append(shot(places, at, at - 5, declination, unit, compass_error=180 if passage == 500 else 0))
     return lines
 
 
@@ -61,6 +68,7 @@ try:
     press(b"", "1 bad loop")
     press(b"/90000\r++++++v", "Section")
     press(b"\t", "compass read backward")
+    press(b"", "Used: ")
     press(b"c\r", "nothing is blamed")
     os.write(keyboard, b"q")
     try:
