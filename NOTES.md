@@ -33,7 +33,7 @@
 - A whole shot backward is offered only if some readings exactly reverse the shot once corrected. A
   slope of 90 or -90 would be a plumb, so it's offered only to reverse a vertical shot.
 - A misread reading is replaced by the one that fits best once corrected, to 0.1° or a hundredth of the
-  shot's units. Where a correction puts the best value out of reach, that may be a plumb or 89.9 for
+  shot's units. Where a correction puts the best value out of reach, that may be a plumb or ±89.9 for
   a slope, and 0.00 or 0.01 for a tape.
 - With no fix, the first station of the first shot that isn't a splay anchors the cave. Once there's a
   fix, only fixes tie a passage in.
