@@ -1,9 +1,9 @@
 # Notes
 
 ## Open questions
-- Should a splay show `Used`? Here it does, as any other shot would, though the survey leaves it out.
-- If a slope is corrected all the way to vertical, can the whole shot be blamed as backward? Here it
-  can, and the slope that's offered is the opposite plumb, since nothing else exactly reverses it.
+- Should two stations be joined if a shot runs between them, or if both are fixed? Here that's refused,
+  even if the fixes agree. The file wouldn't open again, and a rename may not remove the line at fault.
+- Is a name in use if only a splay has it? Here it is, so the message says `Joined`.
 
 ## Rules that must always hold
 1. My readings stay exactly as I typed them, until I change them myself.
@@ -22,16 +22,21 @@
 12. No setting changes a reading as I typed it.
 13. A setting inside one trip never changes the values used in another.
 14. A suspect's gap is the one that accepting it really leaves.
+15. A rename changes nothing in the notebook's text but that station's name.
+16. Renaming to an unused name leaves every position, loop, suspect and total as it was, but for the name.
+17. One `u` takes back the whole rename, and one `r` makes it again.
 
 ## Other rules
 - A `set` line that isn't one of the five settings, or is out of range, is refused with what's allowed.
 - `s` adds a setting at the end of the notebook, and like `a` works only among the readings.
 - `Used` is at the foot of the left pane, among the loops too. It's rounded to 0.1° and 1 cm, but is
   shown for any difference in the compass, slope or tape, however small. 360° is no different from 0°.
+  A splay shows it too.
 - Slips are looked for in the typed reading. A suspect's readings, and what `c` types, are uncorrected
   and in the shot's units.
 - A whole shot backward is offered only if some readings exactly reverse the shot once corrected. A
-  slope of 90 or -90 would be a plumb, so it's offered only to reverse a vertical shot.
+  slope of 90 or -90 would be a plumb, so it's offered only to reverse a vertical shot, which may be
+  one whose slope is corrected to vertical.
 - A misread reading is replaced by the one that fits best once corrected, to 0.1° or a hundredth of the
   shot's units. Where a correction puts the best value out of reach, that may be a plumb or ±89.9 for
   a slope, and 0.00 or 0.01 for a tape.
@@ -43,6 +48,9 @@
 - A splay's readings are checked as any shot's are. A shot from `-` to `-` is refused, as is a fix of `-`.
 - On a splay's or a setting's line, as on a comment's, the caver is at no station. Tab then goes on from
   the last shot.
+- `R` renames the station that its prompt names, even if another line is chosen while it's open. The
+  caver keeps their line and the way they face, unless they've left the station. Tab types nothing there.
+- Undoing or redoing a rename goes to the first line that changes.
 - A number may have up to six decimal places. One with more is refused, and not rounded.
 - A paste of more than one line is refused.
 - A file with a line that can't be read isn't opened, and the message gives the line's number.
