@@ -105,7 +105,7 @@ pub fn App.remove_line(edit self) {
 
 // An edit that would change nothing is left out, so that it doesn't cost the caver their redos.
 fn App.record(edit self, change: Edit) {
-  if @notebook.lines[change.at..change.at + change.count] == change.lines { return }
+  if not @notebook.is_changed_by(change) { return }
   undo = @apply(change)
   @undos.edit_value(undos => undos.push(undo))
   @redos = Frozen.of([])
@@ -143,7 +143,7 @@ fn App.apply(edit self, change: Edit) -> Edit {
   @survey = Frozen.of(Survey.of(@notebook.lines))
   @sheet = Frozen.of(Sheet.of(@notebook.lines, @survey, @sheet.projection))
   @trail.clear()
-  @stand(min(change.at, max(@notebook.lines.size - 1, 0)), false)
+  @stand(min(change.first_place(), max(@notebook.lines.size - 1, 0)), false)
   @choose_loop_through_selection()
   undo
 }

@@ -69,33 +69,59 @@ pub fn Notebook.text(self) -> Text {
   text
 }
 
-// Takes out `count` lines from `at` on, and puts `lines` in their place.
-pub data Edit { at: Size, count: Size, lines: List<Line> }
+// One change, which is undone as a whole. The numbers are places in the notebook. A rewrite holds
+// only the lines that it puts in, however far apart they are.
+pub type Edit = insert(Size, Line) | remove(Size) | rewrite(Map<Size, Line>)
 
-pub fn Edit.insert(at: Size, take line: Line) -> Edit { Edit { at, count: 0, lines: [line] } }
+pub fn Edit.replace(at: Size, take line: Line) -> Edit { :rewrite(Map.of_pairs([(at, line)])) }
 
-pub fn Edit.replace(at: Size, take line: Line) -> Edit { Edit { at, count: 1, lines: [line] } }
-
-pub fn Edit.remove(at: Size) -> Edit { Edit { at, count: 1, lines: [] } }
+pub fn Edit.first_place(self) -> Size {
+  match self {
+    :insert(at, _) | :remove(at) => at
+    :rewrite(lines) => lines.keys().min() else panic("an edit that's made has a line")
+  }
+}
 
 pub spec fn edited(lines: [Line], change: Edit) -> [Line] {
-  if change.at + change.count > lines.size { return lines }
-  lines[..change.at] + change.lines + lines[change.at + change.count..]
+  match change {
+    :insert(at, line) => if at <= lines.size { lines[..at] + [line] + lines[at..] } else { lines }
+    :remove(at) => if at < lines.size { lines.without(at) } else { lines }
+    :rewrite(new) => range_list(0, lines.size).map(at => new.get(at) else lines[at])
+  }
+}
+
+pub fn Notebook.is_changed_by(self, change: Edit) -> Bool {
+  :rewrite(lines) = change else return true
+  lines.any((at, line) => @lines[at] != line)
 }
 
 // This is the only way to change a notebook. It returns the edit that would undo this one.
 pub fn Notebook.apply(edit self, change: Edit) -> Edit {
-  require change.at + change.count <= @lines.size
   claim fails == not has_no_double_fix(edited(old @lines, change))
   claim if fails { @lines == old @lines }
   claim if succeeds {
     @lines.value == edited(old @lines, change) and edited(@lines, result) == (old @lines).value
   }
 
-  end = change.at + change.count
-  lines = @lines[..change.at] + change.lines + @lines[end..]
+  var lines = copy @lines.value
+  undo = make_edit(edit lines, change)
   if first_double_fix(lines) is not none { fail Problem.fixed_twice }
-  undo = Edit { at: change.at, count: change.lines.size, lines: @lines[change.at..end] }
   @lines = Frozen.of(lines)
   undo
+}
+
+// Returns the edit that would undo this one.
+fn make_edit(edit lines: List<Line>, change: Edit) -> Edit {
+  match change {
+    :insert(at, line) => {
+      lines.insert(at, line)
+      :remove(at)
+    }
+    :remove(at) => :insert(at, lines.remove(at))
+    :rewrite(new) => {
+      var replaced = Map<Size, Line>()
+      for at, line in new { replaced[at] = replace(edit lines[at], line) }
+      :rewrite(replaced)
+    }
+  }
 }

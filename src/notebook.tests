@@ -51,3 +51,16 @@ test "an edit that fixes a station twice is refused" {
   expect notebook.apply(Edit.insert(0, Line.parse("fix a 1 1 1"))) fails Problem.fixed_twice
   expect notebook.text() == "fix a 0 0 0\n"
 }
+
+test "one edit can rewrite lines that are far apart, and its undo holds only those" {
+  before = "fix a 0 0 0\n# between\nfix b 0 0 0\n"
+  var notebook = Notebook.parse(before)
+  (first, last) = (copy notebook.lines[0], copy notebook.lines[2])
+
+  // Either half of this would fix a station twice.
+  undo = notebook.apply(:rewrite(Map.of_pairs([(0, last), (2, first)])))
+  expect notebook.text() == "fix b 0 0 0\n# between\nfix a 0 0 0\n"
+  expect undo == :rewrite(Map.of_pairs([(0, first), (2, last)]))
+  _ = notebook.apply(undo)
+  expect notebook.text() == before
+}
