@@ -147,6 +147,8 @@ pub table Problem | message: LogLine {
   fix_shape       | "a fix is: fix station east north altitude"
   setting_shape   | "set declination, compass, slope, tape or units, and one value"
   reserved_name   | "a station can't be called fix, trip or set"
+  name_shape      | "a station's name is one word, with no spaces or #"
+  wall_name       | "- is the far end of a splay, and can't name a station"
   fixed_wall      | "- is the far end of a splay, and can't be fixed"
   same_station    | "a shot needs two different stations"
   bad_compass     | "the compass is 0 to 360 degrees, or - for a vertical shot"
@@ -270,6 +272,13 @@ fn parse_walls(words: [Str]) -> Walls {
 fn parse_name(word: Str) -> Text {
   if Keyword.read(word) is not none { fail Problem.reserved_name }
   word
+}
+
+// For a name that's typed by itself. In a line, any of these would mean something else.
+pub fn check_name(name: Str) {
+  if name.is_empty() or name.bytes.any(c => c.is_space() or c == '#') { fail Problem.name_shape }
+  if name == wall { fail Problem.wall_name }
+  _ = parse_name(name)
 }
 
 fn parse_coordinate(word: Str) -> Number { Number.read(word) else fail Problem.bad_position }
