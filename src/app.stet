@@ -7,6 +7,7 @@ import ./dots { Spot }
 import ./line { Line }
 import ./loops { Step }
 import ./notebook { Edit, Notebook, edited }
+import ./rename
 import ./sheet { Projection, Sheet }
 import ./survey { Survey }
 import ./walk
@@ -87,6 +88,8 @@ pub fn App.station(self) -> Size? {
   :fix(fix) = (try @notebook.lines.get(@selected)).entry else return none
   @survey.network.numbers[fix.station]
 }
+
+fn App.station_name(self) -> Text? { @survey.network.names[try @station()] }
 
 pub fn App.select(edit self, line: Size) {
   @trail.clear()

@@ -1,7 +1,7 @@
 part of app
 
 // What the typed line is for. The numbers are places in the notebook.
-pub type Purpose = add | insert(Size) | change(Size) | find
+pub type Purpose = add | insert(Size) | change(Size) | find | rename(station: Text)
 
 pub fn App.open_prompt(edit self, purpose: Purpose, typed: Str = "") {
   (@prompt, @typed) = (purpose, typed)
@@ -24,7 +24,7 @@ pub fn App.start_change(edit self) {
 
 // Fixes the station that the caver is at, or changes its fix if it has one.
 pub fn App.start_fix(edit self) {
-  name = copy @survey.network.names[@station() else return @open_prompt(:add, "fix ")]
+  name = @station_name() else return @open_prompt(:add, "fix ")
   if @notebook.line_fixing(name) is some(at) {
     @select(at)
     @start_change()
@@ -33,10 +33,15 @@ pub fn App.start_fix(edit self) {
   }
 }
 
+pub fn App.start_rename(edit self) {
+  station = @station_name() else return @notify("You're at no station, so there's none to rename.")
+  @open_prompt(:rename(station))
+}
+
 // The names that the next shot is likely to have: from where the caver is, or else from the end of
 // the last shot, to the next name in that series. There are none once typing has begun.
 pub fn App.suggested_names(self) -> Text? {
-  if not @typed.is_empty() or @prompt is :find { return none }
+  if not @typed.is_empty() or @prompt is some(:find | :rename(_)) { return none }
   cave = @survey.network
   from = cave.names[@station() else (try cave.legs.last()).to]
   "{from} {cave.unused_name_after(from)} "
@@ -74,6 +79,7 @@ fn App.accept(edit self, purpose: Purpose) {
       @close_prompt()
     }
     :find => @go_to(copy @typed.trim())
+    :rename(station) => @rename(station, copy @typed.trim())
   }
 }
 
@@ -88,6 +94,22 @@ fn App.go_to(edit self, name: Str) {
   }
 
   @close_prompt()
+}
+
+fn App.rename(edit self, station: Str, name: Str) {
+  if name == station { return @close_prompt() }
+  lines = rename.renamed_lines(@notebook.lines, station, name)
+  verb = if rename.is_in_use(@notebook.lines, name) { "Joined" } else { "Renamed" }
+  message = "{verb} {station} to {name} in {lines.size.with_noun("line")}."
+  (selected, is_facing_forward) = (@selected, @is_facing_forward)
+  @record(:rewrite(lines))
+  @stand(selected, is_facing_forward)
+
+  // The arrows may have chosen another line while the prompt was open.
+  if @station_name() != name { @go_to(name) }
+  @choose_loop_through_selection()
+  @close_prompt()
+  @notify(message)
 }
 
 pub fn App.remove_line(edit self) {
@@ -135,7 +157,7 @@ pub fn App.redo(edit self) {
   @undos.edit_value(undos => undos.push(undo))
 }
 
-// Returns the edit that undoes this one. It leaves the caver at the far end of the line that
+// Returns the edit that undoes this one. It leaves the caver at the far end of the first line that
 // changed.
 fn App.apply(edit self, change: Edit) -> Edit {
   undo = @notebook.apply(change)

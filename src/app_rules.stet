@@ -8,7 +8,7 @@ spec fn App.has_entered(self, before: App) -> Bool {
     :add => (was.size, 0)
     :insert(place) => (place, 0)
     :change(place) => (place, 1)
-    :find => return false
+    :find | :rename(_) => return false
   }
 
   at + replaced <= was.size

@@ -2,13 +2,14 @@
 import extra/term_ui as ui
 import extra/tui { Style }
 
-const keys: [(Str, Str); 17] = [
+const keys: [(Str, Str); 18] = [
   ("↑ ↓", "choose a line or a loop; also PgUp PgDn Home End"),
   ("Tab", "switch between the readings and the loops"),
   ("a  i", "add lines at the end, or insert them above"),
   ("n  f", "start a new trip, or fix this station"),
   ("s", "set declination, compass, slope, tape or units"),
   ("e  x", "edit this line, or remove it"),
+  ("R", "rename this station, or join it to another"),
   ("u  r", "undo and redo"),
   ("→ ←", "walk on and back; among the loops, choose a suspect"),
   ("t  /", "turn to the next way on, or go to a station by name"),

@@ -112,6 +112,24 @@ test "nor does entering a line just as it was" with scenarios {
   })
 }
 
+test "a rename is saved, as are its undo and redo, unless the name is the same" with scenarios {
+  scenarios.run(main, autostart: false, () => {
+    written = "a  b 0 0 10 # a\nb\ta 180 0 10"
+    renamed = "c  b 0 0 10 # a\nb\tc 180 0 10\n"
+    write_file("pot.cave", written)
+    cave = start("pot.cave")
+    press(cave, "Ra\rv", "Section")
+    expect read_file("pot.cave") == written
+    press(cave, "Rc\r", "Renamed a to c in 2 lines.")
+    expect becomes_true(5s, () => read_file("pot.cave") == renamed)
+    cave.type_text("u")
+    expect becomes_true(5s, () => read_file("pot.cave") == "{written}\n")
+    cave.type_text("r")
+    expect becomes_true(5s, () => read_file("pot.cave") == renamed)
+    quit(cave)
+  })
+}
+
 test "a line that's shown as saved survives a power cut" with scenarios {
   scenarios.run(main, autostart: false, () => {
     cave = start("pot.cave")

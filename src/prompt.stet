@@ -4,6 +4,9 @@ import extra/tui { Style }
 import ./app { App, Purpose }
 import ./line { Keyword }
 
+// A longer name is cut short in the title, which leaves room to type in 80 columns.
+const name_width = 48
+
 // Takes three rows.
 pub fn show(edit app: App, purpose: Purpose) {
   ui.intercept_keys(event => {
@@ -41,11 +44,16 @@ fn title(purpose: Purpose) -> Text {
     :insert(at) => "New line {at + 1}:"
     :change(at) => "Line {at + 1}:"
     :find => "Go to station:"
+    :rename(station) => "Rename {tui.truncate(station, name_width)} to:"
   }
 }
 
 fn hint(purpose: Purpose, typed: Str) -> Str {
   if purpose is :find { return "" }
+  if purpose is :rename(_) {
+    return "a new name, or one that's in use to join the two stations"
+  }
+
   keyword = if typed.cut(' ') is (first, some(_)) { Keyword.read(first) } else { none }
   match keyword {
     some(:fix) => "fix  station  east  north  altitude"

@@ -78,6 +78,7 @@ fn readings_keys(edit app: App) {
   if is_typed('n') { app.open_prompt(:add, "trip ") }
   if is_typed('s') { app.open_prompt(:add, "set ") }
   if is_typed('f') { app.start_fix() }
+  if is_typed('R') { app.start_rename() }
   if is_typed('i') { app.open_prompt(:insert(app.selected)) }
   if is_typed('x') or ui.is_pressed(:delete) { app.remove_line() }
 }
