@@ -1,5 +1,5 @@
 #!/usr/bin/env python3
-"""Opens a cave as long as the longest real ones in $PROGRAM, finds its blunder and corrects it."""
+"""Opens a cave as long as the longest real ones in $PROGRAM, corrects its blunder and renames a station."""
 import fcntl
 import math
 import os
@@ -54,6 +54,7 @@ def press(keys, expected):
 # The file is outside the working folder, as it may be for a caver.
 os.mkdir("elsewhere")
 before = made_up_cave()
+renamed = [line.replace("90000", "Cairn") for line in before if "90000" in line]
 with open("big.cave", "w") as file:
     file.write("\n".join(before) + "\n")
 
@@ -70,6 +71,9 @@ try:
     press(b"\t", "compass read backward")
     press(b"", "Used: ")
     press(b"c\r", "nothing is blamed")
+    press(b"\t/90000\rRCairn\r", "At Cairn")
+    press(b"R7\r", "At 7 ")
+    press(b"u/Cairn\r", "At Cairn")
     os.write(keyboard, b"q")
     try:
         while os.read(keyboard, 65536):
@@ -83,5 +87,5 @@ finally:
 with open("big.cave") as file:
     after = file.read().splitlines()
 changed = [new for old, new in zip(before, after) if old != new]
-assert len(after) == len(before) and len(changed) == 1, changed
+assert len(after) == len(before) and changed[1:] == renamed, changed
 assert changed[0].startswith("50100 50095 ") and "# was" in changed[0], changed
