@@ -52,7 +52,7 @@ pub type App {
   claim identical(@sheet.value, Sheet.of(@notebook.lines, @survey, @sheet.projection))
 
   // Only the methods that edit touch the notebook or its history.
-  claim every method except [submit, accept, remove_line, undo, redo, record, apply] {
+  claim every method except [submit, accept, rename, remove_line, undo, redo, record, apply] {
     identical(@notebook, old @notebook)
       and identical(@undos, old @undos)
       and identical(@redos, old @redos)

@@ -127,6 +127,16 @@ pub fn App.remove_line(edit self) {
 
 // An edit that would change nothing is left out, so that it doesn't cost the caver their redos.
 fn App.record(edit self, change: Edit) {
+  claim if succeeds {
+    @notebook.lines.value == edited((old @notebook).lines, change)
+  }
+
+  claim if fails or @notebook.lines.value == (old @notebook).lines.value {
+    identical(@notebook, old @notebook) and @has_history_of(old self) and @saving == old @saving
+  } else {
+    @is_one_change_after(old self)
+  }
+
   if not @notebook.is_changed_by(change) { return }
   undo = @apply(change)
   @undos.edit_value(undos => undos.push(undo))

@@ -8,7 +8,8 @@ spec fn App.has_entered(self, before: App) -> Bool {
     :add => (was.size, 0)
     :insert(place) => (place, 0)
     :change(place) => (place, 1)
-    :find | :rename(_) => return false
+    :find => return false
+    :rename(station) => return rename.is_renamed(was, now, station)
   }
 
   at + replaced <= was.size

@@ -82,6 +82,14 @@ pub fn Edit.first_place(self) -> Size {
   }
 }
 
+pub fn Edit.fits(self, line_count: Size) -> Bool {
+  match self {
+    :insert(at, _) => at <= line_count
+    :remove(at) => at < line_count
+    :rewrite(lines) => lines.all((at, _) => at < line_count)
+  }
+}
+
 pub spec fn edited(lines: [Line], change: Edit) -> [Line] {
   match change {
     :insert(at, line) => if at <= lines.size { lines[..at] + [line] + lines[at..] } else { lines }
@@ -91,12 +99,15 @@ pub spec fn edited(lines: [Line], change: Edit) -> [Line] {
 }
 
 pub fn Notebook.is_changed_by(self, change: Edit) -> Bool {
+  claim if change.fits(@lines.size) { result == (edited(@lines, change) != @lines.value) }
+
   :rewrite(lines) = change else return true
   lines.any((at, line) => @lines[at] != line)
 }
 
 // This is the only way to change a notebook. It returns the edit that would undo this one.
 pub fn Notebook.apply(edit self, change: Edit) -> Edit {
+  require change.fits(@lines.size)
   claim fails == not has_no_double_fix(edited(old @lines, change))
   claim if fails { @lines == old @lines }
   claim if succeeds {
@@ -112,6 +123,8 @@ pub fn Notebook.apply(edit self, change: Edit) -> Edit {
 
 // Returns the edit that would undo this one.
 fn make_edit(edit lines: List<Line>, change: Edit) -> Edit {
+  claim lines == edited(old lines, change) and edited(lines, result) == old lines
+
   match change {
     :insert(at, line) => {
       lines.insert(at, line)
@@ -120,7 +133,18 @@ fn make_edit(edit lines: List<Line>, change: Edit) -> Edit {
     :remove(at) => :insert(at, lines.remove(at))
     :rewrite(new) => {
       var replaced = Map<Size, Line>()
-      for at, line in new { replaced[at] = replace(edit lines[at], line) }
+      for at, line in new {
+        invariant lines.size == (old lines).size and every place, was in old lines {
+          if new.has(place) and not _rest.has(place) {
+            new.get(place) == lines[place] and replaced.get(place) == was
+          } else {
+            lines[place] == was and not replaced.has(place)
+          }
+        }
+
+        replaced[at] = replace(edit lines[at], line)
+      }
+
       :rewrite(replaced)
     }
   }

@@ -1,14 +1,21 @@
 // Giving a station another name, in the notebook's text.
+part rename_rules
+
 import ./line { Line, check_name }
+import ./notebook { edited }
 
 const spaces = ascii_set_where(c => c.is_space())
 
 // Returns each line that has the station, by its place, with the new name in it. It fails if no
 // station may have that name, or if a shot would have it at both ends.
 pub fn renamed_lines(lines: [Line], station: Str, name: Str) -> Map<Size, Line> {
+  claim if succeeds { is_renamed(lines, edited(lines, :rewrite(result)), station) }
+
   check_name(name)
   var renamed = Map<Size, Line>()
   for at, line in lines {
+    invariant every place, _ in renamed { place < at and has_station(lines[place], station) }
+
     if word_naming(line, station) is some(place) { renamed[at] = respelled(line, place, name) }
   }
 
