@@ -9,7 +9,7 @@ spec fn App.has_entered(self, before: App) -> Bool {
     :insert(place) => (place, 0)
     :change(place) => (place, 1)
     :find => return false
-    :rename(station) => return rename.is_renamed(was, now, station)
+    :rename(station) => return rename.is_renamed(was, now, station, before.typed.bytes.trim())
   }
 
   at + replaced <= was.size

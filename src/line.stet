@@ -60,7 +60,8 @@ pub type Line { pub readonly text: Text, pub readonly entry: Entry }
 
 spec fn has_proper_names(entry: Entry) -> Bool {
   match entry {
-    :shot(shot) => can_name_station(shot.from) and can_name_station(shot.to)
+    :shot(shot) =>
+      can_name_station(shot.from) and can_name_station(shot.to) and shot.from != shot.to
     :fix(fix) => can_name_station(fix.station)
     :splay(_) | :set(_) | :trip(_) | :remark => true
   }

@@ -9,17 +9,31 @@ const spaces = ascii_set_where(c => c.is_space())
 // Returns each line that has the station, by its place, with the new name in it. It fails if no
 // station may have that name, or if a shot would have it at both ends.
 pub fn renamed_lines(lines: [Line], station: Str, name: Str) -> Map<Size, Line> {
-  claim if succeeds { is_renamed(lines, edited(lines, :rewrite(result)), station) }
+  claim if succeeds {
+    is_renamed(lines, edited(lines, :rewrite(result)), station, name)
+  }
 
   check_name(name)
   var renamed = Map<Size, Line>()
   for at, line in lines {
-    invariant every place, _ in renamed { place < at and has_station(lines[place], station) }
+    invariant every done in 0..at { renamed.has(done) == has_station(lines[done], station) }
+    invariant every done, now in renamed {
+      done < at and is_line_renamed(lines[done], now, station, name)
+    }
 
-    if word_naming(line, station) is some(place) { renamed[at] = respelled(line, place, name) }
+    if renamed_line(line, station, name) is some(now) { renamed[at] = now }
   }
 
   renamed
+}
+
+// It's none if the line doesn't have the station.
+fn renamed_line(line: Line, station: Str, name: Str) -> Line? {
+  proved require is_word(name) and not name.bytes.has('#')
+  claim if succeeds { (result is not none) == has_station(line, station) }
+  claim if succeeds and result is some(now) { is_line_renamed(line, now, station, name) }
+
+  respelled(line, try word_naming(line, station), name)
 }
 
 // Unlike the survey, this knows the names that only splays have.
@@ -39,16 +53,40 @@ fn word_naming(line: Line, station: Str) -> Size? {
 }
 
 fn respelled(line: Line, place: Size, word: Str) -> Line {
+  proved require is_word(word) and not word.bytes.has('#') and place < words_in(line.text).size
+  claim if succeeds {
+    has_same_layout(line.text, result.text)
+      and words_in(result.text) == words_in(line.text).with_item_at(place, word.bytes)
+  }
+
   before_comment = line.text.cut('#').0
-  Line.parse(with_word(before_comment, place, word) + line.text[before_comment.size..])
+  reworded = with_word(before_comment, place, word)
+  text = reworded + line.text[before_comment.size..]
+  prove text.bytes.cut('#').0 == reworded.bytes
+  prove text.bytes.cut('#').1 == line.text.bytes.cut('#').1
+  Line.parse(text)
 }
 
 fn with_word(text: Str, place: Size, word: Str) -> Text {
+  proved require is_word(word) and place < text.bytes.word_list().size
+  claim result.bytes.word_list() == text.bytes.word_list().with_item_at(place, word.bytes)
+  claim spacing(result) == spacing(text)
+  claim if is_set_apart(text) { is_set_apart(result) }
+  claim if result.bytes.has('#') { text.bytes.has('#') or word.bytes.has('#') }
+
   start = text.bytes.skip(0, spaces)
   end = start + (text[start..].find_in(spaces) else text.size - start)
+  (gap, first, rest) = (text[..start], text[start..end], text[end..])
+  prove start == text.bytes.word_start(0)
+  proof first_word_splits_off(text, gap, first, rest)
   if place == 0 {
-    text[..start] + word + text[end..]
-  } else {
-    text[..end] + with_word(text[end..], place - 1, word)
+    changed = gap + word + rest
+    proof first_word_splits_off(changed, gap, word, rest)
+    return changed
   }
+
+  changed_rest = with_word(rest, place - 1, word)
+  changed = gap + first + changed_rest
+  proof first_word_splits_off(changed, gap, first, changed_rest)
+  changed
 }
