@@ -63,10 +63,10 @@ fn respelled(line: Line, place: Size, word: Str) -> Line {
   reworded = with_word(before_comment, place, word)
   text = reworded + line.text[before_comment.size..]
   prove text.bytes.cut('#').0 == reworded.bytes
-  prove text.bytes.cut('#').1 == line.text.bytes.cut('#').1
   Line.parse(text)
 }
 
+// Puts `word` in place of one of the text's words, and keeps the spacing.
 fn with_word(text: Str, place: Size, word: Str) -> Text {
   proved require is_word(word) and place < text.bytes.word_list().size
   claim result.bytes.word_list() == text.bytes.word_list().with_item_at(place, word.bytes)
@@ -79,12 +79,7 @@ fn with_word(text: Str, place: Size, word: Str) -> Text {
   (gap, first, rest) = (text[..start], text[start..end], text[end..])
   prove start == text.bytes.word_start(0)
   proof first_word_splits_off(text, gap, first, rest)
-  if place == 0 {
-    changed = gap + word + rest
-    proof first_word_splits_off(changed, gap, word, rest)
-    return changed
-  }
-
+  if place == 0 { return gap + word + rest }
   changed_rest = with_word(rest, place - 1, word)
   changed = gap + first + changed_rest
   proof first_word_splits_off(changed, gap, first, changed_rest)

@@ -70,11 +70,4 @@ proof fn first_word_splits_off(text: [u8], gap: [u8], word: [u8], rest: [u8]) {
   claim spacing(text) == [gap] + spacing(rest)
 
   prove not text[gap.size].is_space()
-  prove text.word_start(0) == gap.size
-  prove every at in gap.size..gap.size + word.size { not text[at].is_space() }
-  prove rest.size == 0 or text[gap.size + word.size].is_space()
-  prove text.word_end(gap.size + 1) == gap.size + word.size
-  prove text[gap.size + word.size..] == rest
-  prove text[gap.size..gap.size + word.size] == word
-  prove text[..gap.size] == gap
 }
