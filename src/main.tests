@@ -409,3 +409,28 @@ test "nor does any order of edits by the caver and by others" (happenings: Happe
     with scenarios {
   scenarios.run(main, autostart: false, () => check_exit_after(happenings, stop))
 }
+
+const passage = "A B 0 0 5\nB C 0 0 5\n"
+
+test "Alt-Backspace rubs out a word, and the letters after it are still typed" with scenarios {
+  scenarios.run(main, autostart: false, () => {
+    write_file("pot.cave", passage)
+    cave = start("pot.cave")
+    cave.type_text("aC D 0 0 5 # tight\x1b\x7foxbow\r")
+    wait(1s)
+    expect read_file("pot.cave") == "{passage}C D 0 0 5 # oxbow\n"
+  })
+}
+
+test "Alt and a letter do nothing, but Esc and a later letter are two keys" with scenarios {
+  scenarios.run(main, autostart: false, () => {
+    write_file("pot.cave", passage)
+    cave = start("pot.cave")
+    press(cave, "\x1bx\x1bqaC D\x1bx!", "Add: C D!")
+    expect read_file("pot.cave") == passage
+    press(cave, "\x1b", "? help")
+    cave.type_text("x")
+    quit(cave)
+    expect read_file("pot.cave") == "B C 0 0 5\n"
+  })
+}
