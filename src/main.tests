@@ -434,3 +434,66 @@ test "Alt and a letter do nothing, but Esc and a later letter are two keys" with
     expect read_file("pot.cave") == "B C 0 0 5\n"
   })
 }
+
+// A terminal sends Backspace as either of these.
+const backspaces = "\x7f\x08"
+
+// Every key but Backspace, in each way that a terminal may send it with Alt.
+fn alt_keys() -> List<Text> {
+  var keys = List.filled_by(128, code => "{Char(u8(code))}") + ["é", "洞", "\x1b[Z"]
+  for letter in "ABCDFHP".chars {
+    keys.extend(["\x1b[{letter}", "\x1bO{letter}", "[1;3{letter}", "[1;4{letter}", "[1;7{letter}"])
+  }
+
+  for number in 1..=6 { keys.extend(["\x1b[{number}~", "[{number};3~"]) }
+  keys.filter(key => not backspaces.contains(key)).map(key => "\x1b{key}")
+}
+
+test "no other key does anything with Alt, wherever it's pressed" with scenarios {
+  (keys, shown) = each(
+    ("xxu", "? help"),
+    ("\t", "fit equally well"),
+    ("?", "Esc closes"),
+    ("aC D 0 0 5\x1b[D\x1b[D", "Add: C D 0 0 5"),
+    ("iC D 0 0 5", "New line 1: C D 0 0 5"),
+    ("\tc", "# was"),
+    ("RZ", "Rename A to: Z"),
+    ("/C", "Go to station: C"),
+  )
+  scenarios.run(main, autostart: false, () => {
+    write_file("pot.cave", "{passage}C B 180 0 9\n")
+    cave = start("pot.cave")
+    press(cave, keys, shown)
+    wait(1s)
+    before = (screen(cave), read_file("pot.cave"))
+
+    // Keys that are pressed while the screen is frozen arrive together.
+    for key in alt_keys() + ["\x1b\x1b\x1bx", "\x1bx\x1b\x1b", "\x1b\x1b\x1b\x1b", "\x1b\x1bx"] {
+      cave.type_text(key)
+      wait(100ms)
+      expect (key, (screen(cave), read_file("pot.cave"))) == (key, before)
+    }
+
+    expect cave.exit_code() is none
+  })
+}
+
+type Letters = List<u8> where it.size <= 20
+
+test "Alt-Backspace rubs out just what Ctrl-W does, wherever the cursor is" (
+  letters: Letters,
+  back: u8,
+) with scenarios {
+  typed = letters.map(choice => ["a", "1", " ", ".", "-", "_", "é"][choice % 7]).join("")
+  lefts = "\x1b[D".repeat(back % (letters.size + 1))
+  scenarios.run(main, autostart: false, () => {
+    cave = start("pot.cave")
+    for key in ["\x17", "\x1b\x7f", "\x1b\x08"] {
+      cave.type_text("a# wet {typed}{lefts}{key}!\r\r")
+    }
+
+    quit(cave)
+    saved = read_file("pot.cave") else ""
+    expect saved.lines() is [wanted, first, second] and first == wanted and second == wanted
+  })
+}
