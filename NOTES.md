@@ -25,6 +25,7 @@
 15. A rename changes nothing in the notebook's text but that station's name.
 16. Renaming to an unused name leaves every position, loop, suspect and total as it was, but for the name.
 17. One `u` takes back the whole rename, and one `r` makes it again.
+18. No key pressed with Alt changes my notebook or closes my prompt.
 
 ## Other rules
 - A `set` line that isn't one of the five settings, or is out of range, is refused with what's allowed.
@@ -52,6 +53,8 @@
   caver keeps their line and the way they face, unless they've left the station. Tab types nothing there.
 - Undoing or redoing a rename goes to the first line that changes.
 - A number may have up to six decimal places. One with more is refused, and not rounded.
+- Two Escs that arrive together are Alt-Esc, and do nothing. Nor does a key that arrives with them,
+  unless it's Backspace. Ctrl-C doesn't quit if it comes with Alt.
 - A paste of more than one line is refused.
 - A file with a line that can't be read isn't opened, and the message gives the line's number.
 - A file is created or rewritten only once something changes. It then has LF line endings.

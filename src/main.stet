@@ -9,6 +9,7 @@ import terminal
 import extra/term_ui as ui
 import ./app { App }
 import ./demo
+import ./keyboard { Keyboard }
 import ./notebook { BadLine, Notebook }
 import ./storage { SurveyFile }
 import ./view
@@ -27,9 +28,6 @@ type State { app: App, file: SurveyFile? = none }
 const time_to_stop = 5s
 
 const retry_interval = 3s
-
-// Esc and a quick second key are two keys, since nothing here uses Alt.
-const screen_options = ui.Options { uses_alt: false }
 
 // Nothing else writes a file, or says that one was saved.
 claim never uses files except [files.read, SurveyFile.save, storage.rescue]
@@ -103,13 +101,19 @@ spec fn is_in_file(path: Path, wanted: Notebook) -> Bool {
       and identical(written, wanted))
 }
 
-// Takes over the terminal, runs the view until it ends, and then puts the terminal back.
-fn run_on_screen(path: Path?, edit state: State) -> ui.Ending {
-  (ending, received) = terminal.full_screen(time_to_stop, screen => with ScreenIo = screen.io() {
-    ui.run(edit state, screen_options, (edit draft, edit provider) => with ui.View = edit provider {
+fn run_view(path: Path?, edit state: State) -> ui.Ending {
+  with ScreenIo = Keyboard {} {
+    ui.run(edit state, (edit draft, edit provider) => with ui.View = edit provider {
       view.show(edit draft.app)
       if path is some(named) { autosave(named, edit draft) }
     })
+  }
+}
+
+// Takes over the terminal, runs the view until it ends, and then puts the terminal back.
+fn run_on_screen(path: Path?, edit state: State) -> ui.Ending {
+  (ending, received) = terminal.full_screen(time_to_stop, screen => with ScreenIo = screen.io() {
+    run_view(path, edit state)
   })
 
   // If a signal stopped the program, it exits by that signal once main has returned.

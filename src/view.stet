@@ -24,7 +24,9 @@ pub fn show(edit app: App) {
   claim before App.undo(_) { was_pressed(:char('u')) }
   claim before App.redo(_) { was_pressed(:char('r')) }
 
-  ui.intercept_keys(_ => {
+  ui.intercept_keys(event => {
+    // No key but Backspace does anything with Alt.
+    if event is :key(key, mods) and mods.has_alt and key != :backspace { return true }
     app.clear_notice()
     false
   })

@@ -21,7 +21,8 @@ fn Editor.render(edit self) -> Frame {
   @session.render((edit provider) => with ui.View = edit provider { show(edit @app) })
 }
 
-// Returns what's on the screen afterwards, with each run of spaces cut down to one.
+// Returns what's on the screen afterwards, with each run of spaces cut down to one. The keys
+// are pressed one at a time, so an Esc among them isn't Alt.
 fn Editor.press(edit self, keys: Str) -> ignorable Text {
   @session.send_keys(keys, uses_alt: false)
   @render().text().words().list().join(" ")
