@@ -497,3 +497,34 @@ test "Alt-Backspace rubs out just what Ctrl-W does, wherever the cursor is" (
     expect saved.lines() is [wanted, first, second] and first == wanted and second == wanted
   })
 }
+
+// A simulated survey takes no time, so it's a slow disk that holds the program up here.
+test "however slow things are, and whenever it's stopped, every line is saved or rescued" (
+  seconds_per_call: u8,
+  first: (u8, Stop),
+  second: (u8, Stop)?,
+  is_changed_elsewhere: Bool,
+) with scenarios {
+  scenarios.run(main, autostart: false, () => {
+    write_file("pot.cave", one_shot)
+    cave = start("pot.cave")
+    if is_changed_elsewhere { write_file("pot.cave", friends_copy) }
+    set_disk_fault(:full)
+    press(cave, "a# earlier\r", "NOT SAVED")
+    set_disk_fault(:slow(1s * Int(seconds_per_call)), optional: true)
+    cave.type_text("# last\r\r")
+    for (seconds, stop) in [some(first), second].filter_map(one => one) {
+      wait(100ms + 1s * Int(seconds))
+      if cave.exit_code() is none { stop.send(cave) }
+    }
+
+    expect cave.wait_for_exit(24h) is not none
+    mine = "{one_shot}# earlier\n# last\n"
+    if is_changed_elsewhere {
+      expect read_file("pot.cave") == friends_copy and read_file("unsaved-1.cave") == mine
+      expect cave.terminal_output().contains("Your notebook is in unsaved-1.cave")
+    } else {
+      expect read_file("pot.cave") == mine and read_file("unsaved-1.cave") is none
+    }
+  })
+}
