@@ -1,9 +1,9 @@
 # Notes
 
 ## Open questions
-- Should two stations be joined if a shot runs between them, or if both are fixed? Here that's refused,
-  even if the fixes agree. The file wouldn't open again, and a rename may not remove the line at fault.
-- Is a name in use if only a splay has it? Here it is, so the message says `Joined`.
+- Does a line count as entered if it's typed blind, while an earlier edit has the screen frozen? Here it
+  doesn't until the program reads it, so SIGTERM or closing the terminal before then loses it. Keeping
+  it would take working out the survey in the background.
 
 ## Rules that must always hold
 1. My readings stay exactly as I typed them, until I change them myself.
@@ -26,6 +26,7 @@
 16. Renaming to an unused name leaves every position, loop, suspect and total as it was, but for the name.
 17. One `u` takes back the whole rename, and one `r` makes it again.
 18. No key pressed with Alt changes my notebook or closes my prompt.
+19. After `q`, Ctrl-C, SIGTERM or closing the terminal, every line that I entered is saved or rescued.
 
 ## Other rules
 - A `set` line that isn't one of the five settings, or is out of range, is refused with what's allowed.
@@ -46,17 +47,21 @@
 - `fix`, `trip` and `set` are read in any capitals, and a line that begins with one is never a shot.
 - Station names are case-sensitive, have no spaces or `#`, and can't be `fix`, `trip` or `set` in any
   capitals. An older file that has a station called `set` doesn't open until that's renamed.
+  A no-break or ideographic space is part of a name.
 - A splay's readings are checked as any shot's are. A shot from `-` to `-` is refused, as is a fix of `-`.
 - On a splay's or a setting's line, as on a comment's, the caver is at no station. Tab then goes on from
   the last shot.
 - `R` renames the station that its prompt names, even if another line is chosen while it's open. The
   caver keeps their line and the way they face, unless they've left the station. Tab types nothing there.
+- A join is refused if both stations are fixed, even if the fixes agree. A name that only a splay has
+  is in use.
 - Undoing or redoing a rename goes to the first line that changes.
 - A number may have up to six decimal places. One with more is refused, and not rounded.
 - Two Escs that arrive together are Alt-Esc, and do nothing. Nor does a key that arrives with them,
   unless it's Backspace. Ctrl-C doesn't quit if it comes with Alt.
 - A paste of more than one line is refused.
 - A file with a line that can't be read isn't opened, and the message gives the line's number.
+  The last line needs no line break.
 - A file is created or rewritten only once something changes. It then has LF line endings.
 - If a save finds that something else has changed the file, it isn't overwritten, and the top line says
   NOT SAVED. Any save that fails is tried again every three seconds. The file isn't otherwise watched.
@@ -66,6 +71,8 @@
 - If something else has changed the file by then, even just by adding lines, or it can't be saved, the
   notebook is rescued. It goes to `unsaved-N.cave` in the working folder, or failing that is printed.
   A message says which, and the exit code is 1. After a signal, the program still ends by that signal.
+- A signal doesn't cut short a slow edit or the check at exit. Only SIGKILL does, or a SIGINT that
+  follows another signal.
 - A file that already holds just what's being saved doesn't count as changed by something else.
 - An accepted correction keeps the old readings in the line's comment.
 - A suspected blunder still takes part in the adjustment until the caver corrects it.

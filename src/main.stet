@@ -4,6 +4,7 @@
 import cli
 import io
 import screen_io { ScreenIo }
+import sockets
 import system
 import terminal
 import extra/term_ui as ui
@@ -24,8 +25,9 @@ type Failure { message: LogLine }
 // The made-up cave has no file.
 type State { app: App, file: SurveyFile? = none }
 
-// How long the program has to finish after a signal such as SIGTERM.
-const time_to_stop = 5s
+// How long the program has to finish after a signal such as SIGTERM. Any limit would lose lines in
+// a cave that takes longer to work out.
+const time_to_stop = forever
 
 const retry_interval = 3s
 
@@ -128,13 +130,16 @@ fn run(path: Path?) -> ui.Ending {
     State { app: App.new(demo.lantern_pot(), :no_file) }
   }
 
-  ending = run_on_screen(path, edit state) catch e {
-    if path is some(named) { save_at_exit(named, edit state) }
-    fail Failure { message: "can't use the terminal: {e}" }
-  }
+  // The screen still hears these signals, but none can cut short the save that follows it.
+  sockets.ignore_signals([:term, :int, :hup, :quit], () => {
+    ending = run_on_screen(path, edit state) catch e {
+      if path is some(named) { save_at_exit(named, edit state) }
+      fail Failure { message: "can't use the terminal: {e}" }
+    }
 
-  if path is some(named) { save_at_exit(named, edit state) }
-  ending
+    if path is some(named) { save_at_exit(named, edit state) }
+    ending
+  })
 }
 
 fn main() -> u8 {

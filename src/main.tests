@@ -500,7 +500,7 @@ test "Alt-Backspace rubs out just what Ctrl-W does, wherever the cursor is" (
 
 // A simulated survey takes no time, so it's a slow disk that holds the program up here.
 test "however slow things are, and whenever it's stopped, every line is saved or rescued" (
-  seconds_per_call: u8,
+  seconds_per_sync: u8,
   first: (u8, Stop),
   second: (u8, Stop)?,
   is_changed_elsewhere: Bool,
@@ -511,7 +511,7 @@ test "however slow things are, and whenever it's stopped, every line is saved or
     if is_changed_elsewhere { write_file("pot.cave", friends_copy) }
     set_disk_fault(:full)
     press(cave, "a# earlier\r", "NOT SAVED")
-    set_disk_fault(:slow(1s * Int(seconds_per_call)), optional: true)
+    set_disk_fault(:slow(1s * Int(seconds_per_sync)), optional: true)
     cave.type_text("# last\r\r")
     for (seconds, stop) in [some(first), second].filter_map(one => one) {
       wait(100ms + 1s * Int(seconds))
