@@ -1,12 +1,15 @@
 #!/usr/bin/env python3
-"""Adds a line in $PROGRAM to a survey that's a named pipe, and quits.
+"""Adds a line in $PROGRAM to a survey that isn't an ordinary file, or stops being one, and stops it.
 
-Only the built program meets real pipes.
+Only the built program meets real pipes and devices.
 """
 import fcntl
+import itertools
 import os
 import pty
 import select
+import signal
+import stat
 import struct
 import subprocess
 import tempfile
@@ -14,6 +17,21 @@ import termios
 from pathlib import Path
 
 FIRST = "A0 A1 90 0 10\n"
+EXIT_CODES = {"q": 1, "Ctrl-C": 1, "terminate": -signal.SIGTERM}
+
+
+def link_to_pipe(path):
+    os.mkfifo(path.with_name("pipe"))
+    path.symlink_to("pipe")
+
+
+MAKERS = {
+    "pipe": os.mkfifo,
+    "link to a pipe": link_to_pipe,
+    "link to a device that waits": lambda path: path.symlink_to("/dev/ptmx"),
+    "socket": lambda path: os.mknod(path, stat.S_IFSOCK | 0o600),
+    "folder": os.mkdir,
+}
 
 
 def read_until(keyboard, expected):
@@ -32,10 +50,17 @@ def read_until(keyboard, expected):
     return output
 
 
-def check():
+def check(kind, when, stop):
     folder = Path(tempfile.mkdtemp(dir="."))
     survey = folder / "p.cave"
-    os.mkfifo(survey)
+    survey.write_text(FIRST)
+
+    def reach(moment):
+        if moment == when:
+            survey.unlink()
+            MAKERS[kind](survey)
+
+    reach("start")
     keyboard, terminal = pty.openpty()
     fcntl.ioctl(terminal, termios.TIOCSWINSZ, struct.pack("4H", 24, 80, 0, 0))
     program = subprocess.Popen(
@@ -43,21 +68,31 @@ def check():
     )
     os.close(terminal)
     try:
-        survey.write_text(FIRST)
+        if when == "start":
+            survey.write_text(FIRST)
         read_until(keyboard, b"Readings")
+        reach("edit")
         os.write(keyboard, b"aA1 A2 0 0 5\r")
-        read_until(keyboard, b"SAVED:")
+        read_until(keyboard, b"A3")
         os.write(keyboard, b"\x1b")
         read_until(keyboard, b"quit")
-        os.write(keyboard, b"q")
+        reach("exit")
+        if stop == "terminate":
+            program.terminate()
+        else:
+            os.write(keyboard, b"q" if stop == "q" else b"\x03")
         output = read_until(keyboard, None)
-        assert program.wait(20) == 1
+        assert program.wait(20) == EXIT_CODES[stop]
     finally:
         program.kill()
         os.close(keyboard)
 
     assert b"unsaved-1.cave" in output, output[-300:]
     assert (folder / "unsaved-1.cave").read_text() == FIRST + "A1 A2 0 0 5\n"
+    assert not survey.is_file()
 
 
-check()
+for kind, when in [("pipe", "start"), *itertools.product(MAKERS, ["edit", "exit"])]:
+    for stop in EXIT_CODES:
+        print(kind, when, stop, flush=True)
+        check(kind, when, stop)
