@@ -71,6 +71,7 @@
 - If something else has changed the file by then, even just by adding lines, or it can't be saved, the
   notebook is rescued. It goes to `unsaved-N.cave` in the working folder, or failing that is printed.
   A message says which, and the exit code is 1. After a signal, the program still ends by that signal.
+- A survey that isn't an ordinary file, such as a named pipe, can't be saved, so edits to it are rescued.
 - A signal doesn't cut short a slow edit or the check at exit. Only SIGKILL does, or a SIGINT that
   follows another signal.
 - A file that already holds just what's being saved doesn't count as changed by something else.

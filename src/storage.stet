@@ -52,6 +52,10 @@ pub fn SurveyFile.holds(self, path: Path, notebook: Notebook) -> Bool {
     any io.read(from, _) returned found { from == path and found == notebook.text().bytes }
   }
 
+  // Reading a pipe or a device could wait for ever.
+  stat = io.stat(path) catch _ { return false }
+  if stat?.kind is not some(:file) { return false }
+
   text = notebook.text()
   found = io.read(path) catch _ { return false }
   found == text.bytes and @own_versions == [sha256.sha256(text)]
