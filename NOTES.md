@@ -4,6 +4,9 @@
 - Does a line count as entered if it's typed blind, while an earlier edit has the screen frozen? Here it
   doesn't until the program reads it, so SIGTERM or closing the terminal before then loses it. Keeping
   it would take working out the survey in the background.
+- Should a shared tape be blamed for the loop that two of its own shots make, as when a backsight's
+  compass is wrong? A short enough tape closes any such loop, so by the rules for blame and ties it is,
+  as in `10 → 0.00`. It's seldom the cause, so here it's listed after that loop's other suspects.
 
 ## Rules that must always hold
 1. My readings stay exactly as I typed them, until I change them myself.
@@ -27,6 +30,8 @@
 17. One `u` takes back the whole rename, and one `r` makes it again.
 18. No key pressed with Alt changes my notebook or closes my prompt.
 19. After `q`, Ctrl-C, SIGTERM or closing the terminal, every line that I entered is saved or rescued.
+20. A shared tape is blamed only if correcting all its lines would really help, and leaves the gap that
+    it promised.
 
 ## Other rules
 - A `set` line that isn't one of the five settings, or is out of range, is refused with what's allowed.
@@ -86,11 +91,19 @@
   listed before misreadings.
 - Where more than six loops interlock, a suspect is tried on only the tightest of its ways round, up to
   32 of them, in a search that gives up after 2,000 steps. So its correction may make a looser one bad.
-  An unlisted way round that's bad already may get worse.
+  An unlisted way round that's bad already may get worse. A shot and its backsight count as a loop.
 - If a bad loop and another close well when what they share is left out, no shot is blamed for the
   bad one whose correction would spoil that way round, however large the cave is.
 - A shot with `-` for its compass is taken to be plumb, so only its tape or its sign can be blamed.
 - A misread tape may be corrected to 0.00, if the one that fits best would be shorter still.
+- A shared tape covers every shot that has it, in any trip, and is corrected in all of them or in one
+  alone. It's named for its first shot even in a loop that has only another. All are marked as suspects.
+- `c` types the suspect's tape into each of its lines, even if the caver changed it in an earlier one.
+  A line that's refused stays in the prompt, and the rest follow once it's accepted.
+- The left pane is 39 columns wide up to 80. Beyond that, the readings and the loops each get the width
+  that their own longest names need, whether or not those are in sight.
+- Where names need more room to keep their last four characters, they take it from the spaces in their
+  row, and then from its end.
 - Suspects that don't all fit on the screen are shown a page at a time, with the page's place below.
 - Only readings are blamed. A wrong station name, fix or setting isn't looked for, and shows as a bad
   loop that nothing explains, unless a reading happens to fit.
