@@ -1,21 +1,42 @@
 // Which corrections would close a bad loop. They're only proposed, and never made.
 import ./correction { Correction, corrections }
 import ./leg { Point, offset_of, origin, variance_of }
-import ./line { Line }
+import ./line { Line, Shot }
 import ./loops { Closure, Loop, Step }
 import ./network { Network }
+import ./settings { Settings }
 import ./ways_round { Maze }
 
 // What a correction would do to one of the loops that its shot is in.
 pub data Effect { before: Closure, after: Closure }
 
 // `on_loop` is the effect on the loop that's being explained, and `on_others` on the shot's others.
+// For a shared tape, `leg` and `correction` are its first shot's, and the effects are those of
+// correcting all its shots.
 pub data Suspect {
   leg: Size,
   correction: Correction,
-  change: Change,
+  changes: Changes,
   on_loop: Effect,
   on_others: List<Effect>,
+}
+
+pub fn Suspect.is_shared(self) -> Bool { not @changes.copies.is_empty() }
+
+// The legs that it would correct, in the notebook's order.
+pub fn Suspect.legs(self) -> List<Size> { [@leg] + @changes.copies.keys() }
+
+pub fn Suspect.covers(self, leg: Size) -> Bool { leg == @leg or @changes.copies.has(leg) }
+
+// What the line of one of its legs would become.
+pub fn Suspect.corrected_text(self, line: Line) -> Text {
+  if not @is_shared() { return line.with_readings_of(@correction.shot) }
+  line.with_readings_of(Shot { ..shot_on(line), tape: @correction.shot.tape })
+}
+
+fn shot_on(line: Line) -> read Shot {
+  :shot(shot) = line.entry else panic("a leg's line is a shot")
+  shot
 }
 
 // Two fits are as good as each other if their chi-squares are this close. It's generous, since a
@@ -37,6 +58,10 @@ fn Effect.does_harm(self) -> Bool {
   @spoils() or (@after.grade() == :bad and @after.gap.length() > @before.gap.length())
 }
 
+fn Effect.then(self, next: Effect, sign: F64) -> Effect {
+  Effect { before: @before.then(next.before, sign), after: @after.then(next.after, sign) }
+}
+
 fn Suspect.helps(self) -> Bool {
   @on_loop.closes() and not @on_others.any(effect => effect.does_harm())
 }
@@ -45,8 +70,14 @@ pub fn Suspect.mended_count(self) -> Int { 1 + @on_others.count(effect => effect
 
 fn Suspect.misfit(self) -> F64 { 3.0 * @on_loop.after.badness().powi(2) }
 
-// A loop that passes along a leg or through a fixed station. `sign` says which way.
-data Crossing { rank: Size, sign: F64 }
+// A loop that passes along a leg. `sign` says which way.
+data Crossing { rank: Size, leg: Size, sign: F64 }
+
+// Crossings are kept in order of rank.
+fn of_loop(crossings: [Crossing], rank: Size) -> [Crossing] {
+  rest = crossings[crossings.partition_point(one => one.rank < rank)..]
+  rest[..rest.partition_point(one => one.rank == rank)]
+}
 
 // Indexes the loops by what they have in common.
 type Inquiry {
@@ -55,17 +86,21 @@ type Inquiry {
   loops: [Loop],
   maze: Maze,
   at_leg: List<List<Crossing>>,
-  at_fix: List<List<Crossing>>,
+  // The rank of each loop that starts or ends at the station, and -1 or 1 for which.
+  at_fix: List<List<(Size, F64)>>,
 }
 
 fn Inquiry.new(lines: [Line], cave: Network, ranked: [Loop]) -> Inquiry {
   claim identical(result.loops, ranked)
 
   var at_leg = List.filled(cave.legs.size, List<Crossing>())
-  var at_fix = List.filled(cave.names.size, List<Crossing>())
+  var at_fix = List.filled(cave.names.size, List<(Size, F64)>())
   for rank, one in ranked {
-    for step in one.steps { at_leg[step.leg].push(Crossing { rank, sign: step.sign() }) }
-    for (station, sign) in fixed_ends(one) { at_fix[station].push(Crossing { rank, sign }) }
+    for step in one.steps {
+      at_leg[step.leg].push(Crossing { rank, leg: step.leg, sign: step.sign() })
+    }
+
+    for (station, sign) in fixed_ends(one) { at_fix[station].push((rank, sign)) }
   }
 
   Inquiry { lines, cave, loops: ranked, maze: Maze.of(cave, ranked), at_leg, at_fix }
@@ -96,7 +131,12 @@ fn Inquiry.suspects(self, rank: Size) -> List<Suspect> {
     is_among(suspect, result) or any rival in @blamable(rank) { is_outdone(suspect, rival) }
   }
 
-  best_fits(@blamable(rank))
+  best_fits(@blamable(rank)).sorted_by(suspect => @only_shrinks(suspect, rank))
+}
+
+// A loop of two shots that share a tape closes if that's made short enough, whatever is wrong.
+fn Inquiry.only_shrinks(self, suspect: Suspect, rank: Size) -> Bool {
+  @loops[rank].steps is [out, back] and suspect.covers(out.leg) and suspect.covers(back.leg)
 }
 
 fn Inquiry.blamable(self, rank: Size) -> List<Suspect> {
@@ -109,7 +149,7 @@ fn Inquiry.blamable(self, rank: Size) -> List<Suspect> {
   }
 
   if @loops[rank].closure.grade() != :bad { return [] }
-  spoiling_no_way_round(@all_candidates(rank).filter(suspect => suspect.helps()), @maze)
+  @spoiling_no_way_round(@all_candidates(rank).filter(suspect => suspect.helps()))
 }
 
 fn Inquiry.all_candidates(self, rank: Size) -> List<Suspect> {
@@ -130,49 +170,80 @@ fn Inquiry.all_candidates(self, rank: Size) -> List<Suspect> {
 // The limits are README.md's, written out so that the code's can't drift from them.
 pub spec fn closes_loop(suspect: Suspect, one: Loop) -> Bool {
   after = suspect.on_loop.after
-  (any step in one.steps { step.leg == suspect.leg })
+  (any step in one.steps { suspect.covers(step.leg) })
     and not (one.closure.badness() <= 2.5)
     and after.badness() <= 2.5
     and after.gap.length() <= one.closure.gap.length() / 2.0
 }
 
 spec fn Inquiry.may_blame(self, suspect: Suspect) -> Bool {
-  suspect.helps() and not spoils_a_way_round(suspect, @maze)
+  suspect.helps() and not @spoils_a_way_round(suspect)
 }
 
 spec fn Inquiry.is_about(self, suspect: Suspect, rank: Size) -> Bool {
   @loops.get(rank) is some(one)
     and identical(suspect.on_loop.before, one.closure)
-    and any step in one.steps { step.leg == suspect.leg }
+    and any step in one.steps { suspect.covers(step.leg) }
 }
 
-spec fn spoils_a_way_round(suspect: Suspect, maze: Maze) -> Bool {
-  place = maze.place_of(suspect.leg)
-  any way in maze.ways_round(place.passage) { suspect.change.effect(way, place.sign).spoils() }
+spec fn Inquiry.spoils_a_way_round(self, suspect: Suspect) -> Bool {
+  if suspect.is_shared() { return @shared_tape_spoils_a_way(suspect) }
+  place = @maze.place_of(suspect.leg)
+  any way in @maze.ways_round(place.passage) {
+    suspect.changes.first.effect(way, place.sign).spoils()
+  }
 }
 
 // A way round that's bad already may get worse. With two blunders in a maze, some way passes both
 // in the direction in which they partly cancel, and then neither could be blamed.
-fn spoiling_no_way_round(suspects: [Suspect], maze: Maze) -> List<Suspect> {
+fn Inquiry.spoiling_no_way_round(self, suspects: [Suspect]) -> List<Suspect> {
   claim every suspect in result {
-    is_among(suspect, suspects) and not spoils_a_way_round(suspect, maze)
+    is_among(suspect, suspects) and not @spoils_a_way_round(suspect)
   }
 
-  claim every suspect in suspects {
-    is_among(suspect, result) or spoils_a_way_round(suspect, maze)
-  }
+  claim every suspect in suspects { is_among(suspect, result) or @spoils_a_way_round(suspect) }
 
   // The shots of one passage share a search.
   var ways_along = Map<Size, List<Closure>>(), kept = List<Suspect>()
   for suspect in suspects {
-    invariant every passage, ways in ways_along { identical(ways, maze.ways_round(passage)) }
+    invariant every passage, ways in ways_along { identical(ways, @maze.ways_round(passage)) }
 
-    place = maze.place_of(suspect.leg)
-    ways = ways_along.get_or_insert_by(place.passage, () => maze.ways_round(place.passage))
-    if not ways.any(way => suspect.change.effect(way, place.sign).spoils()) { kept.push(suspect) }
+    spoils = if suspect.is_shared() {
+      @shared_tape_spoils_a_way(suspect)
+    } else {
+      place = @maze.place_of(suspect.leg)
+      ways = ways_along.get_or_insert_by(place.passage, () => @maze.ways_round(place.passage))
+      ways.any(way => suspect.changes.first.effect(way, place.sign).spoils())
+    }
+
+    if not spoils { kept.push(suspect) }
   }
 
   kept
+}
+
+// A way round goes out by one of the tape's shots, and comes back by another of them or by none.
+fn Inquiry.shared_tape_spoils_a_way(self, suspect: Suspect) -> Bool {
+  legs = suspect.legs()
+  ways_back = @maze.ways_back(legs).map(way => Effect { before: way, after: way })
+  ways_out = legs.map(number => {
+    leg = @cave.legs[number]
+    sign = @direction(number, suspect.leg)
+    before = Closure { gap: leg.offset.scale(sign), variance: leg.variance() }
+    suspect.changes.to(number).effect(before, sign)
+  })
+
+  for at, out in ways_out {
+    if ways_back.any(back => out.then(back, 1.0).spoils()) { return true }
+    if ways_out[..at].any(other => out.then(other, -1.0).spoils()) { return true }
+  }
+
+  false
+}
+
+// 1 if two legs between the same stations were shot the same way, and -1 otherwise.
+fn Inquiry.direction(self, leg: Size, other: Size) -> F64 {
+  if @cave.legs[leg].from == @cave.legs[other].from { 1.0 } else { -1.0 }
 }
 
 fn best_fits(helpful: [Suspect]) -> List<Suspect> {
@@ -215,38 +286,136 @@ spec fn is_outdone(suspect: Suspect, rival: Suspect) -> Bool {
 // "Compass misread" adds nothing if "compass read backward" fits the same shot.
 fn Suspect.is_slip_behind(self, other: Suspect) -> Bool {
   (mine, theirs) = (@correction.mistake, other.correction.mistake)
-  @leg == other.leg and mine.is_slip and not theirs.is_slip and mine.reading == theirs.reading
+  @leg == other.leg
+    and @is_shared() == other.is_shared()
+    and mine.is_slip
+    and not theirs.is_slip
+    and mine.reading == theirs.reading
 }
 
-// The corrections to one shot that close the loop, and that no alibi rules out.
+// The corrections to one shot, and to any tape that it shares, that close the loop and that no
+// alibi rules out.
 fn Inquiry.candidates(self, rank: Size, step: Step, alibis: [Alibi]) -> List<Suspect> {
   claim every suspect in result {
-    suspect.leg == step.leg and identical(suspect.on_loop.before, @loops[rank].closure)
+    suspect.covers(step.leg) and identical(suspect.on_loop.before, @loops[rank].closure)
   }
 
-  suspected = @cave.legs[step.leg]
-  :shot(shot) = @lines[suspected.line].entry else panic("a leg's line is a shot")
-  settings = @cave.settings[suspected.line]
-  crossings = @at_leg[step.leg]
-  own = Crossing { rank, sign: step.sign() }
-  wanted = suspected.offset + @wanted_shift(own, crossings)
-  corrections(shot, settings, wanted).filter_map(correction => {
-    used = settings.used(correction.shot)
-    change = Change {
-      shift: offset_of(used) - suspected.offset,
-      added_variance: variance_of(used.tape) - suspected.variance(),
-    }
+  own = Crossing { rank, leg: step.leg, sign: step.sign() }
+  @lone_candidates(own, alibis) + @shared_candidates(own, alibis)
+}
 
-    on_loop = change.effect(@loops[rank].closure, own.sign)
-    if not on_loop.closes() { return none }
-    if alibis.any(alibi => alibi.rules_out(change, own.sign, crossings)) { return none }
-    others = crossings.filter(other => other.rank != rank)
-    on_others = others.map(other => change.effect(@loops[other.rank].closure, other.sign))
-    Suspect { leg: step.leg, correction, change, on_loop, on_others }
+fn Inquiry.lone_candidates(self, own: Crossing, alibis: [Alibi]) -> List<Suspect> {
+  crossings = @at_leg[own.leg]
+  wanted = @cave.legs[own.leg].offset + @wanted_shift(own, crossings)
+  corrections(@shot(own.leg), @settings(own.leg), wanted).filter_map(correction => {
+    changes = Changes { first: @change(own.leg, correction.shot) }
+    @candidate(own.rank, own.leg, correction, changes, crossings, alibis)
   })
 }
 
-// What a correction does to its leg.
+fn Inquiry.shared_candidates(self, own: Crossing, alibis: [Alibi]) -> List<Suspect> {
+  legs = @sharing_tape(own.leg)
+  if legs.size < 2 { return [] }
+  crossings = legs.flat_map(leg => @at_leg[leg]).sorted_by(one => one.rank)
+
+  // The tape is tried once, even if the loop has two of its shots.
+  if of_loop(crossings, own.rank)[0].leg != own.leg { return [] }
+  wanted = @wanted_of_shared(own, crossings)
+  corrections(@shot(own.leg), @settings(own.leg), wanted).filter_map(found => {
+    if found.mistake.reading != :tape { return none }
+    tape = found.shot.tape
+    correction = Correction { mistake: found.mistake, shot: Shot { ..@shot(legs[0]), tape } }
+    changes = Changes {
+      first: @change(legs[0], correction.shot),
+      copies: Map.of(legs[1..], leg => (leg, @change(leg, Shot { ..@shot(leg), tape }))),
+    }
+
+    @candidate(own.rank, legs[0], correction, changes, crossings, alibis)
+  })
+}
+
+// Where one shot of a shared tape should lead. A loop that has two of them is best closed by no
+// tape at all, so it has no say unless there are no others, and goes by the worst of those.
+fn Inquiry.wanted_of_shared(self, own: Crossing, crossings: [Crossing]) -> Point {
+  along = crossings
+    .filter(one => of_loop(crossings, one.rank).size == 1)
+    .map(one => Crossing { ..one, sign: one.sign * @direction(one.leg, own.leg) })
+  worst = along.first() else return origin
+  guide = of_loop(along, own.rank).first() else worst
+  @cave.legs[own.leg].offset + @wanted_shift(guide, along)
+}
+
+// `crossings` are those of all the legs that would change.
+fn Inquiry.candidate(
+  self,
+  rank: Size,
+  leg: Size,
+  correction: Correction,
+  changes: Changes,
+  crossings: [Crossing],
+  alibis: [Alibi],
+) -> Suspect? {
+  own = of_loop(crossings, rank)
+  on_loop = changes.effect(@loops[rank].closure, own)
+  if not on_loop.closes() { return none }
+  if alibis.any(alibi => alibi.rules_out(changes, own, of_loop(crossings, alibi.rank))) {
+    return none
+  }
+
+  var on_others = List<Effect>()
+  for other in crossings.chunks_by(one => one.rank) {
+    if other[0].rank != rank {
+      on_others.push(changes.effect(@loops[other[0].rank].closure, other))
+    }
+  }
+
+  Suspect { leg, correction, changes, on_loop, on_others }
+}
+
+fn Inquiry.shot(self, leg: Size) -> read Shot { shot_on(@lines[@cave.legs[leg].line]) }
+
+fn Inquiry.settings(self, leg: Size) -> Settings { @cave.settings[@cave.legs[leg].line] }
+
+// The legs that share this one's tape, itself among them, in the notebook's order.
+fn Inquiry.sharing_tape(self, leg: Size) -> List<Size> {
+  (from, to) = (@cave.legs[leg].from, @cave.legs[leg].to)
+
+  // One end may have a great many legs.
+  (near, far) = if @cave.legs_at[from].size < @cave.legs_at[to].size {
+    (from, to)
+  } else {
+    (to, from)
+  }
+
+  @cave.legs_at[near].filter(other => {
+    @cave.legs[other].other_end(near) == far
+      and @shot(other).tape == @shot(leg).tape
+      and @settings(other).units == @settings(leg).units
+      and @settings(other).tape == @settings(leg).tape
+  })
+}
+
+fn Inquiry.change(self, leg: Size, corrected: Shot) -> Change {
+  used = @settings(leg).used(corrected)
+  Change {
+    shift: offset_of(used) - @cave.legs[leg].offset,
+    added_variance: variance_of(used.tape) - @cave.legs[leg].variance(),
+  }
+}
+
+// What a correction does to its first leg, and to each of the others that share that one's tape.
+pub data Changes { first: Change, copies: Map<Size, Change> = Map() }
+
+fn Changes.to(self, leg: Size) -> Change { @copies.get(leg) else @first }
+
+// The effect on a way round that passes along some of the changed legs.
+fn Changes.effect(self, before: Closure, crossings: [Crossing]) -> Effect {
+  var after = before
+  for one in crossings { after = @to(one.leg).effect(after, one.sign).after }
+  Effect { before, after }
+}
+
+// What a correction does to one leg.
 pub data Change { shift: Point, added_variance: F64 }
 
 fn Change.effect(self, before: Closure, sign: F64) -> Effect {
@@ -263,7 +432,11 @@ fn Change.effect(self, before: Closure, sign: F64) -> Effect {
 fn Inquiry.wanted_shift(self, own: Crossing, crossings: [Crossing]) -> Point {
   var sum = origin, total_weight = 0.0
   for other in crossings {
-    if other.rank != own.rank and @difference(own, other, 0.0).grade() == :bad { continue }
+    overlap = Overlap { direction: own.sign * other.sign }
+    if other.rank != own.rank and @difference(own.rank, other.rank, overlap).grade() == :bad {
+      continue
+    }
+
     closure = @loops[other.rank].closure
     sum -= closure.gap.scale(other.sign / closure.variance)
     total_weight += 1.0 / closure.variance
@@ -273,23 +446,30 @@ fn Inquiry.wanted_shift(self, own: Crossing, crossings: [Crossing]) -> Point {
 }
 
 // The closure of the way round two loops that leaves out what they share.
-fn Inquiry.difference(self, first: Crossing, second: Crossing, shared_variance: F64) -> Closure {
-  (a, b) = (@loops[first.rank].closure, @loops[second.rank].closure)
+fn Inquiry.difference(self, first: Size, second: Size, overlap: Overlap) -> Closure {
+  (a, b) = (@loops[first].closure, @loops[second].closure)
   Closure {
-    gap: a.gap - b.gap.scale(first.sign * second.sign),
-    variance: a.variance + b.variance - 2.0 * shared_variance,
+    gap: a.gap - b.gap.scale(overlap.direction),
+    variance: a.variance + b.variance - 2.0 * overlap.variance,
   }
 }
 
 // A bad loop may close well when it's taken together with another, without what they share. The
 // fault is then in the shared part, and the rest has an alibi. The second loop needn't be bad
-// itself, since a longer one can hide the same gap. `rank` is the second loop's.
-data Alibi { rank: Size, closure: Closure }
+// itself, since a longer one can hide the same gap. `rank` is the second loop's, and `sign` says
+// which way round that's followed.
+data Alibi { rank: Size, sign: F64, closure: Closure }
 
-fn Alibi.rules_out(self, change: Change, sign: F64, crossings: [Crossing]) -> Bool {
-  // Crossings are in order of rank.
-  is_shared = crossings.get(crossings.partition_point(other => other.rank < @rank))?.rank == @rank
-  not is_shared and change.effect(@closure, sign).does_harm()
+// `own` and `second` are where each of the two loops passes along a changed leg.
+fn Alibi.rules_out(self, changes: Changes, own: [Crossing], second: [Crossing]) -> Bool {
+  var apart = own.filter(one => not second.any(other => other.leg == one.leg))
+  for other in second {
+    if not own.any(one => one.leg == other.leg) {
+      apart.push(Crossing { ..other, sign: other.sign * @sign })
+    }
+  }
+
+  changes.effect(@closure, apart).does_harm()
 }
 
 // `direction` is 1 if two loops run the same way where they first meet, and -1 otherwise.
@@ -307,18 +487,15 @@ fn Inquiry.alibis(self, rank: Size) -> List<Alibi> {
 
   // A fix may be at fault too, though it has no variance.
   for (station, sign) in fixed_ends(@loops[rank]) {
-    for other in @at_fix[station] {
-      _ = overlaps.get_or_insert(other.rank, Overlap { direction: sign * other.sign })
+    for (other, other_sign) in @at_fix[station] {
+      _ = overlaps.get_or_insert(other, Overlap { direction: sign * other_sign })
     }
   }
 
   overlaps.filter_map((other, overlap) => {
     if other == rank { return none }
-    closure = @difference(
-      Crossing { rank, sign: 1.0 },
-      Crossing { rank: other, sign: overlap.direction },
-      overlap.variance,
-    )
-    if closure.grade() == :bad { none } else { Alibi { rank: other, closure } }
+    closure = @difference(rank, other, overlap)
+    if closure.grade() == :bad { return none }
+    Alibi { rank: other, sign: -overlap.direction, closure }
   })
 }

@@ -5,7 +5,8 @@ import ./survey { Survey }
 fn verdicts(text: Str) -> List<List<Text>> {
   Survey.of(Notebook.parse(text).lines).suspects.map(suspects => suspects.map(suspect => {
     correction = suspect.correction
-    "{correction.shot.from} {correction.shot.to} {correction.mistake.name}"
+    lines = if suspect.is_shared() { " in {suspect.legs().size}" } else { "" }
+    "{correction.shot.from} {correction.shot.to} {correction.mistake.name}{lines}"
   }))
 }
 
@@ -116,4 +117,56 @@ test "a fair loop gives an alibi even where there are too many ways round to try
   lines = [by_m] + side_passage("a", "z", "p", 90, "5")
   expect blamed_shots(lines).has("p1 p2")
   expect blamed_shots(lines + ["a z 0 0 30.2"]) == ["a m0"]
+}
+
+test "a tape that was copied into its backsight ties with a parallel shot's" {
+  expect verdicts("A B 90 0 15\nB A 270 0 15\nB C 0 0 10\nC D 270 0 10\nD A 180 0 10")
+    == [["A B tape_misread in 2", "C D tape_misread"], []]
+}
+
+// A to B is really 12 m, and the other two sides have backsights.
+fn triangle(first_side: Str) -> Text {
+  "trip\n{first_side}\ntrip\nB C 0 0 9\nC B 180 0 9\nC A 233.1 0 15\nA C 53.1 0 15"
+}
+
+test "a shared tape is one suspect, for each kind of mistake in a tape" {
+  (side, suspect) = each(
+    ("A B 90 0 18\nB A 270 0 18.0", "A B tape_misread in 2"),
+    ("B A 270 0 21\nA B 90 0 21", "B A tape_digits in 2"),
+    ("A B 90 0 1.2\nA B 90 0 1.2\ntrip\nB A 270 0 1.2", "A B tape_point in 3"),
+    ("A B 90 0 18\nA - 90 0 18\nA X 90 0 18\nset compass 5\nB A 265 0 18", "A B tape_misread in 2"),
+    ("set units feet\nset tape 1\nA B 90 0 83.37\nB A 270 0 83.37", "A B tape_digits in 2"),
+  )
+  expect verdicts(triangle(side))[0] == ["{suspect}"]
+}
+
+test "tapes aren't shared if their numbers, units or corrections differ, and angles never are" {
+  side = each(
+    "A B 90 0 18\nB A 270 0 18.1",
+    "A B 90 0 18\nset tape 0.01\nB A 270 0 18",
+    "A B 90 0 18\nset tape 1\nB A 270 0 17",
+    "A B 90 0 0.12\nset units feet\nB A 270 0 0.12",
+    "A B 270 0 12\nA B 270 0 12",
+    "A B 90 40 12\nA B 90 40 12",
+  )
+  expect verdicts(triangle(side)) == [[], [], [], []]
+}
+
+test "a line that shares a tape is still tried alone, and comes before shrinking their loop" {
+  expect verdicts(triangle("A B 90 0 12\nB A 90 0 12"))[0] == ["B A compass_backward"]
+  alone = verdicts("A B 90 0 12\nB A 310 0 12")[0]
+  expect alone[..2].sorted() == ["A B compass_misread", "B A compass_misread"]
+  expect alone[2..] == ["A B tape_point in 2"]
+}
+
+test "a shared tape is named for its first shot, even in a loop that has only its second" {
+  expect verdicts("fix A 0 0 0\nfix B 12 0 0\nA B 90 0 18\nB A 270 0 18")
+    == [["A B tape_misread in 2"], ["A B tape_misread in 2"]]
+}
+
+test "a shared tape that's far too long also explains why its own two shots disagree" {
+  expect verdicts("A B 90 0 20\nB A 278 0 20\nB C 0 0 1.5\nC A 233.1 0 2.5")
+    == [["A B tape_digits in 2"], ["A B tape_digits in 2"]]
+  expect verdicts("A B 90 0 47\nB A 278 0 47\nB C 0 0 1.5\nC A 233.1 0 2.5")
+    == [["A B tape_misread in 2"], ["A B tape_misread in 2"]]
 }

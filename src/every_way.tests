@@ -3,6 +3,7 @@
 // program's.
 import random { Rng }
 import vectors { Vec3, vec3 }
+import ./blame { Suspect }
 import ./line { Fix, Line, Shot }
 import ./loops { Loop }
 import ./network { Network }
@@ -128,16 +129,32 @@ fn Cave.ways_back(self, at: Size) -> List<Total> {
   found
 }
 
-// Returns how many suspects it judged.
-fn judge_suspects(seed: Int) -> ignorable Int {
-  var rng = random.new(seed)
-  lines = Notebook.parse(small_cave(edit rng).join("\n")).lines
+// The places of the shots that share this one's tape. These caves have no settings.
+fn Cave.sharing(self, at: Size) -> List<Size> {
+  shot = @shots[at]
+  List.filled_by(@shots.size, place => Size(place)).filter(place => {
+    other = @shots[place]
+    other.tape == shot.tape and [other.from, other.to].sorted() == [shot.from, shot.to].sorted()
+  })
+}
+
+// Returns the suspects that it judged.
+fn judge_suspects(rows: [Text]) -> ignorable List<Suspect> {
+  lines = Notebook.parse(rows.join("\n")).lines
   cave = Cave.of(lines)
   suspects = Survey.of(lines).suspects.flatten()
   for suspect in suspects {
-    effects = cave.ways_back(suspect.leg).map(way => {
-      (way.plus(cave.shots[suspect.leg], 1.0), way.plus(suspect.correction.shot, 1.0))
-    })
+    places: List<Size> = if suspect.is_shared() { cave.sharing(suspect.leg) } else { [suspect.leg] }
+    expect suspect.legs() == places
+    var corrected = copy cave, effects = List<(Total, Total)>()
+    corrected.shots[suspect.leg] = suspect.correction.shot
+    for at in places { corrected.shots[at].tape = suspect.correction.shot.tape }
+    for at in places {
+      (was, now) = (cave.ways_back(at), corrected.ways_back(at))
+      for n, way in was {
+        effects.push((way.plus(cave.shots[at], 1.0), now[n].plus(corrected.shots[at], 1.0)))
+      }
+    }
 
     expect effects.any(((before, after)) => {
       before.is_bad()
@@ -148,17 +165,60 @@ fn judge_suspects(seed: Int) -> ignorable Int {
     expect effects.all(((before, after)) => before.is_bad() or not after.is_bad())
   }
 
-  suspects.size
+  suspects
 }
 
 test "a blamed shot's correction closes a way round, and makes none bad" {
   // The count shows that this doesn't pass by blaming nothing.
   var judged = 0
-  for seed in 0..400 { judged += judge_suspects(seed) }
+  for seed in 0..400 {
+    var rng = random.new(seed)
+    judged += judge_suspects(small_cave(edit rng)).size
+  }
+
   expect judged >= 1000
 }
 
-test "the same goes for any other small cave" (seed: u32) { judge_suspects(seed) }
+test "the same goes for any other small cave" (seed: u32) {
+  var rng = random.new(seed)
+  judge_suspects(small_cave(edit rng))
+}
+
+// One shot's tape may be wrong, and is copied into one or two more shots, whose compasses may be
+// well out. Fixes are left out where they'd make more than six loops.
+fn cave_with_copies(edit rng: Rng) -> List<Text> {
+  copies = 1 + rng.below(2)
+  var rows = small_cave(edit rng)
+  rows.retain(
+    row => not row.starts_with("fix s2") and (copies == 1 or not row.starts_with("fix s1"))
+  )
+  at = rows.find_where(row => not row.starts_with("fix")) else panic("there's a shot")
+  :shot(shot) = Line.parse(rows.remove(at)).entry else panic("it's a shot")
+  tape = (F64(shot.tape) * [0.1, 0.5, 1.0, 1.5, 10.0][rng.below(5)]).to_fixed(2)
+  for n in 0..=copies {
+    compass = F64(shot.compass else 0) + rng.normal() * 4.0 * F64(n)
+    rows.push(
+      if rng.chance(0.5) {
+        "{shot.from} {shot.to} {compass.floor_mod(360.0).to_fixed(1)} {shot.slope} {tape}"
+      } else {
+        "{shot.to} {shot.from} {(compass + 180.0).floor_mod(360.0).to_fixed(1)} {-shot.slope} {tape}"
+      }
+    )
+  }
+
+  rng.shuffle(edit rows)
+  rows
+}
+
+test "and for a shared tape, once all its lines are corrected" {
+  var judged = 0
+  for seed in 0..1500 {
+    var rng = random.new(seed)
+    judged += judge_suspects(cave_with_copies(edit rng)).count(suspect => suspect.is_shared())
+  }
+
+  expect judged >= 500
+}
 
 test "every way round six loops is tried, however many other loops touch them" (seed: u32) {
   var rng = random.new(seed), rows = small_cave(edit rng, max_shots: 100)

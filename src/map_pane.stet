@@ -77,7 +77,9 @@ fn leg_inks(app: App) -> List<Ink> {
       if inks[step.leg] != :unconnected { inks[step.leg] = :chosen_loop }
     }
 
-    for suspect in app.suspects() { inks[suspect.leg] = :suspect }
+    for suspect in app.suspects() {
+      for leg in suspect.legs() { inks[leg] = :suspect }
+    }
   }
 
   if app.facing() is some(step) { inks[step.leg] = :chosen }

@@ -156,13 +156,19 @@ test "with any settings, a suspect's gap is the one that accepting it leaves" (s
   var rng = random.new(seed), shots = maze(edit rng, 1.0)
   headings = miscalibrate(edit rng, edit shots)
   for _ in 0..=rng.below(3) { _ = plant(edit rng, edit shots) }
-  notebook = written_up(headings, shots)
+  check_promises(written_up(headings, shots))
+}
+
+fn check_promises(notebook: Notebook) {
   before = Survey.of(notebook.lines)
   for rank, suspects in before.suspects {
     for suspect in suspects {
-      at = before.network.legs[suspect.leg].line
       var lines = copy notebook.lines.value
-      lines[at] = Line.parse(lines[at].with_readings_of(suspect.correction.shot))
+      for leg in suspect.legs() {
+        edit line = lines[before.network.legs[leg].line]
+        line = Line.parse(suspect.corrected_text(line))
+      }
+
       (left, promised) = (closure_in(Survey.of(lines), before.loops[rank]), suspect.on_loop.after)
       expect (left.gap - promised.gap).length() < 1e-6
       expect (left.variance - promised.variance).abs() < 1e-6
@@ -182,5 +188,49 @@ test "with any settings, a lone blunder is a suspect in every loop that it spoil
   for rank, one in cave.loops {
     expect (one.closure.grade() == :bad)
       == cave.suspects[rank].any(suspect => suspect.leg == spoiled)
+  }
+}
+
+// Every shot has its own settings, and a backsight with the same tape, anywhere in the notebook.
+// Some of the tapes are wrong. It also returns the stations of the last of those.
+fn with_backsights(edit rng: Rng, noise: F64, wrong_tapes: Size) -> (Notebook, Set<Text>) {
+  var shots = maze(edit rng, noise), trips = List<Text>()
+  for at, shot in shots {
+    back = Readings {
+      from: shot.to,
+      to: shot.from,
+      compass: shot.compass + 180.0 + rng.normal() * noise,
+      slope: -shot.slope + rng.normal() * noise,
+      tape: shot.tape,
+    }
+
+    (instruments, error) = (rng.below(1_000_000), 3.0 + 30.0 * rng.float())
+    for one in [shot, back] {
+      var same = random.new(instruments), typed: List<Readings> = [one]
+      headings = miscalibrate(edit same, edit typed)
+      if at < wrong_tapes { typed[0].tape += error }
+      trips.push("{headings[0]}\n{typed[0].text()}")
+    }
+  }
+
+  rng.shuffle(edit trips)
+  last = shots[wrong_tapes - 1]
+  (Notebook.parse(trips.join("\n")), Set.of([last.from, last.to]))
+}
+
+test "a shared tape's gap is the one that accepting all its lines leaves" (seed: u32) {
+  var rng = random.new(seed)
+  check_promises(with_backsights(edit rng, 1.0, 1 + Int(seed) % 3).0)
+}
+
+test "a lone copied tape is a suspect in every loop that it spoils, and in no other" (seed: u32) {
+  var rng = random.new(seed)
+  (notebook, stations) = with_backsights(edit rng, 0.0, 1)
+  cave = Survey.of(notebook.lines)
+  for rank, one in cave.loops {
+    expect (one.closure.grade() == :bad) == cave.suspects[rank].any(suspect => {
+      shot = suspect.correction.shot
+      suspect.legs().size == 2 and Set.of([shot.from, shot.to]) == stations
+    })
   }
 }

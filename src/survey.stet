@@ -147,5 +147,5 @@ pub fn Survey.depth(self) -> F64 {
 }
 
 pub fn Survey.is_suspect(self, leg: Size) -> Bool {
-  @suspects.any(suspects => suspects.any(suspect => suspect.leg == leg))
+  @suspects.any(suspects => suspects.any(suspect => suspect.covers(leg)))
 }

@@ -145,22 +145,45 @@ fn Search.has_passed(self, arrival: Size, junction: Size) -> Bool {
 // tightest comes first, which is the one in which ordinary errors would leave the smallest gap.
 pub fn Maze.ways_round(self, passage: Size) -> List<Closure> {
   own = @passages[passage]
+  @ways_on(own.closure, own.to, own.from, Set.of([passage]))
+}
+
+// For several legs between the same two stations, the ways from the first one's end back to its
+// start that follow none of them.
+pub fn Maze.ways_back(self, legs: [Size]) -> List<Closure> {
+  place = @place_of(legs[0])
+  own = @passages[place.passage]
+
+  // Two legs that are in no other loop make one passage. Otherwise each is a passage by itself.
+  if own.from == own.to { return [] }
+  (start, goal) = if place.sign > 0.0 { (own.to, own.from) } else { (own.from, own.to) }
+  @ways_on(no_error, start, goal, Set.of(legs.map(leg => @place_of(leg).passage)))
+}
+
+// The tightest ways to carry on from one junction to another, without the `avoided` passages.
+fn Maze.ways_on(
+  self,
+  so_far: Closure,
+  start: Size,
+  goal: Size,
+  avoided: Set<Size>,
+) -> List<Closure> {
   var search = Search {}, found = List<Closure>(), waiting = Heap<Arrival>()
-  waiting.push(Arrival { junction: own.to, closure: own.closure, previous: none }, is_tighter)
+  waiting.push(Arrival { junction: start, closure: so_far, previous: none }, is_tighter)
   while found.size < max_ways and search.arrivals.size < max_arrivals {
     arrival = waiting.pop(is_tighter) else break
     if search.is_full(arrival.junction) { continue }
     latest = search.arrivals.size
     search.arrivals.push(arrival)
     search.visits.get_or_insert(arrival.junction, []).push(latest)
-    if arrival.junction == own.from {
+    if arrival.junction == goal {
       found.push(arrival.closure)
       continue
     }
 
     for number in @passages_at[arrival.junction] {
       next = @passages[number]
-      if number == passage { continue }
+      if avoided.has(number) { continue }
       (junction, sign) = next.far_end(arrival.junction)
       if search.is_full(junction) or search.has_passed(latest, junction) { continue }
       closure = arrival.closure.then(next.closure, sign)
