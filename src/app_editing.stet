@@ -5,6 +5,7 @@ pub type Purpose = add | insert(Size) | change(Size) | find | rename(station: Te
 
 pub fn App.open_prompt(edit self, purpose: Purpose, typed: Str = "") {
   (@prompt, @typed) = (purpose, typed)
+  @offers.clear()
   @notice.clear()
 }
 
@@ -76,7 +77,7 @@ fn App.accept(edit self, purpose: Purpose) {
     }
     :change(at) => {
       @record(Edit.replace(at, Line.parse(@typed)))
-      @close_prompt()
+      @offer(@offers)
     }
     :find => @go_to(copy @typed.trim())
     :rename(station) => @rename(station, copy @typed.trim())

@@ -29,9 +29,17 @@ pub fn App.next_suspect(edit self, places: Int) {
 pub fn App.offer_correction(edit self) {
   suspect =
     copy (@suspects().get(@chosen_suspect) else return @notify("Nothing is blamed for this loop."))
-  at = @survey.network.legs[suspect.leg].line
+  places = suspect.legs().map(leg => @survey.network.legs[leg].line)
+  @offer(places.map(at => (at, suspect.corrected_text(@notebook.lines[at]))))
+}
+
+// Types in the first of these lines and keeps the rest, or closes the prompt if there are none.
+fn App.offer(edit self, take offers: List<(Size, Text)>) {
+  if offers.is_empty() { return @close_prompt() }
+  (at, text) = offers.remove(0)
   @select(at)
-  @open_prompt(:change(at), @notebook.lines[at].with_readings_of(suspect.correction.shot))
+  @open_prompt(:change(at), text)
+  @offers = offers
 }
 
 // An edit ranks the loops afresh. This stays with the one that the caver was working on.

@@ -7,8 +7,6 @@ import ./dots { Ink }
 import ./line { format, format_compass }
 import ./loops { Grade, Loop }
 
-const rows_per_suspect = 2
-
 pub fn show(edit app: App) {
   cave = copy app.survey
   ranked = cave.loops
@@ -92,6 +90,7 @@ fn verdict(one: Loop, suspect_count: Size) -> Text {
 fn show_suspects(app: App) {
   count = app.suspects().size
   ui.with_size((columns, rows) => {
+    rows_per_suspect = 2 + Int(app.suspects().any(suspect => has_count_below(suspect, columns)))
     is_paged = count * rows_per_suspect > rows
     page_size = max((rows - Int(is_paged)) / rows_per_suspect, 1)
     first = app.chosen_suspect / page_size * page_size
@@ -108,8 +107,29 @@ fn show_suspect(app: App, at: Size, columns: Size) {
   (marker, style) = if at == app.chosen_suspect { (">", Ink.chosen.style) } else { (" ", Style {}) }
   room = max(columns - tui.display_width(mistake.description) - 1, 0)
   names = tui.truncate("{marker} {shot.from}-{shot.to}", room)
-  ui.label("{names} {mistake.description}", style: style)
+  if has_count_below(suspect, columns) {
+    ui.label("{names} {mistake.description}", style: style)
+    ui.label(" {line_count(suspect)}", style: style)
+  } else {
+    ui.label("{names} {mistake.description}{line_count(suspect)}", style: style)
+  }
+
   ui.label("  {outcome(app, suspect)}", style: Style { dim: true })
+}
+
+fn line_count(suspect: Suspect) -> Text {
+  if suspect.is_shared() { " in {suspect.legs().size} lines" } else { "" }
+}
+
+// A shared tape's count gets a row of its own, sooner than crowd out the names.
+fn has_count_below(suspect: Suspect, columns: Size) -> Bool {
+  suspect.is_shared() and heading_width(suspect) + line_count(suspect).size > columns
+}
+
+// The columns that a suspect's marker, whole names and mistake take.
+fn heading_width(suspect: Suspect) -> Int {
+  (shot, mistake) = (suspect.correction.shot, suspect.correction.mistake)
+  tui.display_width(shot.from) + tui.display_width(shot.to) + "> - ".size + mistake.description.size
 }
 
 fn outcome(app: App, suspect: Suspect) -> Text {

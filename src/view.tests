@@ -868,3 +868,68 @@ test "the help has R, and fits the smallest screen" {
     each("Keys (Esc closes)", "choose a line", "R rename this station", "the chosen loop")
   )
 }
+
+test "a shared tape is shown as one suspect, with how many lines it covers" {
+  var editor = open("A B 90 0 15\nB A 270 0 15\nB C 0 0 10\nC D 270 0 10\nD A 180 0 10", (80, 24))
+  expect editor.press("\t").contains(
+    each(
+      "1 D-A",
+      "2 corrections fit equally well:",
+      "> A-B tape misread in 2 lines",
+      "15 → 10.00 leaves 0.00 m",
+      "C-D tape misread │",
+      "10 → 15.00 leaves 0.00 m",
+    )
+  )
+}
+
+const copied_tape = "A B 90 0 18\nB A 270 0 18.0\n"
+const other_sides = "B C 0 0 9\nC B 180 0 9\nC A 233.1 0 15\nA C 53.1 0 15\n"
+const half_corrected = "A B 90 0 12.00  # was 90 0 18\nB A 270 0 18.0\n"
+
+test "a count that doesn't fit beside the mistake goes below it" {
+  var editor = open("A B 90 0 120\nB A 270 0 120\n{other_sides}", (80, 24))
+  expect editor.press("\t")
+    .contains(each("> A-B tape's point misplaced │", "│ in 2 lines", "120 → 12.00 leaves 0.01 m"))
+}
+
+test "c types in each line of a shared tape in turn, and each is an edit of its own" {
+  var editor = open(copied_tape + other_sides, (80, 24))
+  screen = editor.press("\t")
+  expect screen.contains(each("1 C-A 6.00 m", "Likely blunder:", "18 → 12.00 leaves 0.01 m"))
+  expect editor.app.survey.is_suspect(0) and editor.app.survey.is_suspect(1)
+  expect editor.press("c").contains("Line 1: A B 90 0 12.00 # was 90 0 18")
+  expect editor.press("\r").contains("Line 2: B A 270 0 12.00 # was 270 0 18.0")
+  expect editor.press("\r").contains("C-A 0.01 m") and editor.app.prompt is none
+  expect editor.app.survey.loops.count(one => one.closure.grade() == :good) == 4
+  expect editor.app.notebook.text()
+    == "A B 90 0 12.00  # was 90 0 18\nB A 270 0 12.00  # was 270 0 18.0\n{other_sides}"
+  editor.press("u")
+  expect editor.app.notebook.text() == half_corrected + other_sides
+  editor.press("u")
+  expect editor.app.notebook.text() == copied_tape + other_sides
+}
+
+test "Esc leaves the rest of a shared tape's lines, and no later edit brings them back" {
+  var editor = open(copied_tape + other_sides, (80, 24))
+  expect editor.press("\tc\r{escape}").contains(
+    each(
+      "1 bad loop",
+      "1 B-A",
+      "Likely blunder:",
+      "> B-A tape misread │",
+      "18.0 → 12.00 leaves 0.00 m",
+    )
+  )
+  editor.press("e\r")
+  expect editor.app.prompt is none and editor.app.notebook.text() == half_corrected + other_sides
+}
+
+test "the next line follows after a refusal, a changed line or a move to another loop" {
+  var editor = open("{copied_tape}{other_sides}trip\nB A 271 1 18 1 2 3 4 # again", (80, 24))
+  expect editor.press("\tc{erase_line}A B\r").contains("Line 1: A B Not accepted")
+  expect editor.press(" 90 0 12.1{down}\r").contains("Line 2: B A 270 0 11.99")
+  expect editor.press("\r!").contains("Line 8: B A 271 1 11.99 1 2 3 4 # was 271 1 18; again!")
+  editor.press("\r")
+  expect editor.app.prompt is none and editor.app.notebook.lines[0].text == "A B 90 0 12.1"
+}
