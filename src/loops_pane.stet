@@ -4,14 +4,36 @@ import extra/tui { Style }
 import ./app { App }
 import ./blame { Suspect }
 import ./dots { Ink }
+import ./fit { Pair }
 import ./line { format, format_compass }
 import ./loops { Grade, Loop }
+import ./network { Network }
 
-pub fn show(edit app: App) {
+const gap_width = 9
+const ratio_width = 6
+const grade_width = 4
+
+// All of a loop's row but its rank and name: the other columns, and the three gaps.
+const beside_title = gap_width + ratio_width + grade_width + 3
+
+// The columns in which the names of every loop and suspect would be whole.
+pub fn wanted_width(app: App) -> Int {
+  var widest = 0
+  for rank, one in app.survey.loops {
+    title = "{rank + 1} ".size + name(app.survey.network, one).width()
+    widest = max(widest, title + beside_title + fit.scroll_bar)
+    for suspect in app.survey.suspects[rank] { widest = max(widest, heading_width(suspect)) }
+  }
+
+  widest
+}
+
+pub fn show(edit app: App, columns: Int) {
   cave = copy app.survey
   ranked = cave.loops
   if ranked.is_empty() { return ui.text("No passages join into a loop yet.") }
-  loop_row(["Loop", "Gap", "Ratio", ""], Style { dim: true })
+  loop_row(["Loop", "Gap", "Ratio", ""], columns - beside_title, Style { dim: true })
+  title_width = columns - beside_title - fit.scroll_bar
   ui.with_size((_, rows) => {
     height = min(ranked.size, max(rows / 3, 1))
     chosen = ui.list(
@@ -22,13 +44,14 @@ pub fn show(edit app: App) {
       height: :fixed(height),
       rank => {
         closure = ranked[rank].closure
+        number = "{rank + 1} "
         cells: [Text; 4] = [
-          "{rank + 1} {name(app, ranked[rank])}",
+          number + name(cave.network, ranked[rank]).shortened(title_width - number.size),
           "{closure.gap.length().to_fixed(2)} m",
           "{closure.badness().to_fixed(1)}×",
           closure.grade().name,
         ]
-        loop_row(cells, style_of(closure.grade()))
+        loop_row(cells, title_width, style_of(closure.grade()))
       },
     )
 
@@ -46,21 +69,24 @@ table style_of(grade: Grade) -> Style {
   :bad  => Style { color: :red }
 }
 
-fn loop_row(cells: [Text], style: Style) {
-  ui.row(gap: 1, () => {
-    ui.label(cells[0], style: style, width: :fill)
-    ui.label(cells[1], style: style, align: :right, width: :fixed(9))
-    ui.label(cells[2], style: style, align: :right, width: :fixed(6))
-    ui.label(cells[3], style: style, width: :fixed(4))
-  })
+fn loop_row(cells: [Text], title_width: Int, style: Style) {
+  row = fit.row([
+    fit.words(cells[0], title_width),
+    fit.number(cells[1], gap_width),
+    fit.number(cells[2], ratio_width),
+    fit.words(cells[3], grade_width),
+  ])
+  ui.label(row, style: style)
 }
 
 // A loop is known by the shot that closed it, or by the fixed stations that it runs between.
-fn name(app: App, one: Loop) -> Text {
-  cave = app.survey.network
-  if one.start != one.end { return "{cave.names[one.start]} to {cave.names[one.end]}" }
+fn name(cave: Network, one: Loop) -> Pair {
+  if one.start != one.end {
+    return Pair { from: cave.names[one.start], joint: " to ", to: cave.names[one.end] }
+  }
+
   closing = cave.legs[one.closing_leg()]
-  "{cave.names[closing.from]}-{cave.names[closing.to]}"
+  Pair { from: cave.names[closing.from], joint: "-", to: cave.names[closing.to] }
 }
 
 fn summary(app: App, one: Loop) -> Text {
@@ -100,18 +126,14 @@ fn show_suspects(app: App) {
   })
 }
 
-// It's the names that are cut short, since the status line has the chosen suspect's in full.
 fn show_suspect(app: App, at: Size, columns: Size) {
   suspect = app.suspects()[at]
-  (shot, mistake) = (suspect.correction.shot, suspect.correction.mistake)
   (marker, style) = if at == app.chosen_suspect { (">", Ink.chosen.style) } else { (" ", Style {}) }
-  room = max(columns - tui.display_width(mistake.description) - 1, 0)
-  names = tui.truncate("{marker} {shot.from}-{shot.to}", room)
   if has_count_below(suspect, columns) {
-    ui.label("{names} {mistake.description}", style: style)
+    ui.label(heading(suspect, marker, columns), style: style)
     ui.label(" {line_count(suspect)}", style: style)
   } else {
-    ui.label("{names} {mistake.description}{line_count(suspect)}", style: style)
+    ui.label(heading(suspect, marker, columns) + line_count(suspect), style: style)
   }
 
   ui.label("  {outcome(app, suspect)}", style: Style { dim: true })
@@ -126,10 +148,22 @@ fn has_count_below(suspect: Suspect, columns: Size) -> Bool {
   suspect.is_shared() and heading_width(suspect) + line_count(suspect).size > columns
 }
 
-// The columns that a suspect's marker, whole names and mistake take.
-fn heading_width(suspect: Suspect) -> Int {
-  (shot, mistake) = (suspect.correction.shot, suspect.correction.mistake)
-  tui.display_width(shot.from) + tui.display_width(shot.to) + "> - ".size + mistake.description.size
+fn stations(suspect: Suspect) -> Pair {
+  Pair { from: suspect.correction.shot.from, joint: "-", to: suspect.correction.shot.to }
+}
+
+// All of a suspect's heading but its stations: the marker, the mistake and two spaces.
+fn beside_stations(suspect: Suspect) -> Int { suspect.correction.mistake.description.size + 3 }
+
+fn heading_width(suspect: Suspect) -> Int { stations(suspect).width() + beside_stations(suspect) }
+
+fn heading(suspect: Suspect, marker: Str, columns: Size) -> Text {
+  room = columns - beside_stations(suspect)
+  names = stations(suspect).shortened(room)
+
+  // In the narrowest pane, two cut names and the longest mistake need this space too.
+  space = if fit.width_of(names) > room { "" } else { " " }
+  "{marker}{space}{names} {suspect.correction.mistake.description}"
 }
 
 fn outcome(app: App, suspect: Suspect) -> Text {

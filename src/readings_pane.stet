@@ -3,21 +3,49 @@ import extra/term_ui as ui
 import extra/tui { Style }
 import ./app { App }
 import ./dots { Ink }
+import ./fit
 import ./line { Line }
 
-pub fn show(edit app: App) {
+const angle_width = 6
+const tape_width = 7
+
+// All of a row but its two names: the numbers, and the four gaps.
+const beside_names = 2 * angle_width + tape_width + 4
+
+// The columns in which every name would be whole.
+pub fn wanted_width(app: App) -> Int {
+  (from, to) = widest_names(app.notebook.lines)
+  from + to + beside_names + fit.scroll_bar
+}
+
+// In the first column, and in the second.
+fn widest_names(lines: [Line]) -> (Int, Int) {
+  var from = 0, to = 0
+  for line in lines {
+    :shot(shot) | :splay(shot) = line.entry else continue
+    (from, to) = (max(from, fit.width_of(shot.from)), max(to, fit.width_of(shot.to)))
+  }
+
+  (from, to)
+}
+
+pub fn show(edit app: App, columns: Int) {
   if app.notebook.lines.is_empty() {
     return ui.text("The notebook is empty. Press n to start a trip, or a to add a shot.")
   }
 
-  shot_row(["From", "To", "Comp", "Slope", "Tape"], Style { dim: true })
   lines = app.notebook.lines
+  widest = widest_names(lines)
+  ui.label(shot_row(["From", "To", "Comp", "Slope", "Tape"], widest, columns), style: Style {
+    dim: true,
+  })
+
   selected = ui.list(
     "readings",
     lines.size,
     app.selected,
     takes_focus: false,
-    at => line_row(lines[at], style_of(app, at)),
+    at => line_row(lines[at], style_of(app, at), widest, columns - fit.scroll_bar),
   )
   if selected != app.selected { app.select(selected) }
 }
@@ -32,9 +60,9 @@ fn style_of(app: App, line: Size) -> Style {
   }
 }
 
-fn line_row(line: Line, style: Style) {
+fn line_row(line: Line, style: Style, widest: (Int, Int), columns: Int) {
   match line.entry {
-    :shot(_) | :splay(_) => shot_row(line.words(), style)
+    :shot(_) | :splay(_) => ui.label(shot_row(line.words(), widest, columns), style: style)
     :fix(_) => ui.label(line.text, style: Style { color: :green })
     :set(_) => ui.label(line.text, style: Style { color: :cyan })
     :trip(title) => ui.label("Trip {title}", style: Style { bold: true })
@@ -42,13 +70,13 @@ fn line_row(line: Line, style: Style) {
   }
 }
 
-fn shot_row(texts: [Str], style: Style) {
-  ui.row(gap: 1, () => {
-    for name in texts[..2] { ui.label(name, style: style, width: :fill) }
-    for angle in texts[2..4] {
-      ui.label(angle, style: style, align: :right, width: :fixed(6))
-    }
-
-    ui.label(texts[4], style: style, align: :right, width: :fixed(7))
-  })
+fn shot_row(texts: [Str], widest: (Int, Int), columns: Int) -> Text {
+  (from, to) = fit.share(columns - beside_names, widest)
+  fit.row([
+    fit.words(fit.shortened(texts[0], from), from),
+    fit.words(fit.shortened(texts[1], to), to),
+    fit.number(texts[2], angle_width),
+    fit.number(texts[3], angle_width),
+    fit.number(texts[4], tape_width),
+  ])
 }

@@ -9,7 +9,10 @@ import ./prompt
 import ./readings_pane
 import ./status
 
-const side_width = 39
+// The left pane is wider than this only on a screen that's wider than the smallest.
+const min_side_width = 39
+const smallest_screen = 80
+const borders = 2
 
 // This runs again after every key, so it changes the state only inside a handler.
 pub fn show(edit app: App) {
@@ -32,10 +35,10 @@ pub fn show(edit app: App) {
   })
 
   status.show_totals(app)
-  ui.row(height: :fill, () => {
-    show_side(edit app)
+  ui.with_size((columns, _) => ui.row(height: :fill, () => {
+    show_side(edit app, side_width(app, columns))
     map_pane.show(app)
-  })
+  }))
 
   if app.prompt is some(purpose) { return prompt.show(edit app, purpose) }
   status.show_place(app)
@@ -60,12 +63,23 @@ spec fn was_pressed(wanted: Key) -> Bool {
   last ui.is_pressed(key, _, _) returned true and key == wanted
 }
 
-fn show_side(edit app: App) {
+// It grows as far as the names need, up to half the screen.
+fn side_width(app: App, screen: Size) -> Size {
+  if screen <= smallest_screen { return min_side_width }
+  wanted = match app.pane {
+    :readings => readings_pane.wanted_width(app)
+    :loops => loops_pane.wanted_width(app)
+  }
+
+  (wanted + borders).clamp(min_side_width, screen / 2)
+}
+
+fn show_side(edit app: App, width: Size) {
   title = if app.pane is :readings { "Readings" } else { "Loops, worst first" }
-  ui.panel(title, width: :fixed(side_width), height: :fill, () => {
+  ui.panel(title, width: :fixed(width), height: :fill, () => {
     match app.pane {
-      :readings => readings_pane.show(edit app)
-      :loops => loops_pane.show(edit app)
+      :readings => readings_pane.show(edit app, width - borders)
+      :loops => loops_pane.show(edit app, width - borders)
     }
 
     // It's in here so that the map doesn't change size as this comes and goes.
