@@ -233,9 +233,11 @@ fn Inquiry.shared_tape_spoils_a_way(self, suspect: Suspect) -> Bool {
     suspect.changes.to(number).effect(before, sign)
   })
 
+  // A shorter tape only lowers the ratio of a way by two of its shots, and there may be very many.
+  is_longer = suspect.changes.first.added_variance > 0.0
   for at, out in ways_out {
     if ways_back.any(back => out.then(back, 1.0).spoils()) { return true }
-    if ways_out[..at].any(other => out.then(other, -1.0).spoils()) { return true }
+    if is_longer and ways_out[..at].any(other => out.then(other, -1.0).spoils()) { return true }
   }
 
   false
@@ -411,20 +413,19 @@ fn Changes.to(self, leg: Size) -> Change { @copies.get(leg) else @first }
 // The effect on a way round that passes along some of the changed legs.
 fn Changes.effect(self, before: Closure, crossings: [Crossing]) -> Effect {
   var after = before
-  for one in crossings { after = @to(one.leg).effect(after, one.sign).after }
+  for one in crossings { after = @to(one.leg).applied(after, one.sign) }
   Effect { before, after }
 }
 
 // What a correction does to one leg.
 pub data Change { shift: Point, added_variance: F64 }
 
-fn Change.effect(self, before: Closure, sign: F64) -> Effect {
-  after = Closure {
-    gap: before.gap + @shift.scale(sign),
-    variance: before.variance + @added_variance,
-  }
+fn Change.applied(self, before: Closure, sign: F64) -> Closure {
+  Closure { gap: before.gap + @shift.scale(sign), variance: before.variance + @added_variance }
+}
 
-  Effect { before, after }
+fn Change.effect(self, before: Closure, sign: F64) -> Effect {
+  Effect { before, after: @applied(before, sign) }
 }
 
 // How far a leg's end should move: the weighted mean of what its loops ask for. A loop that
@@ -462,14 +463,20 @@ data Alibi { rank: Size, sign: F64, closure: Closure }
 
 // `own` and `second` are where each of the two loops passes along a changed leg.
 fn Alibi.rules_out(self, changes: Changes, own: [Crossing], second: [Crossing]) -> Bool {
-  var apart = own.filter(one => not second.any(other => other.leg == one.leg))
-  for other in second {
-    if not own.any(one => one.leg == other.leg) {
-      apart.push(Crossing { ..other, sign: other.sign * @sign })
+  var after = @closure
+  for one in own {
+    if not second.any(other => other.leg == one.leg) {
+      after = changes.to(one.leg).applied(after, one.sign)
     }
   }
 
-  changes.effect(@closure, apart).does_harm()
+  for one in second {
+    if not own.any(other => other.leg == one.leg) {
+      after = changes.to(one.leg).applied(after, one.sign * @sign)
+    }
+  }
+
+  Effect { before: @closure, after }.does_harm()
 }
 
 // `direction` is 1 if two loops run the same way where they first meet, and -1 otherwise.
