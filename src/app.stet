@@ -10,6 +10,7 @@ import ./notebook { Edit, Notebook, edited }
 import ./rename
 import ./sheet { Projection, Sheet }
 import ./survey { Survey }
+import ./titles { Widest }
 import ./walk
 
 // How far one key turns a section, in degrees.
@@ -26,6 +27,8 @@ pub type App {
   pub readonly saving: Saving,
   pub readonly survey: Frozen<Survey>,
   pub readonly sheet: Frozen<Sheet>,
+  // A large cave has too many names to measure at every key.
+  pub readonly widest: Widest,
   pub readonly camera: Camera = Camera.whole_cave(),
   // A line of the notebook, or 0 if it has none.
   pub readonly selected: Size = 0,
@@ -52,6 +55,7 @@ pub type App {
   // What's shown is never out of date.
   claim identical(@survey.value, Survey.of(@notebook.lines))
   claim identical(@sheet.value, Sheet.of(@notebook.lines, @survey, @sheet.projection))
+  claim @widest == Widest.of(@notebook.lines, @survey)
 
   // Only the methods that edit touch the notebook or its history.
   claim every method except [submit, accept, rename, remove_line, undo, redo, record, apply] {
@@ -72,7 +76,8 @@ pub type App {
 pub fn App.new(take notebook: Notebook, take saving: Saving) -> App {
   survey = Survey.of(notebook.lines)
   sheet = Sheet.of(notebook.lines, survey, :plan)
-  App { notebook, saving, survey: Frozen.of(survey), sheet: Frozen.of(sheet) }
+  widest = Widest.of(notebook.lines, survey)
+  App { notebook, saving, widest, survey: Frozen.of(survey), sheet: Frozen.of(sheet) }
 }
 
 pub fn App.note_saved(edit self) { @saving = :saved }

@@ -175,6 +175,7 @@ fn App.apply(edit self, change: Edit) -> Edit {
   if @saving is not :no_file { @saving = :due }
   @survey = Frozen.of(Survey.of(@notebook.lines))
   @sheet = Frozen.of(Sheet.of(@notebook.lines, @survey, @sheet.projection))
+  @widest = Widest.of(@notebook.lines, @survey)
   @trail.clear()
   @stand(min(change.first_place(), max(@notebook.lines.size - 1, 0)), false)
   @choose_loop_through_selection()

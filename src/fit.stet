@@ -1,7 +1,7 @@
 // Fits station names into the rows of the left pane. Names in a series differ at their ends, so
 // it's the start that's cut off.
 import unicode
-import extra/tui
+import extra/tui { display_width }
 
 // A name keeps this many characters, even if there's no room for them.
 const min_kept = 4
@@ -9,15 +9,9 @@ const min_kept = 4
 // A list keeps its last column for this.
 pub const scroll_bar = 1
 
-// Every name in the cave is measured at each key, so the usual ones are done quickly. None has a
-// tab.
-pub fn width_of(name: Str) -> Size {
-  if name.is_ascii() { name.size } else { tui.display_width(name) }
-}
-
 fn least_width(name: Str) -> Int {
   end = unicode.graphemes(name).list().last_items(min_kept).join("")
-  min(width_of(name), width_of("…{end}"))
+  min(display_width(name), display_width("…{end}"))
 }
 
 pub fn shortened(name: Str, room: Int) -> Text {
@@ -34,13 +28,13 @@ pub fn share(room: Int, wanted: (Int, Int)) -> (Int, Int) {
 // Two stations, as in `A-B` or `A to B`.
 pub data Pair { from: Str, joint: Str, to: Str }
 
-pub fn Pair.width(self) -> Int { width_of(@from) + @joint.size + width_of(@to) }
+pub fn Pair.width(self) -> Int { display_width(@from) + @joint.size + display_width(@to) }
 
 pub fn Pair.shortened(self, room: Int) -> Text {
   both = room - @joint.size
-  (first, _) = share(both, (width_of(@from), width_of(@to)))
+  (first, _) = share(both, (display_width(@from), display_width(@to)))
   from = shortened(@from, min(first, both - least_width(@to)))
-  "{from}{@joint}{shortened(@to, both - width_of(from))}"
+  "{from}{@joint}{shortened(@to, both - display_width(from))}"
 }
 
 // A place in a row of a table.
@@ -54,9 +48,9 @@ pub fn number(text: Str, width: Size) -> Cell {
 
 // A cell that's too full takes its room from the padding of the others.
 pub fn row(cells: [Cell]) -> Text {
-  var owed = cells.sum(cell => max(width_of(cell.text) - cell.width, 0)), texts = List<Text>()
+  var owed = cells.sum(cell => max(display_width(cell.text) - cell.width, 0)), texts = List<Text>()
   for cell in cells {
-    spare = max(cell.width - width_of(cell.text), 0)
+    spare = max(cell.width - display_width(cell.text), 0)
     given = min(spare, owed)
     owed -= given
     padding = " ".repeat(spare - given)

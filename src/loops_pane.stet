@@ -4,10 +4,10 @@ import extra/tui { Style }
 import ./app { App }
 import ./blame { Suspect }
 import ./dots { Ink }
-import ./fit { Pair }
+import ./fit
 import ./line { format, format_compass }
 import ./loops { Grade, Loop }
-import ./network { Network }
+import ./titles
 
 const gap_width = 9
 const ratio_width = 6
@@ -18,14 +18,7 @@ const beside_title = gap_width + ratio_width + grade_width + 3
 
 // The columns in which the names of every loop and suspect would be whole.
 pub fn wanted_width(app: App) -> Int {
-  var widest = 0
-  for rank, one in app.survey.loops {
-    title = "{rank + 1} ".size + name(app.survey.network, one).width()
-    widest = max(widest, title + beside_title + fit.scroll_bar)
-    for suspect in app.survey.suspects[rank] { widest = max(widest, heading_width(suspect)) }
-  }
-
-  widest
+  max(app.widest.loop_title + beside_title + fit.scroll_bar, app.widest.heading)
 }
 
 pub fn show(edit app: App, columns: Int) {
@@ -44,9 +37,9 @@ pub fn show(edit app: App, columns: Int) {
       height: :fixed(height),
       rank => {
         closure = ranked[rank].closure
-        number = "{rank + 1} "
+        number = titles.before_loop(rank)
         cells: [Text; 4] = [
-          number + name(cave.network, ranked[rank]).shortened(title_width - number.size),
+          number + titles.of_loop(cave.network, ranked[rank]).shortened(title_width - number.size),
           "{closure.gap.length().to_fixed(2)} m",
           "{closure.badness().to_fixed(1)}×",
           closure.grade().name,
@@ -77,16 +70,6 @@ fn loop_row(cells: [Text], title_width: Int, style: Style) {
     fit.words(cells[3], grade_width),
   ])
   ui.label(row, style: style)
-}
-
-// A loop is known by the shot that closed it, or by the fixed stations that it runs between.
-fn name(cave: Network, one: Loop) -> Pair {
-  if one.start != one.end {
-    return Pair { from: cave.names[one.start], joint: " to ", to: cave.names[one.end] }
-  }
-
-  closing = cave.legs[one.closing_leg()]
-  Pair { from: cave.names[closing.from], joint: "-", to: cave.names[closing.to] }
 }
 
 fn summary(app: App, one: Loop) -> Text {
@@ -145,24 +128,15 @@ fn line_count(suspect: Suspect) -> Text {
 
 // A shared tape's count gets a row of its own, sooner than crowd out the names.
 fn has_count_below(suspect: Suspect, columns: Size) -> Bool {
-  suspect.is_shared() and heading_width(suspect) + line_count(suspect).size > columns
+  suspect.is_shared() and titles.heading_width(suspect) + line_count(suspect).size > columns
 }
-
-fn stations(suspect: Suspect) -> Pair {
-  Pair { from: suspect.correction.shot.from, joint: "-", to: suspect.correction.shot.to }
-}
-
-// All of a suspect's heading but its stations: the marker, the mistake and two spaces.
-fn beside_stations(suspect: Suspect) -> Int { suspect.correction.mistake.description.size + 3 }
-
-fn heading_width(suspect: Suspect) -> Int { stations(suspect).width() + beside_stations(suspect) }
 
 fn heading(suspect: Suspect, marker: Str, columns: Size) -> Text {
-  room = columns - beside_stations(suspect)
-  names = stations(suspect).shortened(room)
+  room = columns - titles.beside_suspect(suspect)
+  names = titles.of_suspect(suspect).shortened(room)
 
   // In the narrowest pane, two cut names and the longest mistake need this space too.
-  space = if fit.width_of(names) > room { "" } else { " " }
+  space = if tui.display_width(names) > room { "" } else { " " }
   "{marker}{space}{names} {suspect.correction.mistake.description}"
 }
 

@@ -14,19 +14,8 @@ const beside_names = 2 * angle_width + tape_width + 4
 
 // The columns in which every name would be whole.
 pub fn wanted_width(app: App) -> Int {
-  (from, to) = widest_names(app.notebook.lines)
+  (from, to) = app.widest.names
   from + to + beside_names + fit.scroll_bar
-}
-
-// In the first column, and in the second.
-fn widest_names(lines: [Line]) -> (Int, Int) {
-  var from = 0, to = 0
-  for line in lines {
-    :shot(shot) | :splay(shot) = line.entry else continue
-    (from, to) = (max(from, fit.width_of(shot.from)), max(to, fit.width_of(shot.to)))
-  }
-
-  (from, to)
 }
 
 pub fn show(edit app: App, columns: Int) {
@@ -35,7 +24,7 @@ pub fn show(edit app: App, columns: Int) {
   }
 
   lines = app.notebook.lines
-  widest = widest_names(lines)
+  widest = app.widest.names
   ui.label(shot_row(["From", "To", "Comp", "Slope", "Tape"], widest, columns), style: Style {
     dim: true,
   })
