@@ -114,7 +114,9 @@ fn fixed_ends(one: Loop) -> List<(Size, F64)> {
 pub fn suspects_of(lines: [Line], cave: Network, ranked: [Loop]) -> List<List<Suspect>> {
   claim result.size == ranked.size
   claim every rank, suspects in result {
-    every suspect in suspects { closes_loop(suspect, ranked[rank]) }
+    every suspect in suspects {
+      closes_loop(suspect, ranked[rank]) and shares_no_angle(suspect)
+    }
   }
 
   inquiry = Inquiry.new(lines, cave, ranked)
@@ -125,6 +127,7 @@ pub fn suspects_of(lines: [Line], cave: Network, ranked: [Loop]) -> List<List<Su
 // definite slips first. If there are several, the loops can't tell them apart.
 fn Inquiry.suspects(self, rank: Size) -> List<Suspect> {
   claim every suspect in result { @may_blame(suspect) and closes_loop(suspect, @loops[rank]) }
+  claim every suspect in result { shares_no_angle(suspect) }
 
   // What may be blamed is only left out for something better.
   claim every suspect in @blamable(rank) {
@@ -183,7 +186,19 @@ spec fn Inquiry.may_blame(self, suspect: Suspect) -> Bool {
 spec fn Inquiry.is_about(self, suspect: Suspect, rank: Size) -> Bool {
   @loops.get(rank) is some(one)
     and identical(suspect.on_loop.before, one.closure)
+    and shares_no_angle(suspect)
     and any step in one.steps { suspect.covers(step.leg) }
+}
+
+spec fn Inquiry.is_try_of(self, suspect: Suspect, rank: Size, leg: Size) -> Bool {
+  @loops.get(rank) is some(one)
+    and identical(suspect.on_loop.before, one.closure)
+    and suspect.covers(leg)
+    and shares_no_angle(suspect)
+}
+
+spec fn shares_no_angle(suspect: Suspect) -> Bool {
+  not suspect.is_shared() or suspect.correction.mistake.reading == :tape
 }
 
 spec fn Inquiry.spoils_a_way_round(self, suspect: Suspect) -> Bool {
@@ -298,15 +313,15 @@ fn Suspect.is_slip_behind(self, other: Suspect) -> Bool {
 // The corrections to one shot, and to any tape that it shares, that close the loop and that no
 // alibi rules out.
 fn Inquiry.candidates(self, rank: Size, step: Step, alibis: [Alibi]) -> List<Suspect> {
-  claim every suspect in result {
-    suspect.covers(step.leg) and identical(suspect.on_loop.before, @loops[rank].closure)
-  }
+  claim every suspect in result { @is_try_of(suspect, rank, step.leg) }
 
   own = Crossing { rank, leg: step.leg, sign: step.sign() }
   @lone_candidates(own, alibis) + @shared_candidates(own, alibis)
 }
 
 fn Inquiry.lone_candidates(self, own: Crossing, alibis: [Alibi]) -> List<Suspect> {
+  claim every suspect in result { @is_try_of(suspect, own.rank, own.leg) }
+
   crossings = @at_leg[own.leg]
   wanted = @cave.legs[own.leg].offset + @wanted_shift(own, crossings)
   corrections(@shot(own.leg), @settings(own.leg), wanted).filter_map(correction => {
@@ -316,6 +331,8 @@ fn Inquiry.lone_candidates(self, own: Crossing, alibis: [Alibi]) -> List<Suspect
 }
 
 fn Inquiry.shared_candidates(self, own: Crossing, alibis: [Alibi]) -> List<Suspect> {
+  claim every suspect in result { @is_try_of(suspect, own.rank, own.leg) }
+
   legs = @sharing_tape(own.leg)
   if legs.size < 2 { return [] }
   crossings = legs.flat_map(leg => @at_leg[leg]).sorted_by(one => one.rank)
@@ -357,6 +374,14 @@ fn Inquiry.candidate(
   crossings: [Crossing],
   alibis: [Alibi],
 ) -> Suspect? {
+  claim if result is some(suspect) {
+    suspect.leg == leg
+      and suspect.correction == correction
+      and identical(suspect.changes, changes)
+      and rank < @loops.size
+      and identical(suspect.on_loop.before, @loops[rank].closure)
+  }
+
   own = of_loop(crossings, rank)
   on_loop = changes.effect(@loops[rank].closure, own)
   if not on_loop.closes() { return none }
@@ -380,6 +405,8 @@ fn Inquiry.settings(self, leg: Size) -> Settings { @cave.settings[@cave.legs[leg
 
 // The legs that share this one's tape, itself among them, in the notebook's order.
 fn Inquiry.sharing_tape(self, leg: Size) -> List<Size> {
+  claim result.has(leg)
+
   (from, to) = (@cave.legs[leg].from, @cave.legs[leg].to)
 
   // One end may have a great many legs.
@@ -389,12 +416,15 @@ fn Inquiry.sharing_tape(self, leg: Size) -> List<Size> {
     (to, from)
   }
 
-  @cave.legs_at[near].filter(other => {
-    @cave.legs[other].other_end(near) == far
+  others = @cave.legs_at[near].filter(other => {
+    other != leg
+      and @cave.legs[other].other_end(near) == far
       and @shot(other).tape == @shot(leg).tape
       and @settings(other).units == @settings(leg).units
       and @settings(other).tape == @settings(leg).tape
   })
+
+  (others + [leg]).sorted()
 }
 
 fn Inquiry.change(self, leg: Size, corrected: Shot) -> Change {
