@@ -883,6 +883,93 @@ test "a shared tape is shown as one suspect, with how many lines it covers" {
   )
 }
 
+// Its rows, with each run of spaces cut down to one.
+fn Editor.left_pane(edit self) -> List<Text> {
+  screen = @render().text()
+  screen.lines().filter_map(row => (try row.split_text("│").get(1)).words().list().join(" "))
+}
+
+// What the left pane says of each loop with this title: its verdict, and then its suspects sorted.
+fn blame_shown(text: Str, title: Str) -> List<List<Text>> {
+  var editor = open(text, (80, 24)), found = List<List<Text>>()
+  editor.press("\t")
+  for rank in 0..editor.app.survey.loops.size {
+    rows = editor.left_pane()
+    editor.press(down)
+    if not rows.any(row => row.starts_with("{rank + 1} {title} ")) { continue }
+    verdict =
+      rows.first_where(row => ["Likely", "equally", "No one"].any(word => row.contains(word)))
+    var suspects = List<Text>()
+    for at, row in rows {
+      if row.contains(" leaves ") { suspects.push("{rows[at - 1].trim_prefix("> ")}: {row}") }
+    }
+
+    found.push([verdict else panic("the loop is bad")] + suspects.sorted())
+  }
+
+  found
+}
+
+test "a backsight with both angles off blames nothing" {
+  text = "A B 90 10 10\nB A 240 15 10"
+  var editor = open(text)
+  expect editor.press("\t").contains(each("1 B-A 6.65 m", "1 bad loop"))
+  expect blame_shown(text, "B-A") == [["No one reading explains it. Check the"]]
+  expect editor.press("c").contains("Nothing is blamed for this loop.")
+}
+
+test "a backsight's wrong compass ties with its shot's, and not with their tape" {
+  expect blame_shown("A B 90 0 10\nB A 240 0 10", "B-A") == [
+    [
+      "2 corrections fit equally well:",
+      "A-B compass misread: 90 → 60.0 leaves 0.00 m",
+      "B-A compass misread: 240 → 270.0 leaves 0.00 m",
+    ],
+  ]
+}
+
+test "a pitch whose sign was copied too is blamed on either sign, and not on its tape" {
+  expect blame_shown("A B - -90 18\nB A - -90 18", "B-A") == [
+    [
+      "2 corrections fit equally well:",
+      "A-B slope has the wrong sign: -90 → 90.0 leaves 0.00 m",
+      "B-A slope has the wrong sign: -90 → 90.0 leaves 0.00 m",
+    ],
+  ]
+}
+
+test "two wrong angles in three shots aren't pushed out by the tape that they share" {
+  text = "A B 90 0 10\nB A 240 0 10\nA B 90 20 10"
+  expect blame_shown(text, "B-A")
+    == [["Likely blunder:", "B-A compass misread: 240 → 270.0 leaves 0.00 m"]]
+  expect blame_shown(text, "A-B")
+    == [["Likely blunder:", "A-B slope misread: 20 → 0.0 leaves 0.00 m"]]
+}
+
+const long_tape_and_bad_backsight =
+  "A B 90 0 12\nB A 262 0 12\nB C 0 0 10\nC D 270 0 2\nD A 180 0 10"
+
+test "a tape that's a suspect for another loop isn't one for its own" {
+  expect blame_shown(long_tape_and_bad_backsight, "B-A")
+    == [["Likely blunder:", "B-A compass misread: 262 → 270.0 leaves 0.00 m"]]
+}
+
+test "a shared tape is blamed for a way between fixes" {
+  blame: List<Text> = ["Likely blunder:", "A-B tape misread in 2 lines: 15 → 10.00 leaves 0.00 m"]
+  text = "fix A 0 0 0\nfix B 10 0 0\nA B 90 0 15\nB A 270 0 15"
+  expect blame_shown(text, each("A to B", "B to A")) == [blame]
+}
+
+test "a shared tape is blamed for a loop of two shots, if one of them doesn't share it" {
+  expect blame_shown("A B 90 0 15\nB A 270 0 15\nA B 90 0 10", "A-B") == [
+    [
+      "2 corrections fit equally well:",
+      "A-B tape misread in 2 lines: 15 → 10.00 leaves 0.00 m",
+      "A-B tape misread: 10 → 15.00 leaves 0.00 m",
+    ],
+  ]
+}
+
 const copied_tape = "A B 90 0 18\nB A 270 0 18.0\n"
 const other_sides = "B C 0 0 9\nC B 180 0 9\nC A 233.1 0 15\nA C 53.1 0 15\n"
 const half_corrected = "A B 90 0 12.00  # was 90 0 18\nB A 270 0 18.0\n"
