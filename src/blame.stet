@@ -119,6 +119,10 @@ pub fn suspects_of(lines: [Line], cave: Network, ranked: [Loop]) -> List<List<Su
     }
   }
 
+  claim every rank, suspects in result {
+    every suspect in suspects { not shrinks_whole_loop(suspect, ranked[rank]) }
+  }
+
   inquiry = Inquiry.new(lines, cave, ranked)
   List.filled_by(ranked.size, rank => inquiry.suspects(rank))
 }
@@ -177,6 +181,14 @@ pub spec fn closes_loop(suspect: Suspect, one: Loop) -> Bool {
     and not (one.closure.badness() <= 2.5)
     and after.badness() <= 2.5
     and after.gap.length() <= one.closure.gap.length() / 2.0
+}
+
+// It would correct both shots of a loop of two. That closes it, whatever is really wrong.
+pub spec fn shrinks_whole_loop(suspect: Suspect, one: Loop) -> Bool {
+  suspect.is_shared()
+    and one.steps is [out, back]
+    and suspect.covers(out.leg)
+    and suspect.covers(back.leg)
 }
 
 spec fn Inquiry.may_blame(self, suspect: Suspect) -> Bool {

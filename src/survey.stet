@@ -1,7 +1,7 @@
 // All that's worked out from a notebook. It only reads the lines, so it can't alter a reading.
 import vectors { vec3 }
 import ./adjust
-import ./blame { Suspect, closes_loop }
+import ./blame { Suspect, closes_loop, shrinks_whole_loop }
 import ./leg { Leg, Point, origin }
 import ./line { Line }
 import ./loops { Loop }
@@ -68,6 +68,11 @@ pub fn Survey.of(lines: [Line]) -> Survey {
   claim result.suspects.size == result.loops.size
   claim every rank, suspects in result.suspects {
     every suspect in suspects { closes_loop(suspect, result.loops[rank]) }
+  }
+
+  // A shot and its backsight never get their shared tape blamed for disagreeing with each other.
+  claim every rank, suspects in result.suspects {
+    every suspect in suspects { not shrinks_whole_loop(suspect, result.loops[rank]) }
   }
 
   cave = Network.of(lines)
