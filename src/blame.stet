@@ -1,7 +1,7 @@
 // Which corrections would close a bad loop. They're only proposed, and never made.
 import ./correction { Correction, corrections }
 import ./leg { Point, offset_of, origin, variance_of }
-import ./line { Line, Shot }
+import ./line { Length, Line, Number, Shot, Units }
 import ./loops { Closure, Loop, Step }
 import ./network { Network }
 import ./settings { Settings }
@@ -138,12 +138,7 @@ fn Inquiry.suspects(self, rank: Size) -> List<Suspect> {
     is_among(suspect, result) or any rival in @blamable(rank) { is_outdone(suspect, rival) }
   }
 
-  best_fits(@blamable(rank)).sorted_by(suspect => @only_shrinks(suspect, rank))
-}
-
-// A loop of two shots that share a tape closes if that's made short enough, whatever is wrong.
-fn Inquiry.only_shrinks(self, suspect: Suspect, rank: Size) -> Bool {
-  @loops[rank].steps is [out, back] and suspect.covers(out.leg) and suspect.covers(back.leg)
+  best_fits(@blamable(rank))
 }
 
 fn Inquiry.blamable(self, rank: Size) -> List<Suspect> {
@@ -345,12 +340,10 @@ fn Inquiry.lone_candidates(self, own: Crossing, alibis: [Alibi]) -> List<Suspect
 fn Inquiry.shared_candidates(self, own: Crossing, alibis: [Alibi]) -> List<Suspect> {
   claim every suspect in result { @is_try_of(suspect, own.rank, own.leg) }
 
+  if @has_one_tape(own.rank) { return [] }
   legs = @sharing_tape(own.leg)
   if legs.size < 2 { return [] }
   crossings = legs.flat_map(leg => @at_leg[leg]).sorted_by(one => one.rank)
-
-  // The tape is tried once, even if the loop has two of its shots.
-  if of_loop(crossings, own.rank)[0].leg != own.leg { return [] }
   wanted = @wanted_of_shared(own, crossings)
   corrections(@shot(own.leg), @settings(own.leg), wanted).filter_map(found => {
     if found.mistake.reading != :tape { return none }
@@ -365,15 +358,12 @@ fn Inquiry.shared_candidates(self, own: Crossing, alibis: [Alibi]) -> List<Suspe
   })
 }
 
-// Where one shot of a shared tape should lead. A loop that has two of them is best closed by no
-// tape at all, so it has no say unless there are no others, and goes by the worst of those.
+// Where one shot of a shared tape should lead. The tape's own loops have no say.
 fn Inquiry.wanted_of_shared(self, own: Crossing, crossings: [Crossing]) -> Point {
   along = crossings
-    .filter(one => of_loop(crossings, one.rank).size == 1)
+    .filter(one => not @has_one_tape(one.rank))
     .map(one => Crossing { ..one, sign: one.sign * @direction(one.leg, own.leg) })
-  worst = along.first() else return origin
-  guide = of_loop(along, own.rank).first() else worst
-  @cave.legs[own.leg].offset + @wanted_shift(guide, along)
+  @cave.legs[own.leg].offset + @wanted_shift(own, along)
 }
 
 // `crossings` are those of all the legs that would change.
@@ -415,27 +405,35 @@ fn Inquiry.shot(self, leg: Size) -> read Shot { shot_on(@lines[@cave.legs[leg].l
 
 fn Inquiry.settings(self, leg: Size) -> Settings { @cave.settings[@cave.legs[leg].line] }
 
+// Two shots share a tape if all of this is the same. The lower station comes first.
+data Tape { stations: (Size, Size), reading: Length, units: Units, correction: Number }
+
+fn Inquiry.tape(self, leg: Size) -> Tape {
+  (from, to, settings) = (@cave.legs[leg].from, @cave.legs[leg].to, @settings(leg))
+  Tape {
+    stations: (min(from, to), max(from, to)),
+    reading: @shot(leg).tape,
+    units: settings.units,
+    correction: settings.tape,
+  }
+}
+
+// Whether it's a shared tape's own loop, which is just two shots that share it. That says nothing
+// about the tape, since a short enough one closes it whatever is wrong.
+fn Inquiry.has_one_tape(self, rank: Size) -> Bool {
+  @loops[rank].steps is [out, back] and @tape(out.leg) == @tape(back.leg)
+}
+
 // The legs that share this one's tape, itself among them, in the notebook's order.
 fn Inquiry.sharing_tape(self, leg: Size) -> List<Size> {
   claim result.has(leg)
 
-  (from, to) = (@cave.legs[leg].from, @cave.legs[leg].to)
+  tape = @tape(leg)
+  (first, second) = tape.stations
 
   // One end may have a great many legs.
-  (near, far) = if @cave.legs_at[from].size < @cave.legs_at[to].size {
-    (from, to)
-  } else {
-    (to, from)
-  }
-
-  others = @cave.legs_at[near].filter(other => {
-    other != leg
-      and @cave.legs[other].other_end(near) == far
-      and @shot(other).tape == @shot(leg).tape
-      and @settings(other).units == @settings(leg).units
-      and @settings(other).tape == @settings(leg).tape
-  })
-
+  near = if @cave.legs_at[first].size < @cave.legs_at[second].size { first } else { second }
+  others = @cave.legs_at[near].filter(other => other != leg and @tape(other) == tape)
   (others + [leg]).sorted()
 }
 

@@ -152,11 +152,10 @@ test "tapes aren't shared if their numbers, units or corrections differ, and ang
   expect verdicts(triangle(side)) == [[], [], [], []]
 }
 
-test "a line that shares a tape is still tried alone, and comes before shrinking their loop" {
+test "a line that shares a tape is still tried alone" {
   expect verdicts(triangle("A B 90 0 12\nB A 90 0 12"))[0] == ["B A compass_backward"]
-  alone = verdicts("A B 90 0 12\nB A 310 0 12")[0]
-  expect alone[..2].sorted() == ["A B compass_misread", "B A compass_misread"]
-  expect alone[2..] == ["A B tape_point in 2"]
+  expect verdicts("A B 90 0 12\nB A 310 0 12")[0].sorted()
+    == ["A B compass_misread", "B A compass_misread"]
 }
 
 test "a shared tape is named for its first shot, even in a loop that has only its second" {
@@ -164,9 +163,22 @@ test "a shared tape is named for its first shot, even in a loop that has only it
     == [["A B tape_misread in 2"], ["A B tape_misread in 2"]]
 }
 
-test "a shared tape that's far too long also explains why its own two shots disagree" {
+test "a shared tape that's far too long isn't blamed for the disagreement of its own two shots" {
   expect verdicts("A B 90 0 20\nB A 278 0 20\nB C 0 0 1.5\nC A 233.1 0 2.5")
-    == [["A B tape_digits in 2"], ["A B tape_digits in 2"]]
+    == [["A B tape_digits in 2"], ["B A compass_misread"]]
   expect verdicts("A B 90 0 47\nB A 278 0 47\nB C 0 0 1.5\nC A 233.1 0 2.5")
-    == [["A B tape_misread in 2"], ["A B tape_misread in 2"]]
+    == [["A B tape_misread in 2"], ["B A compass_misread"]]
+}
+
+test "a way between fixes by two shots of the same length is no tape's own loop" {
+  // Turning B to C leaves 0.81 m, which fits as well.
+  expect verdicts("fix A 0 0 0\nfix C 10 15 0\nA B 90 0 15\nB C 0 0 15\nB A 270 0 15")
+    == [["A B tape_misread in 2", "B C compass_misread"], []]
+}
+
+test "a shared tape isn't blamed if it would make its own loop bad, or widen that one's gap" {
+  // A to B is really 12 m. At 2 m, a backsight that's 8° out is fair, and one that's 30° out is
+  // bad.
+  expect verdicts(triangle("A B 90 0 2\nB A 270 0 2"))[0] == ["A B tape_misread in 2"]
+  expect verdicts(triangle("A B 90 0 2\nB A {each(262, 240)} 0 2"))[0] == []
 }
