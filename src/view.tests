@@ -954,6 +954,16 @@ test "a tape that's a suspect for another loop isn't one for its own" {
     == [["Likely blunder:", "B-A compass misread: 262 → 270.0 leaves 0.00 m"]]
 }
 
+test "mending its own loop doesn't put a shared tape ahead of a tape that fits as well" {
+  expect blame_shown(long_tape_and_bad_backsight, "D-A") == [
+    [
+      "2 corrections fit equally well:",
+      "A-B tape misread in 2 lines: 12 → 2.00 leaves 0.00 m",
+      "C-D tape misread: 2 → 12.00 leaves 0.00 m",
+    ],
+  ]
+}
+
 test "a shared tape is blamed for a way between fixes" {
   blame: List<Text> = ["Likely blunder:", "A-B tape misread in 2 lines: 15 → 10.00 leaves 0.00 m"]
   text = "fix A 0 0 0\nfix B 10 0 0\nA B 90 0 15\nB A 270 0 15"
