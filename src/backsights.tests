@@ -82,3 +82,36 @@ test "a shared tape's own loops have the suspects that they would if it weren't 
 
   expect explained >= 1000 and unexplained >= 500
 }
+
+// Those of the one loop that has four shots.
+fn ring_suspects(rows: [Text]) -> List<Suspect> {
+  cave = survey_of(rows)
+  cave.suspects[cave.loops.find_where(one => one.steps.size == 4) else panic("there's a ring")]
+}
+
+test "backsights that disagree never add their tape to another loop's suspects, or hide a rival" {
+  var ties = 0
+  for seed in 0..2000 {
+    var rng = random.new(seed)
+    (way, short) = (any_way(edit rng), 1 + rng.below(10))
+    long = short + 5 + rng.below(25)
+    (tape, length) = if rng.chance(0.8) { (long, short) } else { (short, long) }
+
+    // The backsights come last, so the ring is listed by the first shot whatever they say.
+    var agreeing = [way.row(edit rng, tape)] + other_sides(edit rng, way, length)
+    var disagreeing = copy agreeing
+    for _ in 0..=rng.below(3) {
+      agreeing.push(way.row(edit rng, tape))
+      disagreeing.push(way.spoiled(edit rng).row(edit rng, tape))
+    }
+
+    (expected, found) = (ring_suspects(agreeing), ring_suspects(disagreeing))
+    shared = names_of(found.filter(suspect => suspect.is_shared()))
+    rivals = names_of(found.filter(suspect => not suspect.covers(0)))
+    expect shared.all(name => names_of(expected).has(name))
+    expect rivals == names_of(expected.filter(suspect => not suspect.covers(0)))
+    if not shared.is_empty() and not rivals.is_empty() { ties += 1 }
+  }
+
+  expect ties >= 1000
+}
