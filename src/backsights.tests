@@ -83,10 +83,16 @@ test "a shared tape's own loops have the suspects that they would if it weren't 
   expect explained >= 1000 and unexplained >= 500
 }
 
-// Those of the one loop that has four shots.
+// Those of the loop that the first four rows make. A backsight may list another way round the ring.
 fn ring_suspects(rows: [Text]) -> List<Suspect> {
   cave = survey_of(rows)
-  cave.suspects[cave.loops.find_where(one => one.steps.size == 4) else panic("there's a ring")]
+  cave.suspects[cave.loops.find_where(one => one.closing_leg() == 3) else panic("there's a ring")]
+}
+
+// The readings of the ring's other sides that are blamed.
+fn rivals_among(suspects: [Suspect]) -> List<Text> {
+  rivals = suspects.filter(suspect => not suspect.covers(0))
+  rivals.map(suspect => "{suspect.leg} {suspect.correction.mistake.reading.name}").sorted()
 }
 
 test "backsights that disagree never add their tape to another loop's suspects, or hide a rival" {
@@ -107,10 +113,9 @@ test "backsights that disagree never add their tape to another loop's suspects, 
 
     (expected, found) = (ring_suspects(agreeing), ring_suspects(disagreeing))
     shared = names_of(found.filter(suspect => suspect.is_shared()))
-    rivals = names_of(found.filter(suspect => not suspect.covers(0)))
     expect shared.all(name => names_of(expected).has(name))
-    expect rivals == names_of(expected.filter(suspect => not suspect.covers(0)))
-    if not shared.is_empty() and not rivals.is_empty() { ties += 1 }
+    expect rivals_among(found) == rivals_among(expected)
+    if not shared.is_empty() and not rivals_among(found).is_empty() { ties += 1 }
   }
 
   expect ties >= 1000

@@ -12,13 +12,15 @@ pub data Effect { before: Closure, after: Closure }
 
 // `on_loop` is the effect on the loop that's being explained, and `on_others` on the shot's others.
 // For a shared tape, `leg` and `correction` are its first shot's, and the effects are those of
-// correcting all its shots.
+// correcting all its shots. Those on its own loops can only count against it, so they're kept
+// apart.
 pub data Suspect {
   leg: Size,
   correction: Correction,
   changes: Changes,
   on_loop: Effect,
   on_others: List<Effect>,
+  on_own_loops: List<Effect>,
 }
 
 pub fn Suspect.is_shared(self) -> Bool { not @changes.copies.is_empty() }
@@ -63,7 +65,9 @@ fn Effect.then(self, next: Effect, sign: F64) -> Effect {
 }
 
 fn Suspect.helps(self) -> Bool {
-  @on_loop.closes() and not @on_others.any(effect => effect.does_harm())
+  @on_loop.closes()
+    and not @on_others.any(effect => effect.does_harm())
+    and not @on_own_loops.any(effect => effect.does_harm())
 }
 
 pub fn Suspect.mended_count(self) -> Int { 1 + @on_others.count(effect => effect.mends()) }
@@ -391,14 +395,16 @@ fn Inquiry.candidate(
     return none
   }
 
-  var on_others = List<Effect>()
+  var on_others = List<Effect>(), on_own_loops = List<Effect>()
   for other in crossings.chunks_by(one => one.rank) {
-    if other[0].rank != rank {
-      on_others.push(changes.effect(@loops[other[0].rank].closure, other))
-    }
+    if other[0].rank == rank { continue }
+    effect = changes.effect(@loops[other[0].rank].closure, other)
+
+    // Only a shared tape's own loop has two of the changed legs.
+    if other.size > 1 { on_own_loops.push(effect) } else { on_others.push(effect) }
   }
 
-  Suspect { leg, correction, changes, on_loop, on_others }
+  Suspect { leg, correction, changes, on_loop, on_others, on_own_loops }
 }
 
 fn Inquiry.shot(self, leg: Size) -> read Shot { shot_on(@lines[@cave.legs[leg].line]) }
