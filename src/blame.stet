@@ -12,8 +12,7 @@ pub data Effect { before: Closure, after: Closure }
 
 // `on_loop` is the effect on the loop that's being explained, and `on_others` on the shot's others.
 // For a shared tape, `leg` and `correction` are its first shot's, and the effects are those of
-// correcting all its shots. Those on its own loops can only count against it, so they're kept
-// apart.
+// correcting all its shots. Its own loops can only count against it, so they're kept apart.
 pub data Suspect {
   leg: Size,
   correction: Correction,
@@ -136,6 +135,7 @@ pub fn suspects_of(lines: [Line], cave: Network, ranked: [Loop]) -> List<List<Su
 fn Inquiry.suspects(self, rank: Size) -> List<Suspect> {
   claim every suspect in result { @may_blame(suspect) and closes_loop(suspect, @loops[rank]) }
   claim every suspect in result { shares_no_angle(suspect) }
+  claim every suspect in result { not shrinks_whole_loop(suspect, @loops[rank]) }
 
   // What may be blamed is only left out for something better.
   claim every suspect in @blamable(rank) {
@@ -198,6 +198,7 @@ spec fn Inquiry.is_about(self, suspect: Suspect, rank: Size) -> Bool {
   @loops.get(rank) is some(one)
     and identical(suspect.on_loop.before, one.closure)
     and shares_no_angle(suspect)
+    and not shrinks_whole_loop(suspect, one)
     and any step in one.steps { suspect.covers(step.leg) }
 }
 
@@ -206,6 +207,7 @@ spec fn Inquiry.is_try_of(self, suspect: Suspect, rank: Size, leg: Size) -> Bool
     and identical(suspect.on_loop.before, one.closure)
     and suspect.covers(leg)
     and shares_no_angle(suspect)
+    and not shrinks_whole_loop(suspect, one)
 }
 
 spec fn shares_no_angle(suspect: Suspect) -> Bool {
@@ -347,19 +349,26 @@ fn Inquiry.shared_candidates(self, own: Crossing, alibis: [Alibi]) -> List<Suspe
   if @has_one_tape(own.rank) { return [] }
   legs = @sharing_tape(own.leg)
   if legs.size < 2 { return [] }
+  prove not (@loops[own.rank].steps is [out, back] and legs.has(out.leg) and legs.has(back.leg))
   crossings = legs.flat_map(leg => @at_leg[leg]).sorted_by(one => one.rank)
   wanted = @wanted_of_shared(own, crossings)
   corrections(@shot(own.leg), @settings(own.leg), wanted).filter_map(found => {
     if found.mistake.reading != :tape { return none }
     tape = found.shot.tape
     correction = Correction { mistake: found.mistake, shot: Shot { ..@shot(legs[0]), tape } }
-    changes = Changes {
-      first: @change(legs[0], correction.shot),
-      copies: Map.of(legs[1..], leg => (leg, @change(leg, Shot { ..@shot(leg), tape }))),
-    }
-
-    @candidate(own.rank, legs[0], correction, changes, crossings, alibis)
+    @candidate(own.rank, legs[0], correction, @retaped(legs, tape), crossings, alibis)
   })
+}
+
+// What a new tape does to the legs that share it.
+fn Inquiry.retaped(self, legs: [Size], tape: Length) -> Changes {
+  require not legs.is_empty()
+  claim every leg: Size { legs.has(leg) == (leg == legs[0] or result.copies.has(leg)) }
+
+  Changes {
+    first: @change(legs[0], Shot { ..@shot(legs[0]), tape }),
+    copies: Map.of(legs[1..], leg => (leg, @change(leg, Shot { ..@shot(leg), tape }))),
+  }
 }
 
 // Where one shot of a shared tape should lead. The tape's own loops have no say.
@@ -432,7 +441,7 @@ fn Inquiry.has_one_tape(self, rank: Size) -> Bool {
 
 // The legs that share this one's tape, itself among them, in the notebook's order.
 fn Inquiry.sharing_tape(self, leg: Size) -> List<Size> {
-  claim result.has(leg)
+  claim result.has(leg) and every other in result { @tape(other) == @tape(leg) }
 
   tape = @tape(leg)
   (first, second) = tape.stations
