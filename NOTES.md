@@ -1,12 +1,10 @@
 # Notes
 
 ## Open questions
-- Does a line count as entered if it's typed blind, while an earlier edit has the screen frozen? Here it
-  doesn't until the program reads it, so SIGTERM or closing the terminal before then loses it. Keeping
-  it would take working out the survey in the background.
-- Should a shared tape be blamed for the loop that two of its own shots make, as when a backsight's
-  compass is wrong? A short enough tape closes any such loop, so by the rules for blame and ties it is,
-  as in `10 → 0.00`. It's seldom the cause, so here it's listed after that loop's other suspects.
+- Should a longer loop that's listed by way of a wrong backsight be judged by the good shot instead?
+  Here it isn't, and a shorter shared tape shrinks the angle's error too, so it can fit clearly best.
+  With `B A 262 0 12` before `A B 90 0 12`, and then `B C 0 0 10`, `C D 270 0 2`, `D A 180 0 10`, only the
+  shared tape is blamed for D-A. C-D's ties with it once the compass is corrected, or if A-B comes first.
 
 ## Rules that must always hold
 1. My readings stay exactly as I typed them, until I change them myself.
@@ -32,6 +30,8 @@
 19. After `q`, Ctrl-C, SIGTERM or closing the terminal, every line that I entered is saved or rescued.
 20. A shared tape is blamed only if correcting all its lines would really help, and leaves the gap that
     it promised.
+21. A shot and its backsight that disagree with each other never get their shared tape blamed for that,
+    or make it seem likelier.
 
 ## Other rules
 - A `set` line that isn't one of the five settings, or is out of range, is refused with what's allowed.
@@ -77,6 +77,7 @@
   notebook is rescued. It goes to `unsaved-N.cave` in the working folder, or failing that is printed.
   A message says which, and the exit code is 1. After a signal, the program still ends by that signal.
 - A survey that isn't an ordinary file, such as a named pipe, can't be saved, so edits to it are rescued.
+- A line that's typed blind, while the screen is frozen, isn't entered until the program has read it.
 - A signal doesn't cut short a slow edit or the check at exit. Only SIGKILL does, or a SIGINT that
   follows another signal.
 - A file that already holds just what's being saved doesn't count as changed by something else.
@@ -86,9 +87,9 @@
   If that isn't bad and the tightest way is, the tightest is listed instead. A way round that's just
   past the limit may go unlisted.
 - A shot that just misses the rule for blame isn't named, even beside others that meet it.
-- Corrections fit equally well if they take as many loops from bad to fair or good, and their
-  chi-squares on the loop are within 8 of the best. Definite slips, such as a backward compass, are
-  listed before misreadings.
+- Corrections fit equally well if they take as many loops from bad to fair or good, not counting a shared
+  tape's own, and their chi-squares on the loop are within 8 of the best. Definite slips, such as a
+  backward compass, are listed before misreadings.
 - Where more than six loops interlock, a suspect is tried on only the tightest of its ways round, up to
   32 of them, in a search that gives up after 2,000 steps. So its correction may make a looser one bad.
   An unlisted way round that's bad already may get worse. A shot and its backsight count as a loop.
