@@ -1103,3 +1103,84 @@ test "the pane grows no further than its names need" {
   editor.press(keys)
   expect editor.side()[0].size + 2 == width and not editor.has_row(["…"])
 }
+
+test "a wrong backsight in a longer loop hides a rival to its shared tape, until it's corrected" {
+  text = "B A 262 0 12\nA B 90 0 12\nB C 0 0 10\nC D 270 0 2\nD A 180 0 10"
+  var editor = open(text, (80, 24))
+  expect editor.press("\t").contains("D-A 10.02 m")
+  expect blame_shown(text, "D-A")
+    == [["Likely blunder:", "B-A tape misread in 2 lines: 12 → 1.98 leaves 0.28 m"]]
+  expect editor.press("\t\x1b[He{erase_line}B A 270 0 12\r\t").contains("D-A 10.00 m")
+  expect blame_shown(editor.app.notebook.text(), "D-A") == [
+    [
+      "2 corrections fit equally well:",
+      "B-A tape misread in 2 lines: 12 → 2.00 leaves 0.00 m",
+      "C-D tape misread: 2 → 12.00 leaves 0.00 m",
+    ],
+  ]
+}
+
+test "a way between fixes that nothing explains has the caver check the fixes too" {
+  var editor = open("fix A 0 0 0\nfix B 20 0 5\nA B 0 0 10", (80, 24))
+  editor.press("\t")
+  expect editor.has_row(["1 A to B", "22.91 m", "bad"])
+  expect editor.left_pane()
+    .join(" ")
+    .contains(
+      each(
+        "1 shot, 10 m between fixes.",
+        "No one reading explains it. Check the station names and fixes, or look for two mistakes.",
+      )
+    )
+}
+
+test "a loop that isn't tied in is called unconnected, and a fair one blames nothing" {
+  var editor = open("fix A 0 0 0\nX Y 0 0 10\nY X 180 0 10.9", (80, 24))
+  screen = editor.press("\t")
+  expect editor.has_row(["1 Y-X", "0.90 m", "fair"])
+  expect screen.contains(each("2 shots, 21 m, unconnected.", "It closes, so nothing is blamed."))
+}
+
+const delete = "\x1b[3~"
+const corner = "A B 90 0 10\nB C 0 0 5\n"
+
+test "Delete removes the chosen line, and u brings it back" {
+  var editor = open(corner, (80, 24))
+  expect editor.press("{down}{delete}").contains("Removed (u undoes it): B C 0 0 5")
+  expect editor.app.notebook.text() == "A B 90 0 10\n"
+  editor.press("u")
+  expect editor.app.notebook.text() == corner
+}
+
+test "the keys that add and remove lines do nothing among the loops" {
+  var editor = open(corner, (80, 24))
+  editor.press("{down}\t{each("a", "i", "n", "s", "f", "x", delete)}")
+  expect editor.app.prompt is none and editor.app.notebook.text() == corner
+}
+
+test "Shift and the arrows pan as h, j, k and l do, and = zooms as + does" {
+  (key, usual_key) =
+    each(("\x1b[1;2D", "h"), ("\x1b[1;2B", "j"), ("\x1b[1;2A", "k"), ("\x1b[1;2C", "l"), ("=", "+"))
+  var editor = open(corner, (80, 24)), usual = open(corner, (80, 24))
+  whole = editor.render().text()
+  editor.press(key)
+  usual.press(usual_key)
+  expect editor.render().text() == usual.render().text() and editor.render().text() != whole
+}
+
+test "undoing or redoing a rename goes to the first line that changes" {
+  var editor = open("A B 90 0 10\nB C 0 0 5\nC D 90 0 5\nD E 0 0 5", (80, 24))
+  expect editor.press("/C\rRCairn\r\x1b[Fue").contains("Line 2: B C 0 0 5")
+  expect editor.press("{escape}\x1b[Fre").contains("Line 2: B Cairn 0 0 5")
+}
+
+test "a no-break space is part of a station's name" {
+  var editor = open("A C\u{a0} 0 0 5\nC D 0 0 5", (80, 24))
+  expect editor.press("").contains("2 stations unconnected")
+}
+
+test "at no station, f types no name, and Tab goes on from the last shot" {
+  var editor = open("trip one\nA B 0 0 5\nB C 0 0 5\nA - 90 0 2", (80, 24))
+  expect editor.press("f").contains("Add: fix") and editor.app.typed == "fix "
+  expect editor.press("{escape}{down.repeat(3)}a").contains("Tab types C C1")
+}
