@@ -1,0 +1,51 @@
+// Tries suspects on the ways round the cave, whether or not they're listed.
+part of blame
+
+// A way round that's bad already may get worse. With two blunders in a maze, some way passes both
+// in the direction in which they partly cancel, and then neither could be blamed.
+fn Inquiry.spoiling_no_way_round(self, suspects: [Suspect]) -> List<Suspect> {
+  claim every suspect in result {
+    is_among(suspect, suspects) and not @spoils_a_way_round(suspect)
+  }
+
+  claim every suspect in suspects { is_among(suspect, result) or @spoils_a_way_round(suspect) }
+
+  // The shots of one passage share a search.
+  var ways_along = Map<Size, List<Closure>>(), kept = List<Suspect>()
+  for suspect in suspects {
+    invariant every passage, ways in ways_along { identical(ways, @maze.ways_round(passage)) }
+
+    spoils = if suspect.is_shared() {
+      @shared_tape_spoils_a_way(suspect)
+    } else {
+      place = @maze.place_of(suspect.leg)
+      ways = ways_along.get_or_insert_by(place.passage, () => @maze.ways_round(place.passage))
+      ways.any(way => suspect.changes.first.effect(way, place.sign).spoils())
+    }
+
+    if not spoils { kept.push(suspect) }
+  }
+
+  kept
+}
+
+// A way round goes out by one of the tape's shots, and comes back by another of them or by none.
+fn Inquiry.shared_tape_spoils_a_way(self, suspect: Suspect) -> Bool {
+  legs = suspect.legs()
+  ways_back = @maze.ways_back(legs).map(way => Effect { before: way, after: way })
+  ways_out = legs.map(number => {
+    leg = @cave.legs[number]
+    sign = @direction(number, suspect.leg)
+    before = Closure { gap: leg.offset.scale(sign), variance: leg.variance() }
+    suspect.changes.to(number).effect(before, sign)
+  })
+
+  // A shorter tape only lowers the ratio of a way by two of its shots, and there may be very many.
+  is_longer = suspect.changes.first.added_variance > 0.0
+  for at, out in ways_out {
+    if ways_back.any(back => out.then(back, 1.0).spoils()) { return true }
+    if is_longer and ways_out[..at].any(other => out.then(other, -1.0).spoils()) { return true }
+  }
+
+  false
+}
