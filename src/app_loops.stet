@@ -14,7 +14,7 @@ pub fn App.suspects(self) -> [Suspect] { @survey.suspects.get(@chosen_loop) else
 pub fn App.choose_loop(edit self, rank: Size) {
   closing = (@survey.loops.get(rank) else return).closing_leg()
   (@chosen_loop, @chosen_suspect) = (rank, 0)
-  leg = @suspects().first()?.leg else closing
+  leg = @suspects().first()?.first_leg() else closing
   @select(@survey.network.legs[leg].line)
 }
 
@@ -22,7 +22,7 @@ pub fn App.choose_loop(edit self, rank: Size) {
 pub fn App.next_suspect(edit self, places: Int) {
   if @suspects().is_empty() { return }
   @chosen_suspect = (@chosen_suspect + places).floor_mod(@suspects().size)
-  @select(@survey.network.legs[@suspects()[@chosen_suspect].leg].line)
+  @select(@survey.network.legs[@suspects()[@chosen_suspect].first_leg()].line)
 }
 
 // This only types the correction into the prompt. It's for the caver to accept it.

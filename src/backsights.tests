@@ -92,7 +92,7 @@ fn ring_suspects(rows: [Text]) -> List<Suspect> {
 // The readings of the ring's other sides that are blamed.
 fn rivals_among(suspects: [Suspect]) -> List<Text> {
   rivals = suspects.filter(suspect => not suspect.covers(0))
-  rivals.map(suspect => "{suspect.leg} {suspect.correction.mistake.reading.name}").sorted()
+  rivals.map(suspect => "{suspect.first_leg()} {suspect.correction.mistake.reading.name}").sorted()
 }
 
 test "backsights that disagree never add their tape to another loop's suspects, or hide a rival" {

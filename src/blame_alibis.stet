@@ -7,19 +7,16 @@ part of blame
 // which way round that's followed.
 data Alibi { rank: Size, sign: F64, closure: Closure }
 
-// `own` and `second` are where each of the two loops passes along a changed leg.
-fn Alibi.rules_out(self, changes: Changes, own: [Crossing], second: [Crossing]) -> Bool {
+// `tried` and `second` are where each of the two loops passes along a changed leg. A leg that they
+// both pass along is left out.
+fn Alibi.rules_out(self, changes: Changes, tried: Crossing, second: [Crossing]) -> Bool {
   var after = @closure
-  for one in own {
-    if not second.any(other => other.leg == one.leg) {
-      after = changes.to(one.leg).applied(after, one.sign)
-    }
+  if not second.any(one => one.leg == tried.leg) {
+    after = changes[tried.leg].applied(after, tried.sign)
   }
 
   for one in second {
-    if not own.any(other => other.leg == one.leg) {
-      after = changes.to(one.leg).applied(after, one.sign * @sign)
-    }
+    if one.leg != tried.leg { after = changes[one.leg].applied(after, one.sign * @sign) }
   }
 
   Effect { before: @closure, after }.does_harm()

@@ -39,7 +39,7 @@ fn best_fits(helpful: [Suspect]) -> List<Suspect> {
 // "Compass misread" adds nothing if "compass read backward" fits the same shot.
 fn Suspect.is_slip_behind(self, other: Suspect) -> Bool {
   (mine, theirs) = (@correction.mistake, other.correction.mistake)
-  @leg == other.leg
+  @first_leg() == other.first_leg()
     and @is_shared() == other.is_shared()
     and mine.is_slip
     and not theirs.is_slip

@@ -44,9 +44,9 @@ spec fn shares_no_angle(suspect: Suspect) -> Bool {
 
 spec fn Inquiry.spoils_a_way_round(self, suspect: Suspect) -> Bool {
   if suspect.is_shared() { return @shared_tape_spoils_a_way(suspect) }
-  place = @maze.place_of(suspect.leg)
+  place = @maze.place_of(suspect.first_leg())
   any way in @maze.ways_round(place.passage) {
-    suspect.changes.first.effect(way, place.sign).spoils()
+    suspect.changes.value_at(0).effect(way, place.sign).spoils()
   }
 }
 

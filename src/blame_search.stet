@@ -61,56 +61,49 @@ fn Inquiry.all_candidates(self, rank: Size) -> List<Suspect> {
 fn Inquiry.candidates(self, rank: Size, step: Step, alibis: [Alibi]) -> List<Suspect> {
   claim every suspect in result { @is_try_of(suspect, rank, step.leg) }
 
-  own = Crossing { rank, leg: step.leg, sign: step.sign() }
-  @lone_candidates(own, alibis) + @shared_candidates(own, alibis)
+  tried = Crossing { rank, leg: step.leg, sign: step.sign() }
+  var found = @candidates_among([step.leg], tried, alibis)
+  if @tape_to_try(tried) is some(legs) { found.append(@candidates_among(legs, tried, alibis)) }
+  found
 }
 
-fn Inquiry.lone_candidates(self, own: Crossing, alibis: [Alibi]) -> List<Suspect> {
-  claim every suspect in result { @is_try_of(suspect, own.rank, own.leg) }
-
-  crossings = @at_leg[own.leg]
-  wanted = @cave.legs[own.leg].offset + @wanted_shift(own, crossings)
-  corrections(@shot(own.leg), @settings(own.leg), wanted).filter_map(correction => {
-    changes = Changes { first: @change(own.leg, correction.shot) }
-    @candidate(own.rank, own.leg, correction, changes, crossings, alibis)
+// Those that are made in all of these legs together. `tried` is where the loop that's being
+// explained passes along one of them, and it passes along no other.
+fn Inquiry.candidates_among(self, legs: [Size], tried: Crossing, alibis: [Alibi]) -> List<Suspect> {
+  crossings = legs.flat_map(leg => @at_leg[leg]).sorted_by(one => one.rank)
+  wanted = @cave.legs[tried.leg].offset + @wanted_shift(legs, tried, crossings)
+  corrections(@shot(tried.leg), @settings(tried.leg), wanted).filter_map(found => {
+    if not can_share(found, legs) { return none }
+    @candidate(found, legs, tried, crossings, alibis)
   })
 }
 
-// `crossings` are those of all the legs that would change.
+// `found` corrects the leg that's tried, and `crossings` are those of all the legs.
 fn Inquiry.candidate(
   self,
-  rank: Size,
-  leg: Size,
-  correction: Correction,
-  changes: Changes,
+  found: Correction,
+  legs: [Size],
+  tried: Crossing,
   crossings: [Crossing],
   alibis: [Alibi],
 ) -> Suspect? {
-  claim if result is some(suspect) {
-    suspect.leg == leg
-      and suspect.correction == correction
-      and identical(suspect.changes, changes)
-      and rank < @loops.size
-      and identical(suspect.on_loop.before, @loops[rank].closure)
-  }
-
-  own = of_loop(crossings, rank)
-  on_loop = changes.effect(@loops[rank].closure, own)
+  on_loop = @change(tried.leg, found.shot).effect(@loops[tried.rank].closure, tried.sign)
   if not on_loop.closes() { return none }
-  if alibis.any(alibi => alibi.rules_out(changes, own, of_loop(crossings, alibi.rank))) {
+  changes = Map.of(legs, leg => (leg, @change(leg, found.made_in(@shot(leg)))))
+  if alibis.any(alibi => alibi.rules_out(changes, tried, of_loop(crossings, alibi.rank))) {
     return none
   }
 
   var on_others = List<Effect>(), on_own_loops = List<Effect>()
-  for other in crossings.chunks_by(one => one.rank) {
-    if other[0].rank == rank { continue }
-    effect = changes.effect(@loops[other[0].rank].closure, other)
-
-    // Only a shared tape's own loop has two of the changed legs.
-    if other.size > 1 { on_own_loops.push(effect) } else { on_others.push(effect) }
+  for along in crossings.chunks_by(one => one.rank) {
+    rank = along[0].rank
+    if rank == tried.rank { continue }
+    effect = effect_of(changes, @loops[rank].closure, along)
+    if @is_own_loop(legs, rank) { on_own_loops.push(effect) } else { on_others.push(effect) }
   }
 
-  Suspect { leg, correction, changes, on_loop, on_others, on_own_loops }
+  correction = Correction { mistake: found.mistake, shot: found.made_in(@shot(legs[0])) }
+  Suspect { correction, changes, on_loop, on_others, on_own_loops }
 }
 
 fn Inquiry.shot(self, leg: Size) -> read Shot { shot_on(@lines[@cave.legs[leg].line]) }
@@ -125,18 +118,20 @@ fn Inquiry.change(self, leg: Size, corrected: Shot) -> Change {
   }
 }
 
-// How far a leg's end should move: the weighted mean of what its loops ask for. A loop that
-// disagrees with `own` has some other trouble, and is left out.
-fn Inquiry.wanted_shift(self, own: Crossing, crossings: [Crossing]) -> Point {
+// How far the tried leg's end should move: the weighted mean of what the legs' loops ask for. A
+// loop that disagrees with the one that's being explained has some other trouble, and is left out.
+fn Inquiry.wanted_shift(self, legs: [Size], tried: Crossing, crossings: [Crossing]) -> Point {
   var sum = origin, total_weight = 0.0
   for other in crossings {
-    overlap = Overlap { direction: own.sign * other.sign }
-    if other.rank != own.rank and @difference(own.rank, other.rank, overlap).grade() == :bad {
+    if @is_own_loop(legs, other.rank) { continue }
+    sign = other.sign * @direction(other.leg, tried.leg)
+    overlap = Overlap { direction: tried.sign * sign }
+    if other.rank != tried.rank and @difference(tried.rank, other.rank, overlap).grade() == :bad {
       continue
     }
 
     closure = @loops[other.rank].closure
-    sum -= closure.gap.scale(other.sign / closure.variance)
+    sum -= closure.gap.scale(sign / closure.variance)
     total_weight += 1.0 / closure.variance
   }
 

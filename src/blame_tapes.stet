@@ -14,10 +14,28 @@ fn Inquiry.tape(self, leg: Size) -> Tape {
   }
 }
 
-// Whether it's a shared tape's own loop, which is just two shots that share it. That says nothing
-// about the tape, since a short enough one closes it whatever is wrong.
+// Compasses and slopes are never shared.
+fn can_share(correction: Correction, legs: [Size]) -> Bool {
+  legs.size == 1 or correction.mistake.reading == :tape
+}
+
+// A shared tape's own loop is just two shots that share it. That says nothing about the tape, since
+// a short enough one closes it whatever is wrong.
 fn Inquiry.has_one_tape(self, rank: Size) -> Bool {
   @loops[rank].steps is [out, back] and @tape(out.leg) == @tape(back.leg)
+}
+
+// For a loop along one of the legs that are corrected together. A shot that's tried alone has no
+// loops of its own, even if it shares its tape.
+fn Inquiry.is_own_loop(self, legs: [Size], rank: Size) -> Bool {
+  legs.size > 1 and @has_one_tape(rank)
+}
+
+// The legs of the tried one's tape, if that's shared and may be blamed for the loop.
+fn Inquiry.tape_to_try(self, tried: Crossing) -> List<Size>? {
+  if @has_one_tape(tried.rank) { return none }
+  legs = @sharing_tape(tried.leg)
+  if legs.size > 1 { legs } else { none }
 }
 
 // The legs that share this one's tape, itself among them, in the notebook's order.
@@ -31,42 +49,6 @@ fn Inquiry.sharing_tape(self, leg: Size) -> List<Size> {
   near = if @cave.legs_at[first].size < @cave.legs_at[second].size { first } else { second }
   others = @cave.legs_at[near].filter(other => other != leg and @tape(other) == tape)
   (others + [leg]).sorted()
-}
-
-fn Inquiry.shared_candidates(self, own: Crossing, alibis: [Alibi]) -> List<Suspect> {
-  claim every suspect in result { @is_try_of(suspect, own.rank, own.leg) }
-
-  if @has_one_tape(own.rank) { return [] }
-  legs = @sharing_tape(own.leg)
-  if legs.size < 2 { return [] }
-  prove not (@loops[own.rank].steps is [out, back] and legs.has(out.leg) and legs.has(back.leg))
-  crossings = legs.flat_map(leg => @at_leg[leg]).sorted_by(one => one.rank)
-  wanted = @wanted_of_shared(own, crossings)
-  corrections(@shot(own.leg), @settings(own.leg), wanted).filter_map(found => {
-    if found.mistake.reading != :tape { return none }
-    tape = found.shot.tape
-    correction = Correction { mistake: found.mistake, shot: Shot { ..@shot(legs[0]), tape } }
-    @candidate(own.rank, legs[0], correction, @retaped(legs, tape), crossings, alibis)
-  })
-}
-
-// What a new tape does to the legs that share it.
-fn Inquiry.retaped(self, legs: [Size], tape: Length) -> Changes {
-  require not legs.is_empty()
-  claim every leg: Size { legs.has(leg) == (leg == legs[0] or result.copies.has(leg)) }
-
-  Changes {
-    first: @change(legs[0], Shot { ..@shot(legs[0]), tape }),
-    copies: Map.of(legs[1..], leg => (leg, @change(leg, Shot { ..@shot(leg), tape }))),
-  }
-}
-
-// Where one shot of a shared tape should lead. The tape's own loops have no say.
-fn Inquiry.wanted_of_shared(self, own: Crossing, crossings: [Crossing]) -> Point {
-  along = crossings
-    .filter(one => not @has_one_tape(one.rank))
-    .map(one => Crossing { ..one, sign: one.sign * @direction(one.leg, own.leg) })
-  @cave.legs[own.leg].offset + @wanted_shift(own, along)
 }
 
 // 1 if two legs between the same stations were shot the same way, and -1 otherwise.

@@ -18,9 +18,9 @@ fn Inquiry.spoiling_no_way_round(self, suspects: [Suspect]) -> List<Suspect> {
     spoils = if suspect.is_shared() {
       @shared_tape_spoils_a_way(suspect)
     } else {
-      place = @maze.place_of(suspect.leg)
+      place = @maze.place_of(suspect.first_leg())
       ways = ways_along.get_or_insert_by(place.passage, () => @maze.ways_round(place.passage))
-      ways.any(way => suspect.changes.first.effect(way, place.sign).spoils())
+      ways.any(way => suspect.changes.value_at(0).effect(way, place.sign).spoils())
     }
 
     if not spoils { kept.push(suspect) }
@@ -35,13 +35,13 @@ fn Inquiry.shared_tape_spoils_a_way(self, suspect: Suspect) -> Bool {
   ways_back = @maze.ways_back(legs).map(way => Effect { before: way, after: way })
   ways_out = legs.map(number => {
     leg = @cave.legs[number]
-    sign = @direction(number, suspect.leg)
+    sign = @direction(number, suspect.first_leg())
     before = Closure { gap: leg.offset.scale(sign), variance: leg.variance() }
-    suspect.changes.to(number).effect(before, sign)
+    suspect.changes[number].effect(before, sign)
   })
 
   // A shorter tape only lowers the ratio of a way by two of its shots, and there may be very many.
-  is_longer = suspect.changes.first.added_variance > 0.0
+  is_longer = suspect.changes.value_at(0).added_variance > 0.0
   for at, out in ways_out {
     if ways_back.any(back => out.then(back, 1.0).spoils()) { return true }
     if is_longer and ways_out[..at].any(other => out.then(other, -1.0).spoils()) { return true }

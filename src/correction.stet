@@ -21,6 +21,16 @@ pub table Mistake  | reading: Reading | is_slip: Bool | description: Str {
 
 pub data Correction { mistake: Mistake, shot: Shot }
 
+// Gives a shot the corrected reading, and leaves it its others.
+pub fn Correction.made_in(self, shot: Shot) -> Shot {
+  match @mistake.reading {
+    :compass => Shot { ..shot, compass: @shot.compass }
+    :slope => Shot { ..shot, slope: @shot.slope }
+    :tape => Shot { ..shot, tape: @shot.tape }
+    :both_angles => Shot { ..shot, compass: @shot.compass, slope: @shot.slope }
+  }
+}
+
 // Returns the corrections worth trying. `wanted` is where the shot would have to lead for its loops
 // to close. No two give the same readings.
 pub fn corrections(shot: Shot, settings: Settings, wanted: Point) -> List<Correction> {

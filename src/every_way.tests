@@ -144,10 +144,15 @@ fn judge_suspects(rows: [Text]) -> ignorable List<Suspect> {
   cave = Cave.of(lines)
   suspects = Survey.of(lines).suspects.flatten()
   for suspect in suspects {
-    places: List<Size> = if suspect.is_shared() { cave.sharing(suspect.leg) } else { [suspect.leg] }
+    places: List<Size> = if suspect.is_shared() {
+      cave.sharing(suspect.first_leg())
+    } else {
+      [suspect.first_leg()]
+    }
+
     expect suspect.legs() == places
     var corrected = copy cave, effects = List<(Total, Total)>()
-    corrected.shots[suspect.leg] = suspect.correction.shot
+    corrected.shots[suspect.first_leg()] = suspect.correction.shot
     for at in places { corrected.shots[at].tape = suspect.correction.shot.tape }
     for at in places {
       (was, now) = (cave.ways_back(at), corrected.ways_back(at))
@@ -289,11 +294,12 @@ fn judge_ties(truth: Cave, spoiled: Size) -> Int {
   survey = Survey.of(Notebook.parse(rows.join("\n")).lines)
   for rank, suspects in survey.suspects {
     one = survey.loops[rank]
-    fits = suspects.map(suspect => typed.total_of(one, suspect.leg, suspect.correction.shot))
+    fits =
+      suspects.map(suspect => typed.total_of(one, suspect.first_leg(), suspect.correction.shot))
     best = fits.map(fit => fit.chi_square()).min() else continue
     real = typed.total_of(one, spoiled, truth.shots[spoiled])
     if real.offset.length() <= one.closure.gap.length() / 2.0 and real.chi_square() <= best + 8.0 {
-      expect suspects.any(suspect => suspect.leg == spoiled)
+      expect suspects.any(suspect => suspect.first_leg() == spoiled)
       judged += 1
     }
   }

@@ -141,7 +141,7 @@ fn heading(suspect: Suspect, marker: Str, columns: Size) -> Text {
 }
 
 fn outcome(app: App, suspect: Suspect) -> Text {
-  typed = app.notebook.lines[app.survey.network.legs[suspect.leg].line].words()
+  typed = app.notebook.lines[app.survey.network.legs[suspect.first_leg()].line].words()
   shot = suspect.correction.shot
   change = match suspect.correction.mistake.reading {
     :compass => "{typed[2]} → {format_compass(shot.compass)}"

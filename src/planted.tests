@@ -80,7 +80,8 @@ test "a blamed shot's correction closes its loop, and spoils no other" (seed: u3
     for suspect in suspects {
       var lines = copy typed
       shot = suspect.correction.shot
-      lines[suspect.leg] = "{shot.from} {shot.to} {shot.compass else 0} {shot.slope} {shot.tape}"
+      lines[suspect.first_leg()] =
+        "{shot.from} {shot.to} {shot.compass else 0} {shot.slope} {shot.tape}"
       after = survey_of(lines)
       for other_rank, was in before.loops {
         now = closure_in(after, was)
@@ -103,7 +104,7 @@ test "with perfect instruments, a lone blunder is a suspect in every loop that i
   cave = survey_of(shots.map(shot => shot.text()))
   for rank, one in cave.loops {
     expect (one.closure.grade() == :bad)
-      == cave.suspects[rank].any(suspect => suspect.leg == spoiled)
+      == cave.suspects[rank].any(suspect => suspect.first_leg() == spoiled)
   }
 }
 
@@ -119,8 +120,8 @@ test "with real instruments, a lone blunder is nearly always found, and clean ma
     cave = survey_of(shots.map(shot => shot.text()))
     if cave.loops.is_empty() or cave.loops[0].closure.grade() != :bad { continue }
     noticed += 1
-    if cave.suspects[0].any(suspect => suspect.leg == spoiled) { found += 1 }
-    if cave.suspects[0].all(suspect => suspect.leg == spoiled) { alone += 1 }
+    if cave.suspects[0].any(suspect => suspect.first_leg() == spoiled) { found += 1 }
+    if cave.suspects[0].all(suspect => suspect.first_leg() == spoiled) { alone += 1 }
   }
 
   expect noticed >= 350
@@ -187,7 +188,7 @@ test "with any settings, a lone blunder is a suspect in every loop that it spoil
   cave = Survey.of(written_up(headings, shots).lines)
   for rank, one in cave.loops {
     expect (one.closure.grade() == :bad)
-      == cave.suspects[rank].any(suspect => suspect.leg == spoiled)
+      == cave.suspects[rank].any(suspect => suspect.first_leg() == spoiled)
   }
 }
 

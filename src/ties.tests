@@ -116,7 +116,7 @@ fn check_ring(seed: Int, count: Size) -> ignorable Int {
   fits = best_fits(shots)
   best = fits.min_by(fit => fit.chi_square)?.chi_square else panic("a ring has shots")
   tied = fits.filter(fit => fit.chi_square <= min(best + 7.5, 18.0) and fit.gap <= 0.49 * gap)
-  named = cave.suspects[0].map(suspect => (suspect.leg, suspect.correction.mistake.reading))
+  named = cave.suspects[0].map(suspect => (suspect.first_leg(), suspect.correction.mistake.reading))
   for fit in tied { expect named.has((fit.leg, fit.reading)) }
 
   // Nor is anything named that fits clearly worse than the best.

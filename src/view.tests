@@ -301,7 +301,7 @@ test "however many corrections fit equally well, the arrows show each in turn" {
   var editor = open(long_loop("s") + "x y 0 0 1\n".repeat(other_loops), size)
   var screen = editor.press("\t")
   suspects = copy editor.app.survey.suspects[0]
-  expect Set.of(suspects.map(suspect => suspect.leg)).size >= 50
+  expect Set.of(suspects.map(suspect => suspect.first_leg())).size >= 50
   for suspect in suspects {
     (shot, mistake) = (suspect.correction.shot, suspect.correction.mistake)
     expect screen.contains("{suspects.size} corrections fit equally well:")
@@ -327,7 +327,7 @@ test "the correction that's offered is the chosen one, on any page" {
   at = each(1, 5, 40)
   suspect = copy editor.app.survey.suspects[0][at]
   editor.press("\t{right.repeat(at)}c\r")
-  expect editor.app.notebook.lines[suspect.leg].entry == :shot(suspect.correction.shot)
+  expect editor.app.notebook.lines[suspect.first_leg()].entry == :shot(suspect.correction.shot)
 }
 
 test "long station names don't hide what the mistake is" {
