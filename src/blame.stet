@@ -73,5 +73,7 @@ fn Inquiry.blamable(self, rank: Size) -> List<Suspect> {
   }
 
   if @loops[rank].closure.grade() != :bad { return [] }
-  @spoiling_no_way_round(@all_candidates(rank).filter(suspect => suspect.helps()))
+  var candidates = @all_candidates(rank)
+  candidates.retain(suspect => suspect.helps())
+  @spoiling_no_way_round(candidates)
 }

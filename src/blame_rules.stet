@@ -38,6 +38,14 @@ spec fn Inquiry.is_try_of(self, suspect: Suspect, rank: Size, leg: Size) -> Bool
     and not shrinks_whole_loop(suspect, one)
 }
 
+spec fn Inquiry.is_made_in(self, suspect: Suspect, legs: [Size], rank: Size) -> Bool {
+  @loops.get(rank) is some(one)
+    and identical(suspect.on_loop.before, one.closure)
+    and (every leg: Size { suspect.covers(leg) == legs.has(leg) })
+    and suspect.changes.size <= legs.size
+    and shares_no_angle(suspect)
+}
+
 spec fn shares_no_angle(suspect: Suspect) -> Bool {
   not suspect.is_shared() or suspect.correction.mistake.reading == :tape
 }
@@ -46,7 +54,7 @@ spec fn Inquiry.spoils_a_way_round(self, suspect: Suspect) -> Bool {
   if suspect.is_shared() { return @shared_tape_spoils_a_way(suspect) }
   place = @maze.place_of(suspect.first_leg())
   any way in @maze.ways_round(place.passage) {
-    suspect.changes.value_at(0).effect(way, place.sign).spoils()
+    suspect.first_change().effect(way, place.sign).spoils()
   }
 }
 

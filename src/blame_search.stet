@@ -70,7 +70,10 @@ fn Inquiry.candidates(self, rank: Size, step: Step, alibis: [Alibi]) -> List<Sus
 // Those that are made in all of these legs together. `tried` is where the loop that's being
 // explained passes along one of them, and it passes along no other.
 fn Inquiry.candidates_among(self, legs: [Size], tried: Crossing, alibis: [Alibi]) -> List<Suspect> {
-  crossings = legs.flat_map(leg => @at_leg[leg]).sorted_by(one => one.rank)
+  claim every suspect in result { @is_made_in(suspect, legs, tried.rank) }
+
+  var crossings = legs.flat_map(leg => @at_leg[leg])
+  crossings.sort_by(one => one.rank)
   wanted = @cave.legs[tried.leg].offset + @wanted_shift(legs, tried, crossings)
   corrections(@shot(tried.leg), @settings(tried.leg), wanted).filter_map(found => {
     if not can_share(found, legs) { return none }
@@ -87,6 +90,14 @@ fn Inquiry.candidate(
   crossings: [Crossing],
   alibis: [Alibi],
 ) -> Suspect? {
+  claim if result is some(suspect) {
+    (every leg: Size { suspect.covers(leg) == legs.has(leg) })
+      and suspect.changes.size <= legs.size
+      and suspect.correction.mistake == found.mistake
+      and tried.rank < @loops.size
+      and identical(suspect.on_loop.before, @loops[tried.rank].closure)
+  }
+
   on_loop = @change(tried.leg, found.shot).effect(@loops[tried.rank].closure, tried.sign)
   if not on_loop.closes() { return none }
   changes = Map.of(legs, leg => (leg, @change(leg, found.made_in(@shot(leg)))))

@@ -19,6 +19,8 @@ pub fn Suspect.legs(self) -> List<Size> { @changes.keys() }
 
 pub fn Suspect.first_leg(self) -> Size { @changes.key_at(0) }
 
+fn Suspect.first_change(self) -> Change { @changes.value_at(0) }
+
 pub fn Suspect.covers(self, leg: Size) -> Bool { @changes.has(leg) }
 
 pub fn Suspect.is_shared(self) -> Bool { @changes.size > 1 }

@@ -33,6 +33,11 @@ fn Inquiry.is_own_loop(self, legs: [Size], rank: Size) -> Bool {
 
 // The legs of the tried one's tape, if that's shared and may be blamed for the loop.
 fn Inquiry.tape_to_try(self, tried: Crossing) -> List<Size>? {
+  claim if result is some(legs) {
+    legs.has(tried.leg)
+      and not (@loops[tried.rank].steps is [out, back] and legs.has(out.leg) and legs.has(back.leg))
+  }
+
   if @has_one_tape(tried.rank) { return none }
   legs = @sharing_tape(tried.leg)
   if legs.size > 1 { legs } else { none }
