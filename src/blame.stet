@@ -1,5 +1,12 @@
-// The rule for blame, and the steps from a bad loop to its suspects. Their corrections are only
-// proposed, and never made.
+// Which corrections would close a bad loop. They're only proposed, and never made.
+//
+// A correction may be blamed for a bad loop if:
+// - it closes that loop, and harms no other listed loop (`Suspect.helps`, below)
+// - no alibi rules it out (blame_alibis.stet)
+// - it makes no other way round the cave bad (blame_ways.stet)
+//
+// blame_search.stet finds the corrections to judge, in one shot or in all that share a tape
+// (blame_tapes.stet). Of those that may be blamed, blame_ranking.stet keeps the best.
 part blame_alibis, blame_ranking, blame_rules, blame_search, blame_suspect, blame_tapes, blame_ways
 
 import ./correction { Correction, corrections }
