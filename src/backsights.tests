@@ -2,10 +2,7 @@
 // that they share, so each cave is compared with one that differs only in that respect.
 import random { Rng }
 import ./blame { Suspect }
-import ./notebook { Notebook }
-import ./survey { Survey }
-
-fn survey_of(rows: [Text]) -> Survey { Survey.of(Notebook.parse(rows.join("\n")).lines) }
+import ./from_text { survey_of_rows }
 
 fn names_of(suspects: [Suspect]) -> List<Text> {
   suspects.map(suspect => "{suspect.legs()} {suspect.correction.mistake.name}").sorted()
@@ -70,8 +67,8 @@ test "a shared tape's own loops have the suspects that they would if it weren't 
     rows = cave_with_repeats(edit rng)
 
     // Corrections that differ by a micron keep the tapes from being shared.
-    apart = survey_of(List.filled_by(rows.size, at => "set tape 0.00000{at}\n{rows[at]}"))
-    cave = survey_of(rows)
+    apart = survey_of_rows(List.filled_by(rows.size, at => "set tape 0.00000{at}\n{rows[at]}"))
+    cave = survey_of_rows(rows)
     for rank, one in cave.loops {
       if one.steps.size > 2 or one.closure.grade() != :bad { continue }
       same = apart.loops.find_where(other => other.steps == one.steps) else panic("it's listed too")
@@ -85,7 +82,7 @@ test "a shared tape's own loops have the suspects that they would if it weren't 
 
 // Those of the loop that the first four rows make. A backsight may list another way round the ring.
 fn ring_suspects(rows: [Text]) -> List<Suspect> {
-  cave = survey_of(rows)
+  cave = survey_of_rows(rows)
   cave.suspects[cave.loops.find_where(one => one.closing_leg() == 3) else panic("there's a ring")]
 }
 

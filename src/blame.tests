@@ -1,9 +1,8 @@
-import ./notebook { Notebook }
-import ./survey { Survey }
+import ./from_text { survey_of, survey_of_rows }
 
 // The suspects for each loop, in order of rank.
 fn verdicts(text: Str) -> List<List<Text>> {
-  Survey.of(Notebook.parse(text).lines).suspects.map(suspects => suspects.map(suspect => {
+  survey_of(text).suspects.map(suspects => suspects.map(suspect => {
     correction = suspect.correction
     lines = if suspect.is_shared() { " in {suspect.legs().size}" } else { "" }
     "{correction.shot.from} {correction.shot.to} {correction.mistake.name}{lines}"
@@ -98,7 +97,7 @@ fn side_passage(from: Str, to: Str, name: Str, bearing: Int, last: Str) -> List<
 }
 
 fn blamed_shots(lines: [Text]) -> List<Text> {
-  suspects = Survey.of(Notebook.parse(lines.join("\n")).lines).suspects.flatten()
+  suspects = survey_of_rows(lines).suspects.flatten()
   shots = suspects.map(suspect => suspect.correction.shot)
   Set.of(shots.map(shot => "{shot.from} {shot.to}")).keys()
 }

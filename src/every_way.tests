@@ -4,11 +4,9 @@
 import random { Rng }
 import vectors { Vec3, vec3 }
 import ./blame { Suspect }
+import ./from_text { lines_of, network_of, survey_of_rows }
 import ./line { Fix, Line, Shot }
 import ./loops { Loop }
-import ./network { Network }
-import ./notebook { Notebook }
-import ./survey { Survey }
 import ./ways_round { Maze }
 
 type Place = Vec3<F64>
@@ -88,7 +86,8 @@ fn Total.is_bad(self) -> Bool { @ratio() > 2.5 }
 // Each fixed station is joined to the surface, which is "", by a link that has no error.
 data Cave { shots: List<Shot>, fixes: List<Fix> }
 
-fn Cave.of(lines: [Line]) -> Cave {
+fn Cave.of(rows: [Text]) -> Cave {
+  lines = lines_of(rows.join("\n"))
   Cave {
     shots: lines.filter_map(line => if line.entry is :shot(shot) { shot } else { none }),
     fixes: lines.filter_map(line => if line.entry is :fix(fix) { fix } else { none }),
@@ -140,9 +139,8 @@ fn Cave.sharing(self, at: Size) -> List<Size> {
 
 // Returns the suspects that it judged.
 fn judge_suspects(rows: [Text]) -> ignorable List<Suspect> {
-  lines = Notebook.parse(rows.join("\n")).lines
-  cave = Cave.of(lines)
-  suspects = Survey.of(lines).suspects.flatten()
+  cave = Cave.of(rows)
+  suspects = survey_of_rows(rows).suspects.flatten()
   for suspect in suspects {
     places: List<Size> = if suspect.is_shared() {
       cave.sharing(suspect.first_leg())
@@ -227,12 +225,12 @@ test "and for a shared tape, once all its lines are corrected" {
 
 test "every way round six loops is tried, however many other loops touch them" (seed: u32) {
   var rng = random.new(seed), rows = small_cave(edit rng, max_shots: 100)
-  cave = Cave.of(Notebook.parse(rows.join("\n")).lines)
+  cave = Cave.of(rows)
   for n, shot in cave.shots {
     for _ in 0..2 { rows.push("{shot.from} side{n} 90 0 2") }
   }
 
-  whole = Network.of(Notebook.parse(rows.join("\n")).lines)
+  whole = network_of(rows.join("\n"))
   maze = Maze.of(whole, loops.ranked(whole))
   at = rng.below(cave.shots.size)
   expect maze.ways_round(maze.place_of(at).passage).size == cave.ways_back(at).size
@@ -244,9 +242,9 @@ test "a cave with a way round at twice the limit always has a bad loop, whatever
   var judged = 0
   for seed in 0..400 {
     var rng = random.new(seed)
-    lines = Notebook.parse(small_cave(edit rng, detours: 3).join("\n")).lines
-    if Survey.of(lines).loops[0].closure.grade() == :bad { continue }
-    cave = Cave.of(lines)
+    rows = small_cave(edit rng, detours: 3)
+    if survey_of_rows(rows).loops[0].closure.grade() == :bad { continue }
+    cave = Cave.of(rows)
     for at, shot in cave.shots {
       expect cave.ways_back(at).all(way => way.plus(shot, 1.0).ratio() <= 5.0)
     }
@@ -259,8 +257,8 @@ test "a cave with a way round at twice the limit always has a bad loop, whatever
 
 test "if the tightest way round that a shot closes is bad, that shot lists a bad loop" (seed: u32) {
   var rng = random.new(seed)
-  lines = Notebook.parse(small_cave(edit rng, detours: 3).join("\n")).lines
-  (cave, listed) = (Cave.of(lines), Survey.of(lines).loops)
+  rows = small_cave(edit rng, detours: 3)
+  (cave, listed) = (Cave.of(rows), survey_of_rows(rows).loops)
   for at, shot in cave.shots {
     so_far = Cave { shots: cave.shots[..at + 1], fixes: cave.fixes }
     ways = so_far.ways_back(at).map(way => way.plus(shot, 1.0))
@@ -291,7 +289,7 @@ fn judge_ties(truth: Cave, spoiled: Size) -> Int {
   rows = typed.shots.map(
     shot => "{shot.from} {shot.to} {shot.compass else 0} {shot.slope} {shot.tape}"
   ) + typed.fixes.map(fix => "fix {fix.station} {fix.east} {fix.north} {fix.altitude}")
-  survey = Survey.of(Notebook.parse(rows.join("\n")).lines)
+  survey = survey_of_rows(rows)
   for rank, suspects in survey.suspects {
     one = survey.loops[rank]
     fits =
@@ -311,7 +309,7 @@ test "no shot is blamed without the real one, if that fits as well and leaves no
   var judged = 0
   for seed in 0..1500 {
     var rng = random.new(seed), is_sound = true
-    cave = Cave.of(Notebook.parse(small_cave(edit rng).join("\n")).lines)
+    cave = Cave.of(small_cave(edit rng))
     for at, shot in cave.shots {
       if cave.ways_back(at).any(way => way.plus(shot, 1.0).is_bad()) { is_sound = false }
     }

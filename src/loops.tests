@@ -1,7 +1,5 @@
+import ./from_text { network_of }
 import ./network { pieces }
-import ./notebook { Notebook }
-
-fn network_of(text: Str) -> Network { Network.of(Notebook.parse(text).lines) }
 
 // Each loop's stations and gap, in order of rank.
 fn summary(text: Str) -> List<Text> {

@@ -3,6 +3,7 @@
 import random { Rng }
 import vectors { vec3 }
 import ./correction { Correction, bearing_of }
+import ./from_text { survey_of_rows }
 import ./line { Line }
 import ./loops { Closure, Loop }
 import ./notebook { Notebook }
@@ -58,8 +59,6 @@ fn plant(edit rng: Rng, edit shots: [Readings]) -> Size {
   at
 }
 
-fn survey_of(lines: [Text]) -> Survey { Survey.of(Notebook.parse(lines.join("\n")).lines) }
-
 // How the loop closes in another survey of the same stations, which may not list it.
 fn closure_in(other: Survey, wanted: Loop) -> Closure {
   var closure = Closure { gap: vec3(0.0, 0.0, 0.0), variance: 0.0 }
@@ -75,14 +74,14 @@ test "a blamed shot's correction closes its loop, and spoils no other" (seed: u3
   var rng = random.new(seed), shots = maze(edit rng, 1.0)
   for _ in 0..=rng.below(4) { _ = plant(edit rng, edit shots) }
   typed = shots.map(shot => shot.text())
-  before = survey_of(typed)
+  before = survey_of_rows(typed)
   for rank, suspects in before.suspects {
     for suspect in suspects {
       var lines = copy typed
       shot = suspect.correction.shot
       lines[suspect.first_leg()] =
         "{shot.from} {shot.to} {shot.compass else 0} {shot.slope} {shot.tape}"
-      after = survey_of(lines)
+      after = survey_of_rows(lines)
       for other_rank, was in before.loops {
         now = closure_in(after, was)
         if other_rank == rank {
@@ -101,7 +100,7 @@ test "with perfect instruments, a lone blunder is a suspect in every loop that i
 ) {
   var rng = random.new(seed), shots = maze(edit rng, 0.0)
   spoiled = plant(edit rng, edit shots)
-  cave = survey_of(shots.map(shot => shot.text()))
+  cave = survey_of_rows(shots.map(shot => shot.text()))
   for rank, one in cave.loops {
     expect (one.closure.grade() == :bad)
       == cave.suspects[rank].any(suspect => suspect.first_leg() == spoiled)
@@ -112,12 +111,12 @@ test "with real instruments, a lone blunder is nearly always found, and clean ma
   var noticed = 0, found = 0, alone = 0, false_alarms = 0
   for seed in 0..500 {
     var rng = random.new(seed), shots = maze(edit rng, 1.0)
-    if survey_of(shots.map(shot => shot.text())).suspects.any(list => not list.is_empty()) {
+    if survey_of_rows(shots.map(shot => shot.text())).suspects.any(list => not list.is_empty()) {
       false_alarms += 1
     }
 
     spoiled = plant(edit rng, edit shots)
-    cave = survey_of(shots.map(shot => shot.text()))
+    cave = survey_of_rows(shots.map(shot => shot.text()))
     if cave.loops.is_empty() or cave.loops[0].closure.grade() != :bad { continue }
     noticed += 1
     if cave.suspects[0].any(suspect => suspect.first_leg() == spoiled) { found += 1 }

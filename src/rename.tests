@@ -1,4 +1,5 @@
 import ./app { App }
+import ./from_text { lines_of }
 import ./line { Problem }
 import ./notebook { Notebook }
 
@@ -55,7 +56,7 @@ test "a join that would leave a notebook that can't be read is refused" {
 }
 
 test "a name is in use if a shot, a splay or a fix has it" {
-  lines = Notebook.parse("a b 1 1 1 # f\nc - 1 1 1\n- d 1 1 1\nfix e 1 1 1\ntrip g").lines
+  lines = lines_of("a b 1 1 1 # f\nc - 1 1 1\n- d 1 1 1\nfix e 1 1 1\ntrip g")
   expect is_in_use(lines, each("a", "b", "c", "d", "e"))
   expect not is_in_use(lines, each("A", "1", "f", "g"))
 }

@@ -1,7 +1,7 @@
 // Compares a cave that has settings with the same cave retyped in the values used. The retyping
 // follows README.md's words, and shares no code with the program.
 import random { Rng }
-import ./notebook { Notebook }
+import ./from_text { lines_of }
 import ./sheet { Projection, Sheet }
 import ./survey { Survey }
 
@@ -102,14 +102,13 @@ fn retyped(lines: [Text]) -> List<Text> {
 test "the survey and the map are just as if the values used had been typed, in metres" (seed: u32) {
   var rng = random.new(seed)
   lines = made_up_lines(edit rng)
-  (corrected, plain) = (Notebook.parse(lines.join("\n")), Notebook.parse(retyped(lines).join("\n")))
-  (cave, expected) = (Survey.of(corrected.lines), Survey.of(plain.lines))
+  (corrected, plain) = (lines_of(lines.join("\n")), lines_of(retyped(lines).join("\n")))
+  (cave, expected) = (Survey.of(corrected), Survey.of(plain))
   expect cave.network.names == expected.network.names and cave.network.legs == expected.network.legs
   expect cave.positions == expected.positions and cave.is_tied_in == expected.is_tied_in
   expect cave.loops == expected.loops
   expect cave.length == expected.length and cave.depth() == expected.depth()
   projection = each(Projection.plan, :section(30))
-  (drawn, wanted) =
-    (Sheet.of(corrected.lines, cave, projection), Sheet.of(plain.lines, expected, projection))
+  (drawn, wanted) = (Sheet.of(corrected, cave, projection), Sheet.of(plain, expected, projection))
   expect drawn.spots == wanted.spots and drawn.tubes == wanted.tubes
 }

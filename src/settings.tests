@@ -1,8 +1,8 @@
-import ./notebook { Notebook }
+import ./from_text { lines_of }
 
 // The values used for each shot, as compass, slope and tape.
 fn values(text: Str) -> List<Used> {
-  lines = Notebook.parse(text).lines
+  lines = lines_of(text)
   var found = List<Used>()
   for at, settings in settings_by_line(lines) {
     if lines[at].entry is :shot(shot) { found.push(settings.used(shot)) }

@@ -1,7 +1,7 @@
-import ./notebook { Notebook }
+import ./from_text { lines_of }
 
 fn sheet(text: Str, projection: Projection) -> Sheet {
-  lines = Notebook.parse(text).lines
+  lines = lines_of(text)
   Sheet.of(lines, Survey.of(lines), projection)
 }
 

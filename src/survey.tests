@@ -1,21 +1,19 @@
 import random
 import vectors { vec3 }
-import ./notebook { Notebook }
-
-fn survey(text: Str) -> Survey { Survey.of(Notebook.parse(text).lines) }
+import ./from_text { survey_of }
 
 fn Survey.is_at(self, name: Str, east: F64, north: F64, up: F64) -> Bool {
   (@positions[@network.numbers[name]] - vec3(east, north, up)).length() < 1e-6
 }
 
 test "without loops, the shots are just added up" {
-  cave = survey("a b 90 0 10\nc b 0 0 4\nb d - -90 7")
+  cave = survey_of("a b 90 0 10\nc b 0 0 4\nb d - -90 7")
   expect cave.is_at("a", 0.0, 0.0, 0.0) and cave.is_at("b", 10.0, 0.0, 0.0)
   expect cave.is_at("c", 10.0, -4.0, 0.0) and cave.is_at("d", 10.0, 0.0, -7.0)
 }
 
 test "equal shots between two fixed stations share the error equally" {
-  cave = survey(
+  cave = survey_of(
     "fix a 400000 5000000 0\na b 90 0 10\nb c 90 0 10\nc d 90 0 10\nfix d 400030.3 5000000 0.6"
   )
   expect cave.is_at("a", 400000.0, 5000000.0, 0.0) and cave.is_at("d", 400030.3, 5000000.0, 0.6)
@@ -24,12 +22,12 @@ test "equal shots between two fixed stations share the error equally" {
 
 test "a long shot takes more of the error than a short one" {
   // The variances are 0.0028046 and 0.2766557, so the short shot takes 1.00358% of the metre.
-  cave = survey("fix a 0 0 0\na b 0 0 1\nb c 0 0 30\nfix c 1 31 0")
+  cave = survey_of("fix a 0 0 0\na b 0 0 1\nb c 0 0 30\nfix c 1 31 0")
   expect cave.is_at("b", 0.0100358, 1.0, 0.0)
 }
 
 test "an unconnected piece is adjusted by itself" {
-  cave = survey("fix a 5 5 5\nx y 0 0 10\nx y 180 0 10")
+  cave = survey_of("fix a 5 5 5\nx y 0 0 10\nx y 180 0 10")
   expect cave.is_tied_in == [true, false, false] and cave.is_at("y", 0.0, 0.0, 0.0)
 }
 
@@ -48,7 +46,7 @@ test "no free station could move and make the squared error less" (
   }
 
   for name, (east, north, up) in fixes { text.add("fix {name} {east} {north} {up}\n") }
-  cave = survey(text)
+  cave = survey_of(text)
 
   // The error is a convex function of the positions, so it's least where its gradient is zero.
   var gradient = List.filled(cave.positions.size, origin)
@@ -79,7 +77,7 @@ test "the same holds in a large maze, with README.md's weights and coordinates o
     text.add("{from} {to} {if east > 0.0 { 90 } else { 0 }} 0 {east + north}\n")
   }
 
-  cave = survey(text)
+  cave = survey_of(text)
   places = List.filled_by(900, n => cave.positions[cave.network.numbers["{n}"]])
   var gradient = List.filled(900, origin)
   for (from, to, east, north) in shots {
@@ -115,7 +113,7 @@ test "the way between two stations counts once, at the mean of its tapes" (
     }
   }
 
-  expect (survey(text).length - expected).abs() < 1e-6
+  expect (survey_of(text).length - expected).abs() < 1e-6
 }
 
 test "shooting a way again, however often and from either end, makes the cave no longer" (
@@ -130,6 +128,6 @@ test "shooting a way again, however often and from either end, makes the cave no
     )
   }
 
-  cave = survey(text)
+  cave = survey_of(text)
   expect cave.length == 45.0 and cave.loops.size == 1 + repeats.size
 }

@@ -3,8 +3,7 @@
 import random { Rng }
 import vectors { Vec3, vec3 }
 import ./correction { Reading }
-import ./notebook { Notebook }
-import ./survey { Survey }
+import ./from_text { survey_of }
 
 // `sign` is -1 if it was shot against the way round the loop.
 data Readings { compass: F64, slope: F64, tape: F64, sign: F64 }
@@ -52,7 +51,7 @@ fn spoiled_ring(edit rng: Rng, count: Size) -> List<Readings> {
   })
 }
 
-fn survey_of(shots: [Readings]) -> Survey {
+fn written_up(shots: [Readings]) -> Text {
   var text = ""
   for n, shot in shots {
     next = (n + 1) % shots.size
@@ -62,7 +61,7 @@ fn survey_of(shots: [Readings]) -> Survey {
     )
   }
 
-  Survey.of(Notebook.parse(text).lines)
+  text
 }
 
 // Every way to change one reading: by half degrees, and by 5 cm up to 30 m.
@@ -110,7 +109,7 @@ fn best_fits(shots: [Readings]) -> List<Fit> {
 fn check_ring(seed: Int, count: Size) -> ignorable Int {
   var rng = random.new(seed)
   shots = spoiled_ring(edit rng, count)
-  cave = survey_of(shots)
+  cave = survey_of(written_up(shots))
   if cave.loops[0].closure.grade() != :bad { return 0 }
   gap = cave.loops[0].closure.gap.length()
   fits = best_fits(shots)

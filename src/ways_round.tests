@@ -1,7 +1,7 @@
-import ./notebook { Notebook }
+import ./from_text { network_of }
 
 fn ways_round(text: Str, leg: Size) -> List<Closure> {
-  cave = Network.of(Notebook.parse(text).lines)
+  cave = network_of(text)
   maze = Maze.of(cave, loops.ranked(cave))
   place = maze.place_of(leg)
   maze.ways_round(place.passage).map(way => no_error.then(way, place.sign))
