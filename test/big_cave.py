@@ -1,14 +1,10 @@
 #!/usr/bin/env python3
 """Opens a cave as long as the longest real ones in $PROGRAM, corrects its blunder and renames a station."""
-import fcntl
 import math
 import os
-import pty
 import random
-import select
-import struct
-import subprocess
-import termios
+
+from on_terminal import Program
 
 PASSAGES = 1000
 SHOTS_PER_PASSAGE = 100
@@ -42,13 +38,10 @@ def made_up_cave():
     return lines
 
 
-def press(keys, expected):
+def press(program, keys, expected):
     # Ctrl-L has the whole screen sent again.
-    os.write(keyboard, keys + b"\x0c")
-    output = b""
-    while expected.encode() not in output:
-        assert select.select([keyboard], [], [], 60)[0], f"it didn't show {expected}"
-        output += os.read(keyboard, 65536)
+    program.type(keys + "\x0c")
+    program.wait_for(expected)
 
 
 # The file is outside the working folder, as it may be for a caver.
@@ -58,31 +51,18 @@ renamed = [line.replace("90000", "Cairn") for line in before if "90000" in line]
 with open("big.cave", "w") as file:
     file.write("\n".join(before) + "\n")
 
-keyboard, terminal = pty.openpty()
-fcntl.ioctl(terminal, termios.TIOCSWINSZ, struct.pack("4H", 50, 200, 0, 0))
-program = subprocess.Popen(
-    [os.environ["PROGRAM"], "../big.cave"], stdin=terminal, stdout=terminal, cwd="elsewhere"
-)
-os.close(terminal)
-try:
-    assert select.select([keyboard], [], [], 60)[0], "it didn't start"
-    press(b"", "1 bad loop")
-    press(b"/90000\r++++++v", "Section")
-    press(b"\t", "compass read backward")
-    press(b"", "Used: ")
-    press(b"c\r", "nothing is blamed")
-    press(b"\t/90000\rRCairn\r", "At Cairn")
-    press(b"R7\r", "At 7 ")
-    press(b"u/Cairn\r", "At Cairn")
-    os.write(keyboard, b"q")
-    try:
-        while os.read(keyboard, 65536):
-            pass
-    except OSError:
-        pass  # On Linux, this is how a read says that the program has closed the terminal.
-    assert program.wait() == 0
-finally:
-    program.kill()
+with Program("../big.cave", "elsewhere", columns=200, rows=50) as program:
+    program.wait_for("Readings")
+    press(program, "", "1 bad loop")
+    press(program, "/90000\r++++++v", "Section")
+    press(program, "\t", "compass read backward")
+    press(program, "", "Used: ")
+    press(program, "c\r", "nothing is blamed")
+    press(program, "\t/90000\rRCairn\r", "At Cairn")
+    press(program, "R7\r", "At 7 ")
+    press(program, "u/Cairn\r", "At Cairn")
+    program.stop("q")
+    assert program.exit_code() == 0
 
 with open("big.cave") as file:
     after = file.read().splitlines()

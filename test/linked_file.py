@@ -3,38 +3,19 @@
 
 Only the built program is held to the limits in package.stet.
 """
-import fcntl
 import os
-import pty
-import select
-import struct
-import subprocess
-import termios
 from pathlib import Path
+
+from on_terminal import Program
 
 
 def add_line(path, line):
-    """Returns the exit code, and all that was printed."""
-    keyboard, terminal = pty.openpty()
-    fcntl.ioctl(terminal, termios.TIOCSWINSZ, struct.pack("4H", 24, 80, 0, 0))
-    program = subprocess.Popen(
-        [os.environ["PROGRAM"], path], stdin=terminal, stdout=terminal, stderr=terminal, cwd="work"
-    )
-    os.close(terminal)
-    output, keys = b"", f"a{line}\r\rq".encode()
-    try:
-        while select.select([keyboard], [], [], 60)[0] and (chunk := os.read(keyboard, 65536)):
-            output += chunk
-            if keys and b"Readings" in output:
-                os.write(keyboard, keys)
-                keys = b""
-    except OSError:
-        pass  # On Linux, this is how a read says that the program has closed the terminal.
-    try:
-        return program.wait(10), output
-    finally:
-        program.kill()
-        os.close(keyboard)
+    """Returns the exit code, and what was printed after the line was typed."""
+    with Program(path, "work") as program:
+        program.wait_for("Readings")
+        program.type(f"a{line}\r\r")
+        output = program.stop("q")
+        return program.exit_code(patience=10), output
 
 
 os.mkdir("work")
