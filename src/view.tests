@@ -1,46 +1,15 @@
-// A Session runs the view with no terminal.
-import extra/tui { Frame }
+// The view as a whole, whatever keys are pressed. Each feature has a view_*.tests of its own.
 import ./demo
+import ./editor {
+  corner, delete, down, end, erase_line, escape, fork, home, left, long_loop, open, open_demo,
+  right, squeezed, up,
+}
 import ./line { format }
-import ./notebook { Notebook }
-
-const up = "\x1b[A"
-const down = "\x1b[B"
-const right = "\x1b[C"
-const left = "\x1b[D"
-const escape = "\x1b"
-const erase_line = "\x15"
-
-type Editor { app: App, session: ui.Session }
-
-fn open(text: Str, size: (Int, Int) = (100, 30)) -> Editor {
-  Editor { app: App.new(Notebook.parse(text), :no_file), session: ui.Session.new(size) }
-}
-
-fn Editor.render(edit self) -> Frame {
-  @session.render((edit provider) => with ui.View = edit provider { show(edit @app) })
-}
-
-// Returns what's on the screen afterwards, with each run of spaces cut down to one. The keys
-// are pressed one at a time, so an Esc among them isn't Alt.
-fn Editor.press(edit self, keys: Str) -> ignorable Text {
-  @session.send_keys(keys, uses_alt: false)
-  @render().text().words().list().join(" ")
-}
 
 test "the readings are listed" {
   var editor = open("trip Easter\nfix A0 1 2 3\nA0 A1 45 -5 12.3\n# muddy")
   screen = editor.press("")
   expect screen.contains(each("Trip Easter", "fix A0 1 2 3", "A0 A1 45 -5 12.3", "# muddy"))
-}
-
-// The column and row at which a symbol is drawn.
-fn Editor.place_of(edit self, symbol: Char) -> (Int, Int)? {
-  for row, text in @render().text().lines() {
-    if text.char_list().find(symbol) is some(column) { return (column, row) }
-  }
-
-  none
 }
 
 test "the map has the stations, a scale, and any unconnected passage" {
@@ -68,8 +37,6 @@ test "keys pan and zoom, and 0 shows the whole cave again" {
   expect editor.press("++++").contains("━ 2 m") and editor.press("------").contains("━ 20 m")
   expect editor.press("0") == whole
 }
-
-const fork = "fix a 100 200 50\na b 0 0 10\nb c 80 0 5\nd b 190 0 5 # boulders\nx y 0 -90 30"
 
 test "the top line sums up the cave" {
   var editor = open("{fork}\nc e - -90 7\ne c - 90 9")
@@ -262,8 +229,6 @@ test "after any edits, the screen calls just the right stations unconnected" (ty
   }
 }
 
-fn open_demo(size: (Int, Int) = (80, 24)) -> Editor { open(demo.lantern_pot().text(), size) }
-
 test "the loops are ranked, and the worst one's blunder is pointed out" {
   var editor = open_demo()
   screen = editor.press("\t")
@@ -281,18 +246,6 @@ test "corrections that fit equally well are all shown" {
   shot = each("E1-E2", "E2-E3", "E3-E4", "E4-E5")
   expect screen.contains(shot)
   expect [right, right, right, right].any(key => editor.press(key).contains("> {shot}"))
-}
-
-// A long, narrow loop of 60 shots, whose eighth is 4 m too long. Any shot along it could be to
-// blame.
-fn long_loop(series: Str) -> Text {
-  var text = ""
-  for n in 0..60 {
-    compass = if n < 25 { 0 } else if n < 30 { 90 } else if n < 55 { 180 } else { 270 }
-    text.add("{series}{n} {series}{(n + 1) % 60} {compass} 0 {if n == 7 { 9 } else { 5 }}\n")
-  }
-
-  text
 }
 
 test "however many corrections fit equally well, the arrows show each in turn" {
@@ -372,7 +325,7 @@ const looking_keys: [Str; 22] = [
   down,
   left,
   right,
-  "\x1b[F",
+  end,
   "\x1b[6~",
   "\t",
   "t",
@@ -558,13 +511,6 @@ test "a bad setting is refused with all of the reason, and so is a bad reading b
   expect editor.app.notebook.text() == before
 }
 
-// Goes to a station, and returns its east, north and altitude.
-fn Editor.position_of(edit self, name: Str) -> Text {
-  screen = @press("/{name}\r")
-  words = (screen.cut_text("At {name} east ").1 else panic("it isn't tied in")).words().list()
-  "{words[0]} {words[2]} {words[4]}"
-}
-
 const turned = "set declination 3\nset compass -1\nA0 A1 88 0 10\nA1 A2 359 0 10\n"
 
 test "the compass is corrected on the map, and stays as typed among the readings" {
@@ -623,7 +569,7 @@ test "setting the declination closes a sound traverse between two fixes" {
   shots = "A0 A1 357 0 25\nA1 A2 357 0 25\nA2 A3 357 0 25\nA3 A4 357 0 25"
   var editor = open("fix A0 0 0 0\nfix A4 0 100 0\n{shots}")
   expect editor.press("\t").contains(each("1 bad loop", "A4 5.24 m"))
-  screen = editor.press("\t\x1b[H{down}{down}iset declination 3\r\r\t")
+  screen = editor.press("\t{home}{down}{down}iset declination 3\r\r\t")
   expect screen.contains("A4 0.00 m 0.0× good") and screen.contains("nothing is blamed")
 }
 
@@ -701,7 +647,7 @@ test "nothing more is shown for other lines, or for a shot that's used as it was
 test "the values used hide neither the chosen line nor a suspect, and leave the map as it is" {
   var editor = open("set tape 0.01\n{long_loop("s")}", (80, 24))
   scale_bar = editor.place_of('━')
-  expect editor.press("\x1b[F").contains(each("s59 s0 270 0 5", "Used: 270.0° 0.0° 5.01 m"))
+  expect editor.press(end).contains(each("s59 s0 270 0 5", "Used: 270.0° 0.0° 5.01 m"))
   expect scale_bar is not none and editor.place_of('━') == scale_bar
   editor.press("\t")
   for suspect in copy editor.app.survey.suspects[0] {
@@ -883,18 +829,12 @@ test "a shared tape is shown as one suspect, with how many lines it covers" {
   )
 }
 
-// Its rows, with each run of spaces cut down to one.
-fn Editor.left_pane(edit self) -> List<Text> {
-  screen = @render().text()
-  screen.lines().filter_map(row => (try row.split_text("│").get(1)).words().list().join(" "))
-}
-
 // What the left pane says of each loop with this title: its verdict, and then its suspects sorted.
 fn blame_shown(text: Str, title: Str) -> List<List<Text>> {
   var editor = open(text, (80, 24)), found = List<List<Text>>()
   editor.press("\t")
   for rank in 0..editor.app.survey.loops.size {
-    rows = editor.left_pane()
+    rows = editor.left_pane().map(row => squeezed(row))
     editor.press(down)
     if not rows.any(row => row.starts_with("{rank + 1} {title} ")) { continue }
     verdict =
@@ -1031,15 +971,6 @@ test "the next line follows after a refusal, a changed line or a move to another
   expect editor.app.prompt is none and editor.app.notebook.lines[0].text == "A B 90 0 12.1"
 }
 
-// The rows inside the left pane.
-fn Editor.side(edit self) -> List<Text> {
-  @render().text().lines().filter_map(row => "{try row.split_text("│").get(1)}")
-}
-
-fn Editor.has_row(edit self, parts: [Str]) -> Bool {
-  @side().any(row => parts.all(part => row.contains(part)))
-}
-
 // Either slope may have the wrong sign.
 fn sloping_loop(a: Str, b: Str, c: Str) -> Text {
   "{a} {b} 90 30 10\n{b} {c} 0 30 10\n{c} {a} 225 0 12.25\n"
@@ -1075,7 +1006,7 @@ test "any names keep their last four characters, in a pane of up to half the scr
 
   for keys in ["", "\t"] {
     screen = editor.press(keys)
-    width = tui.display_width(editor.side()[0]) + 2
+    width = tui.display_width(editor.left_pane()[0]) + 2
     limit = if columns == 80 { 39 } else { columns / 2 }
     expect 39 <= width <= limit and (width == limit or not editor.has_row(["…"]))
     expect screen.contains("Plan")
@@ -1101,7 +1032,7 @@ test "the pane grows no further than its names need" {
   )
   var editor = open(text, (200, 24))
   editor.press(keys)
-  expect editor.side()[0].size + 2 == width and not editor.has_row(["…"])
+  expect editor.left_pane()[0].size + 2 == width and not editor.has_row(["…"])
 }
 
 test "a wrong backsight in a longer loop hides a rival to its shared tape, until it's corrected" {
@@ -1110,7 +1041,7 @@ test "a wrong backsight in a longer loop hides a rival to its shared tape, until
   expect editor.press("\t").contains("D-A 10.02 m")
   expect blame_shown(text, "D-A")
     == [["Likely blunder:", "B-A tape misread in 2 lines: 12 → 1.98 leaves 0.28 m"]]
-  expect editor.press("\t\x1b[He{erase_line}B A 270 0 12\r\t").contains("D-A 10.00 m")
+  expect editor.press("\t{home}e{erase_line}B A 270 0 12\r\t").contains("D-A 10.00 m")
   expect blame_shown(editor.app.notebook.text(), "D-A") == [
     [
       "2 corrections fit equally well:",
@@ -1124,14 +1055,12 @@ test "a way between fixes that nothing explains has the caver check the fixes to
   var editor = open("fix A 0 0 0\nfix B 20 0 5\nA B 0 0 10", (80, 24))
   editor.press("\t")
   expect editor.has_row(["1 A to B", "22.91 m", "bad"])
-  expect editor.left_pane()
-    .join(" ")
-    .contains(
-      each(
-        "1 shot, 10 m between fixes.",
-        "No one reading explains it. Check the station names and fixes, or look for two mistakes.",
-      )
+  expect squeezed(editor.left_pane().join(" ")).contains(
+    each(
+      "1 shot, 10 m between fixes.",
+      "No one reading explains it. Check the station names and fixes, or look for two mistakes.",
     )
+  )
 }
 
 test "a loop that isn't tied in is called unconnected, and a fair one blames nothing" {
@@ -1140,9 +1069,6 @@ test "a loop that isn't tied in is called unconnected, and a fair one blames not
   expect editor.has_row(["1 Y-X", "0.90 m", "fair"])
   expect screen.contains(each("2 shots, 21 m, unconnected.", "It closes, so nothing is blamed."))
 }
-
-const delete = "\x1b[3~"
-const corner = "A B 90 0 10\nB C 0 0 5\n"
 
 test "Delete removes the chosen line, and u brings it back" {
   var editor = open(corner, (80, 24))
@@ -1170,8 +1096,8 @@ test "Shift and the arrows pan as h, j, k and l do, and = zooms as + does" {
 
 test "undoing or redoing a rename goes to the first line that changes" {
   var editor = open("A B 90 0 10\nB C 0 0 5\nC D 90 0 5\nD E 0 0 5", (80, 24))
-  expect editor.press("/C\rRCairn\r\x1b[Fue").contains("Line 2: B C 0 0 5")
-  expect editor.press("{escape}\x1b[Fre").contains("Line 2: B Cairn 0 0 5")
+  expect editor.press("/C\rRCairn\r{end}ue").contains("Line 2: B C 0 0 5")
+  expect editor.press("{escape}{end}re").contains("Line 2: B Cairn 0 0 5")
 }
 
 test "a no-break space is part of a station's name" {
