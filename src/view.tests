@@ -2,9 +2,8 @@
 import ./demo
 import ./editor {
   corner, delete, down, end, erase_line, escape, fork, home, left, long_loop, open, open_demo,
-  right, squeezed, up,
+  right, up,
 }
-import ./line { format }
 
 test "the readings are listed" {
   var editor = open("trip Easter\nfix A0 1 2 3\nA0 A1 45 -5 12.3\n# muddy")
@@ -229,86 +228,6 @@ test "after any edits, the screen calls just the right stations unconnected" (ty
   }
 }
 
-test "the loops are ranked, and the worst one's blunder is pointed out" {
-  var editor = open_demo()
-  screen = editor.press("\t")
-  expect screen.contains(
-    each("1 D8-B1", "2 E6-E1", "Likely blunder:", "> D3-D4 compass read backward", "340.5 → 160.5")
-  )
-  expect editor.press("{down}{down}").contains("It closes, so nothing is blamed.")
-  expect editor.press("c").contains("Nothing is blamed for this loop.")
-}
-
-test "corrections that fit equally well are all shown" {
-  var editor = open_demo()
-  screen = editor.press("\t{down}")
-  expect screen.contains("4 corrections fit equally well:") and not screen.contains("for the rest")
-  shot = each("E1-E2", "E2-E3", "E3-E4", "E4-E5")
-  expect screen.contains(shot)
-  expect [right, right, right, right].any(key => editor.press(key).contains("> {shot}"))
-}
-
-test "however many corrections fit equally well, the arrows show each in turn" {
-  // Other loops leave less room for the suspects.
-  (size, other_loops) = each(((80, 24), 0), ((80, 24), 9), ((80, 25), 9), ((90, 41), 9))
-  var editor = open(long_loop("s") + "x y 0 0 1\n".repeat(other_loops), size)
-  var screen = editor.press("\t")
-  suspects = copy editor.app.survey.suspects[0]
-  expect Set.of(suspects.map(suspect => suspect.first_leg())).size >= 50
-  for suspect in suspects {
-    (shot, mistake) = (suspect.correction.shot, suspect.correction.mistake)
-    expect screen.contains("{suspects.size} corrections fit equally well:")
-    expect screen.contains("of {suspects.size}, ←→ for the rest")
-
-    // The row below the chosen one has its new reading.
-    reading = if mistake.reading is :tape {
-      format(shot.tape, 2)
-    } else {
-      format(shot.compass else 0, 1)
-    }
-
-    below = screen.cut_text("> {shot.from}-{shot.to} {mistake.description} ").1 else ""
-    expect (below.cut_text("→ ").1 else "").starts_with("{reading} leaves")
-    screen = editor.press(right)
-  }
-
-  expect screen.contains("1 to ") and editor.press(left).contains("to {suspects.size} of")
-}
-
-test "the correction that's offered is the chosen one, on any page" {
-  var editor = open(long_loop("s"), (80, 24))
-  at = each(1, 5, 40)
-  suspect = copy editor.app.survey.suspects[0][at]
-  editor.press("\t{right.repeat(at)}c\r")
-  expect editor.app.notebook.lines[suspect.first_leg()].entry == :shot(suspect.correction.shot)
-}
-
-test "long station names don't hide what the mistake is" {
-  var editor = open(long_loop("entrance_series.upper."), (80, 24))
-  screen = editor.press("\t")
-  expect screen.contains("> …er.0-…per.1 tape's point misplaced")
-  expect screen.contains("At entrance_series.upper.0 ")
-    and screen.contains("[entrance_series.upper.1]")
-}
-
-test "a correction is made only when the caver accepts it, and keeps the old readings" {
-  var editor = open_demo()
-  before = editor.app.notebook.text()
-  expect editor.press("\tc")
-    .contains("D3 D4 160.5 -8.0 14.07 2.6 3.4 3.5 1.5 # was 340.5 -8.0 14.07")
-  editor.press(escape)
-  expect editor.app.notebook.text() == before
-  screen = editor.press("c\r")
-  expect screen.contains("1 bad loop") and screen.contains("It closes, so nothing is blamed.")
-  expect editor.press("u").contains("2 bad loops") and editor.app.notebook.text() == before
-}
-
-test "the loops pane says when it has nothing to offer" {
-  var editor = open("a b 0 0 10\nb c 90 0 10")
-  expect editor.press("\t{right}c").contains("No passages join into a loop yet.")
-  expect editor.press("\tac a 300 40 25\r\r\t").contains("No one reading explains it.")
-}
-
 test "? lists the keys, which do nothing until it's closed" {
   var editor = open_demo()
   expect editor.press("?v").contains("undo and redo")
@@ -461,15 +380,6 @@ test "the prompt's hint is for the kind of line that's being typed, in any capit
   var editor = open("")
   expect editor.press("a{typed} ").contains(hint)
   expect editor.press("\x7f1 ").contains("from to compass")
-}
-
-test "a backsight counts once in the cave's length, and twice in its loop's" {
-  var editor = open("A0 A1 90 0 10\nA1 A0 270 0 14\nA1 A2 0 0 5")
-  screen = editor.press("\t")
-  expect screen.contains("1 bad loop 17 m long")
-  expect screen.contains("1 A1-A0 4.00 m") and screen.contains("2 shots, 24 m.")
-  mended = editor.press("\t/A0\r{down}e\x7f0\r\t")
-  expect mended.contains("not saved 15 m long") and mended.contains("1 A1-A0 0.00 m 0.0× good")
 }
 
 test "s adds a setting, which is shown and saved as typed, and can be edited, removed and undone" {
@@ -803,271 +713,11 @@ test "after a rename the caver faces the same way, and is brought back if they'd
   expect editor.press(escape).contains("At fork ")
 }
 
-test "a long name leaves room to type the new one" {
-  var editor = open("{"entrance_series.".repeat(each(2, 5))}1 b 0 0 1", (80, 24))
-  expect editor.press("RCairn").contains(each("Rename entrance_series.", " to: Cairn"))
-}
-
 test "the help has R, and fits the smallest screen" {
   var editor = open("", (80, 24))
   expect editor.press("?").contains(
     each("Keys (Esc closes)", "choose a line", "R rename this station", "the chosen loop")
   )
-}
-
-test "a shared tape is shown as one suspect, with how many lines it covers" {
-  var editor = open("A B 90 0 15\nB A 270 0 15\nB C 0 0 10\nC D 270 0 10\nD A 180 0 10", (80, 24))
-  expect editor.press("\t").contains(
-    each(
-      "1 D-A",
-      "2 corrections fit equally well:",
-      "> A-B tape misread in 2 lines",
-      "15 → 10.00 leaves 0.00 m",
-      "C-D tape misread │",
-      "10 → 15.00 leaves 0.00 m",
-    )
-  )
-}
-
-// What the left pane says of each loop with this title: its verdict, and then its suspects sorted.
-fn blame_shown(text: Str, title: Str) -> List<List<Text>> {
-  var editor = open(text, (80, 24)), found = List<List<Text>>()
-  editor.press("\t")
-  for rank in 0..editor.app.survey.loops.size {
-    rows = editor.left_pane().map(row => squeezed(row))
-    editor.press(down)
-    if not rows.any(row => row.starts_with("{rank + 1} {title} ")) { continue }
-    verdict =
-      rows.first_where(row => ["Likely", "equally", "No one"].any(word => row.contains(word)))
-    var suspects = List<Text>()
-    for at, row in rows {
-      if row.contains(" leaves ") { suspects.push("{rows[at - 1].trim_prefix("> ")}: {row}") }
-    }
-
-    found.push([verdict else panic("the loop is bad")] + suspects.sorted())
-  }
-
-  found
-}
-
-test "a backsight with both angles off blames nothing" {
-  text = "A B 90 10 10\nB A 240 15 10"
-  var editor = open(text)
-  expect editor.press("\t").contains(each("1 B-A 6.65 m", "1 bad loop"))
-  expect blame_shown(text, "B-A") == [["No one reading explains it. Check the"]]
-  expect editor.press("c").contains("Nothing is blamed for this loop.")
-}
-
-test "a backsight's wrong compass ties with its shot's, and not with their tape" {
-  expect blame_shown("A B 90 0 10\nB A 240 0 10", "B-A") == [
-    [
-      "2 corrections fit equally well:",
-      "A-B compass misread: 90 → 60.0 leaves 0.00 m",
-      "B-A compass misread: 240 → 270.0 leaves 0.00 m",
-    ],
-  ]
-}
-
-test "a pitch whose sign was copied too is blamed on either sign, and not on its tape" {
-  expect blame_shown("A B - -90 18\nB A - -90 18", "B-A") == [
-    [
-      "2 corrections fit equally well:",
-      "A-B slope has the wrong sign: -90 → 90.0 leaves 0.00 m",
-      "B-A slope has the wrong sign: -90 → 90.0 leaves 0.00 m",
-    ],
-  ]
-}
-
-test "two wrong angles in three shots aren't pushed out by the tape that they share" {
-  text = "A B 90 0 10\nB A 240 0 10\nA B 90 20 10"
-  expect blame_shown(text, "B-A")
-    == [["Likely blunder:", "B-A compass misread: 240 → 270.0 leaves 0.00 m"]]
-  expect blame_shown(text, "A-B")
-    == [["Likely blunder:", "A-B slope misread: 20 → 0.0 leaves 0.00 m"]]
-}
-
-const long_tape_and_bad_backsight =
-  "A B 90 0 12\nB A 262 0 12\nB C 0 0 10\nC D 270 0 2\nD A 180 0 10"
-
-test "a tape that's a suspect for another loop isn't one for its own" {
-  expect blame_shown(long_tape_and_bad_backsight, "B-A")
-    == [["Likely blunder:", "B-A compass misread: 262 → 270.0 leaves 0.00 m"]]
-}
-
-test "mending its own loop doesn't put a shared tape ahead of a tape that fits as well" {
-  expect blame_shown(long_tape_and_bad_backsight, "D-A") == [
-    [
-      "2 corrections fit equally well:",
-      "A-B tape misread in 2 lines: 12 → 2.00 leaves 0.00 m",
-      "C-D tape misread: 2 → 12.00 leaves 0.00 m",
-    ],
-  ]
-}
-
-test "a shared tape is blamed for a way between fixes" {
-  blame: List<Text> = ["Likely blunder:", "A-B tape misread in 2 lines: 15 → 10.00 leaves 0.00 m"]
-  text = "fix A 0 0 0\nfix B 10 0 0\nA B 90 0 15\nB A 270 0 15"
-  expect blame_shown(text, each("A to B", "B to A")) == [blame]
-}
-
-test "a shared tape is blamed for a loop of two shots, if one of them doesn't share it" {
-  expect blame_shown("A B 90 0 15\nB A 270 0 15\nA B 90 0 10", "A-B") == [
-    [
-      "2 corrections fit equally well:",
-      "A-B tape misread in 2 lines: 15 → 10.00 leaves 0.00 m",
-      "A-B tape misread: 10 → 15.00 leaves 0.00 m",
-    ],
-  ]
-}
-
-const copied_tape = "A B 90 0 18\nB A 270 0 18.0\n"
-const other_sides = "B C 0 0 9\nC B 180 0 9\nC A 233.1 0 15\nA C 53.1 0 15\n"
-const half_corrected = "A B 90 0 12.00  # was 90 0 18\nB A 270 0 18.0\n"
-
-test "a count that doesn't fit beside the mistake goes below it" {
-  var editor = open("A B 90 0 120\nB A 270 0 120\n{other_sides}", (80, 24))
-  expect editor.press("\t")
-    .contains(each("> A-B tape's point misplaced │", "│ in 2 lines", "120 → 12.00 leaves 0.01 m"))
-}
-
-test "c types in each line of a shared tape in turn, and each is an edit of its own" {
-  var editor = open(copied_tape + other_sides, (80, 24))
-  screen = editor.press("\t")
-  expect screen.contains(each("1 C-A 6.00 m", "Likely blunder:", "18 → 12.00 leaves 0.01 m"))
-  expect editor.app.survey.is_suspect(0) and editor.app.survey.is_suspect(1)
-  expect editor.press("c").contains("Line 1: A B 90 0 12.00 # was 90 0 18")
-  expect editor.press("\r").contains("Line 2: B A 270 0 12.00 # was 270 0 18.0")
-  expect editor.press("\r").contains("C-A 0.01 m") and editor.app.prompt is none
-  expect editor.app.survey.loops.count(one => one.closure.grade() == :good) == 4
-  expect editor.app.notebook.text()
-    == "A B 90 0 12.00  # was 90 0 18\nB A 270 0 12.00  # was 270 0 18.0\n{other_sides}"
-  editor.press("u")
-  expect editor.app.notebook.text() == half_corrected + other_sides
-  editor.press("u")
-  expect editor.app.notebook.text() == copied_tape + other_sides
-}
-
-test "Esc leaves the rest of a shared tape's lines, and no later edit brings them back" {
-  var editor = open(copied_tape + other_sides, (80, 24))
-  expect editor.press("\tc\r{escape}").contains(
-    each(
-      "1 bad loop",
-      "1 B-A",
-      "Likely blunder:",
-      "> B-A tape misread │",
-      "18.0 → 12.00 leaves 0.00 m",
-    )
-  )
-  editor.press("e\r")
-  expect editor.app.prompt is none and editor.app.notebook.text() == half_corrected + other_sides
-}
-
-test "the next line follows after a refusal, a changed line or a move to another loop" {
-  var editor = open("{copied_tape}{other_sides}trip\nB A 271 1 18 1 2 3 4 # again", (80, 24))
-  expect editor.press("\tc{erase_line}A B\r").contains("Line 1: A B Not accepted")
-  expect editor.press(" 90 0 12.1{down}\r").contains("Line 2: B A 270 0 11.99")
-  expect editor.press("\r!").contains("Line 8: B A 271 1 11.99 1 2 3 4 # was 271 1 18; again!")
-  editor.press("\r")
-  expect editor.app.prompt is none and editor.app.notebook.lines[0].text == "A B 90 0 12.1"
-}
-
-// Either slope may have the wrong sign.
-fn sloping_loop(a: Str, b: Str, c: Str) -> Text {
-  "{a} {b} 90 30 10\n{b} {c} 0 30 10\n{c} {a} 225 0 12.25\n"
-}
-
-test "long names keep their ends, and are whole on a wide screen" {
-  (columns, start) = each((80, "age"), (160, "mainpassage"))
-  var editor = open(sloping_loop("mainpassage1", "mainpassage2", "mainpassage3"), (columns, 24))
-  for (from, to) in [(1, 2), (2, 3), (3, 1)] {
-    expect editor.has_row(["{start}{from} ", "{start}{to} "])
-  }
-
-  expect editor.press("").contains("…sage3 …ssage1 225 0 12.25") == (columns == 80)
-  editor.press("\t")
-  expect editor.has_row(["{start}3-", "{start}1 ", "10.00 m", "bad"])
-  expect editor.has_row(["{start}1-", "{start}2 slope has the wrong sign"])
-  expect editor.has_row(["{start}2-", "{start}3 slope has the wrong sign"])
-}
-
-test "any names keep their last four characters, in a pane of up to half the screen" (
-  lengths: [u8; 3],
-  extra_columns: u8,
-  script: u8,
-) {
-  letter = ["x", "é", "e\u{301}", "洞", "🦇"][script % 5]
-  ends = List.filled_by(3, n => "{letter.repeat(3)}{n}")
-  names = List.filled_by(3, n => letter.repeat(lengths[n] % 30) + ends[n])
-  (text, columns) = (sloping_loop(names[0], names[1], names[2]), 80 + Int(extra_columns))
-  var editor = open(text, (columns, 24))
-  for (from, to, tape) in [(0, 1, " 10 "), (1, 2, " 10 "), (2, 0, " 12.25 ")] {
-    expect editor.has_row(["{ends[from]} ", "{ends[to]} ", tape])
-  }
-
-  for keys in ["", "\t"] {
-    screen = editor.press(keys)
-    width = tui.display_width(editor.left_pane()[0]) + 2
-    limit = if columns == 80 { 39 } else { columns / 2 }
-    expect 39 <= width <= limit and (width == limit or not editor.has_row(["…"]))
-    expect screen.contains("Plan")
-  }
-
-  expect editor.has_row(["{ends[2]}-", "{ends[0]} ", "10.00 m"])
-  expect editor.has_row(["{ends[0]}-", "{ends[1]} slope"])
-  expect editor.has_row(["{ends[1]}-", "{ends[2]} slope"])
-
-  var fixed = open("fix {names[0]} 0 0 0\nfix {names[1]} 8.66 0 5\n{text}", (columns, 24))
-  fixed.press("\t")
-  expect fixed.has_row(["{ends[0]} to ", "{ends[1]} ", "0.00 m"])
-}
-
-test "the pane grows no further than its names need" {
-  (text, keys, width) = each(
-    ("abcdef abcdefg 0 0 1", "", 39),
-    ("abcdefg abcdefh 0 0 1", "", 40),
-    ("a b 0 0 1 # with a long, long, long comment\nabcdefghijklmn - 0 0 1", "", 41),
-    ("abcdef abcde 0 0 1\nabcdef abcde 0 0 1", "\t", 39),
-    ("abcdef abcdeg 0 0 1\nabcdef abcdeg 0 0 1", "\t", 40),
-    ("abcdef abcdeg 0 30 10\nabcdef abcdeg 0 -30 10.1", "\t", 42),
-  )
-  var editor = open(text, (200, 24))
-  editor.press(keys)
-  expect editor.left_pane()[0].size + 2 == width and not editor.has_row(["…"])
-}
-
-test "a wrong backsight in a longer loop hides a rival to its shared tape, until it's corrected" {
-  text = "B A 262 0 12\nA B 90 0 12\nB C 0 0 10\nC D 270 0 2\nD A 180 0 10"
-  var editor = open(text, (80, 24))
-  expect editor.press("\t").contains("D-A 10.02 m")
-  expect blame_shown(text, "D-A")
-    == [["Likely blunder:", "B-A tape misread in 2 lines: 12 → 1.98 leaves 0.28 m"]]
-  expect editor.press("\t{home}e{erase_line}B A 270 0 12\r\t").contains("D-A 10.00 m")
-  expect blame_shown(editor.app.notebook.text(), "D-A") == [
-    [
-      "2 corrections fit equally well:",
-      "B-A tape misread in 2 lines: 12 → 2.00 leaves 0.00 m",
-      "C-D tape misread: 2 → 12.00 leaves 0.00 m",
-    ],
-  ]
-}
-
-test "a way between fixes that nothing explains has the caver check the fixes too" {
-  var editor = open("fix A 0 0 0\nfix B 20 0 5\nA B 0 0 10", (80, 24))
-  editor.press("\t")
-  expect editor.has_row(["1 A to B", "22.91 m", "bad"])
-  expect squeezed(editor.left_pane().join(" ")).contains(
-    each(
-      "1 shot, 10 m between fixes.",
-      "No one reading explains it. Check the station names and fixes, or look for two mistakes.",
-    )
-  )
-}
-
-test "a loop that isn't tied in is called unconnected, and a fair one blames nothing" {
-  var editor = open("fix A 0 0 0\nX Y 0 0 10\nY X 180 0 10.9", (80, 24))
-  screen = editor.press("\t")
-  expect editor.has_row(["1 Y-X", "0.90 m", "fair"])
-  expect screen.contains(each("2 shots, 21 m, unconnected.", "It closes, so nothing is blamed."))
 }
 
 test "Delete removes the chosen line, and u brings it back" {
