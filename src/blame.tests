@@ -38,7 +38,7 @@ test "a slope's sign can't be pinned down if another shot drops about as far" {
     == [["b c slope_sign", "e a slope_sign", "c d slope_misread"]]
 }
 
-test "nor can a misread compass, if turning another shot would close the gap too" {
+test "a misread compass can't be pinned down if turning another shot would close the gap too" {
   expect verdicts(lopsided("143 15 11.3")) == [["b c compass_misread", "c d compass_misread"]]
 }
 

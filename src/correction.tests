@@ -126,7 +126,7 @@ test "a correction changes only the reading that it names" (
   }
 }
 
-test "nor does typing it in change any other word of the line" (
+test "typing a correction in changes no other word of its line" (
   angles: (Compass, Slope)?,
   tape: Length,
   settings: Settings,

@@ -182,7 +182,9 @@ test "a blamed shot's correction closes a way round, and makes none bad" {
   expect judged >= 1000
 }
 
-test "the same goes for any other small cave" (seed: u32) {
+test "in any small cave, a blamed shot's correction closes a way round, and makes none bad" (
+  seed: u32,
+) {
   var rng = random.new(seed)
   judge_suspects(small_cave(edit rng))
 }
@@ -213,7 +215,7 @@ fn cave_with_copies(edit rng: Rng) -> List<Text> {
   rows
 }
 
-test "and for a shared tape, once all its lines are corrected" {
+test "correcting all the lines of a blamed shared tape closes a way round, and makes none bad" {
   var judged = 0
   for seed in 0..1500 {
     var rng = random.new(seed)

@@ -57,7 +57,7 @@ test "a setting names one thing and its value, in any capitals, and may have a c
   expect entry(text) == :set(setting)
 }
 
-test "any other line that begins with set is refused, with what's allowed" {
+test "a line that begins with set but isn't a setting is refused, with what's allowed" {
   expect entry(
     each("set", "set # x", "set depth 3", "set A1 90 0 5", "set - 90 0 5")
   ) fails Problem.setting_shape
@@ -134,7 +134,7 @@ test "fix and trip mean the same in any mix of capitals, and never name a statio
   ) fails Problem.reserved_name
 }
 
-test "other names keep their capitals, and may begin with those words" {
+test "a station's name keeps its capitals, and may begin with fix or trip" {
   (from, to) = each(("a", "A"), ("Fix1", "fix1"), ("Trips", "TRIPS"))
   expect entry("{from} {to} 0 0 1") == :shot(Shot { from, to, compass: 0, slope: 0, tape: 1 })
 }

@@ -23,27 +23,49 @@ fn start(arguments: Str) -> HostProcess {
   cave
 }
 
-test "it shows the file until q or Ctrl-C" with scenarios {
-  (key, exit_code) = each(("q", 0), ("\x03", 130))
+fn quit(cave: HostProcess, exit_code: Int = 0) {
+  cave.type_text("q")
+  expect cave.wait_for_exit(5s) == exit_code
+}
+
+table Stop  | usual_exit_code: Int {
+  q         | 0
+  ctrl_c    | 130
+  hang_up   | 129
+  interrupt | 130
+  terminate | 143
+}
+
+fn Stop.send(self, cave: HostProcess) {
+  match self {
+    :q => cave.type_text("q")
+    :ctrl_c => cave.type_text("\x03")
+    :hang_up => cave.signal(:hup)
+    :interrupt => cave.signal(:int)
+    :terminate => cave.signal(:term)
+  }
+}
+
+test "the program shows the file until q or Ctrl-C" with scenarios {
+  stop = each(Stop.q, :ctrl_c)
   scenarios.run(main, autostart: false, () => {
     write_file("pot.cave", "A0 A1 45 -5 12.3\n")
     cave = start("pot.cave")
     press(cave, "", "12.3")
-    cave.type_text(key)
-    expect cave.wait_for_exit(5s) == exit_code
+    stop.send(cave)
+    expect cave.wait_for_exit(5s) == stop.usual_exit_code
   })
 }
 
-test "with no file, it shows the made-up cave" with scenarios {
+test "with no file, the program shows the made-up cave" with scenarios {
   scenarios.run(main, autostart: false, () => {
     cave = start("")
     press(cave, "", "Lantern Pot")
-    cave.type_text("q")
-    expect cave.wait_for_exit(5s) == 0
+    quit(cave)
   })
 }
 
-test "it says which line of a file it can't read" with scenarios {
+test "the program says which line of a file it can't read" with scenarios {
   scenarios.run(main, autostart: false, () => {
     write_file("pot.cave", "A0 A1 45 -5 12.3\nA1 A2 45 -95 3\n")
     outcome = run_command("pot.cave")
@@ -61,7 +83,7 @@ test "a file that uses a reserved word as a station isn't opened" with scenarios
   })
 }
 
-test "it says so if there's no terminal" with scenarios {
+test "the program says so if there's no terminal" with scenarios {
   scenarios.run(main, autostart: false, () => {
     write_file("pot.cave", "")
     outcome = run_command("pot.cave")
@@ -70,11 +92,6 @@ test "it says so if there's no terminal" with scenarios {
 }
 
 const first_trip = "trip one\nA0 A1 045 -5 12.30  # wet\n"
-
-fn quit(cave: HostProcess, exit_code: Int = 0) {
-  cave.type_text("q")
-  expect cave.wait_for_exit(5s) == exit_code
-}
 
 test "a survey is started, saved, and extended on the next trip" with scenarios {
   scenarios.run(main, autostart: false, () => {
@@ -101,7 +118,7 @@ test "looking at a survey doesn't touch its file" with scenarios {
   })
 }
 
-test "nor does entering a line just as it was" with scenarios {
+test "entering a line just as it was doesn't touch the file" with scenarios {
   scenarios.run(main, autostart: false, () => {
     written = "a b 0 0 10\r\nb a 0 0 10"
     write_file("pot.cave", written)
@@ -194,7 +211,7 @@ test "a file with a byte-order mark and CR LF can be changed, undone and redone"
 }
 
 test "work that isn't saved yet is kept, however the program is stopped" with scenarios {
-  (stop, is_changed_elsewhere) = (each("Ctrl-C", "hang up", "terminate"), each(false, true))
+  (stop, is_changed_elsewhere) = (each(Stop.all), each(false, true))
   scenarios.run(main, autostart: false, () => {
     write_file("pot.cave", first_trip)
     cave = start("pot.cave")
@@ -202,12 +219,7 @@ test "work that isn't saved yet is kept, however the program is stopped" with sc
     press(cave, "a# more\r\r", "NOT SAVED")
     set_disk_fault(:ok)
     if is_changed_elsewhere { write_file("pot.cave", "# Bo\n") }
-    match stop {
-      "Ctrl-C" => cave.type_text("\x03")
-      "hang up" => cave.signal(:hup)
-      else => cave.signal(:term)
-    }
-
+    stop.send(cave)
     expect cave.wait_for_exit(9s) is not none
     mine = "{first_trip}# more\n"
     if is_changed_elsewhere {
@@ -309,7 +321,7 @@ test "a file that holds just the notebook needs no write at exit" with scenarios
   })
 }
 
-test "nor does it when a line that couldn't be saved has been undone" with scenarios {
+test "a file needs no write at exit once a line that couldn't be saved is undone" with scenarios {
   scenarios.run(main, autostart: false, () => {
     cave = add_second_shot()
     set_disk_fault(:full)
@@ -332,24 +344,6 @@ test "a save that was written but not synced is made safe at exit" with scenario
     power_loss()
     expect read_file("pot.cave") == two_shots
   })
-}
-
-table Stop  | usual_exit_code: Int {
-  q         | 0
-  ctrl_c    | 130
-  hang_up   | 129
-  interrupt | 130
-  terminate | 143
-}
-
-fn Stop.send(self, cave: HostProcess) {
-  match self {
-    :q => cave.type_text("q")
-    :ctrl_c => cave.type_text("\x03")
-    :hang_up => cave.signal(:hup)
-    :interrupt => cave.signal(:int)
-    :terminate => cave.signal(:term)
-  }
 }
 
 // The first two are the caver's, and the rest are what something else does to the file.
@@ -405,8 +399,10 @@ test "whatever last happens to the file, no way of stopping loses anyone's lines
   scenarios.run(main, autostart: false, () => check_exit_after([:add, last], stop))
 }
 
-test "nor does any order of edits by the caver and by others" (happenings: Happenings, stop: Stop)
-    with scenarios {
+test "no order of edits by the caver and by others loses anyone's lines" (
+  happenings: Happenings,
+  stop: Stop,
+) with scenarios {
   scenarios.run(main, autostart: false, () => check_exit_after(happenings, stop))
 }
 
@@ -449,7 +445,7 @@ fn alt_keys() -> List<Text> {
   keys.filter(key => not backspaces.contains(key)).map(key => "\x1b{key}")
 }
 
-test "no other key does anything with Alt, wherever it's pressed" with scenarios {
+test "no key but Backspace does anything with Alt, wherever it's pressed" with scenarios {
   (keys, shown) = each(
     ("xxu", "? help"),
     ("\t", "fit equally well"),

@@ -65,7 +65,7 @@ test "no free station could move and make the squared error less" (
   }
 }
 
-test "the same holds in a large maze, with README.md's weights and coordinates on a national grid" {
+test "the squared error is least in a large maze on a national grid, by README.md's weights" {
   var rng = random.new(each(0..3)), shots = List<(Int, Int, F64, F64)>()
   for n in 0..900 {
     if n % 30 < 29 { shots.push((n, n + 1, 1.0 + F64(rng.below(40)), 0.0)) }

@@ -130,7 +130,7 @@ test "every reading that could be changed to fit as well as the best is named" (
   check_ring(seed, 3 + Int(seed) % 10)
 }
 
-test "that holds in loops of 60 shots too, where many fit" {
+test "every reading that fits as well as the best is named in loops of 60 shots, where many do" {
   var most = 0
   for seed in 0..30 { most = max(most, check_ring(seed, 60)) }
   expect most >= 30

@@ -159,7 +159,7 @@ test "the chosen shot's values used are shown if they differ from its readings" 
   expect editor.press(each("e", "\t", "r")).contains(shown)
 }
 
-test "nothing more is shown for other lines, or for a shot that's used as it was typed" {
+test "no values used are shown for a line that isn't a shot, or a shot that's used as typed" {
   (text, line) = each(
     (turned, 1),
     (three_trips, 7),

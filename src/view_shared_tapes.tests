@@ -164,7 +164,7 @@ test "Esc leaves the rest of a shared tape's lines, and no later edit brings the
   expect editor.app.prompt is none and editor.app.notebook.text() == half_corrected + other_sides
 }
 
-test "the next line follows after a refusal, a changed line or a move to another loop" {
+test "a shared tape's next line follows after a refusal, a changed line or a move to another loop" {
   var editor = open("{copied_tape}{other_sides}trip\nB A 271 1 18 1 2 3 4 # again", (80, 24))
   expect editor.press("\tc{erase_line}A B\r").contains("Line 1: A B Not accepted")
   expect editor.press(" 90 0 12.1{down}\r").contains("Line 2: B A 270 0 11.99")

@@ -44,7 +44,7 @@ test "loops that only touch a shot's own don't use up the search" {
     == [-1, -2]
 }
 
-test "nor do loops that touch the ways round at a great many stations" {
+test "loops that touch the ways round at a great many stations don't use up the search" {
   // Six loops interlock. A side shot was taken twice from each station of the ring's long side.
   var text = ring(5).replace("s5 s0 ", "t200 s0 ") + "s5 t0 0 0 0\n"
   for n in 0..200 {
