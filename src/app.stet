@@ -45,8 +45,6 @@ pub type App {
   pub is_showing_help: Bool = false,
   pub readonly prompt: Purpose? = none,
   pub typed: Text = "",
-  // Corrected lines, by their places, to be typed in one by one once the prompt's is accepted.
-  offers: List<(Size, Text)> = [],
   // It's shown until the next key.
   pub readonly notice: Text = "",
   undos: Frozen<List<Edit>> = Frozen.of([]),

@@ -1,11 +1,20 @@
 part of app
 
 // What the typed line is for. The numbers are places in the notebook.
-pub type Purpose = add | insert(Size) | change(Size) | find | rename(station: Text)
+pub type Purpose =
+  | add
+  | insert(Size)
+  | change(Size)
+  // The later lines are typed in one by one, each once the one before is accepted.
+  | correct(Size, later: Frozen<List<Offer>>)
+  | find
+  | rename(station: Text)
+
+// A corrected line, and its place in the notebook.
+pub data Offer { at: Size, text: Text }
 
 pub fn App.open_prompt(edit self, purpose: Purpose, typed: Str = "") {
   (@prompt, @typed) = (purpose, typed)
-  @offers.clear()
   @notice.clear()
 }
 
@@ -65,7 +74,7 @@ pub fn App.submit(edit self) {
 }
 
 fn App.accept(edit self, purpose: Purpose) {
-  if @typed.is_blank() and purpose is not :change(_) { return @close_prompt() }
+  if @typed.is_blank() and purpose is not :change(_) | :correct(_, _) { return @close_prompt() }
   match purpose {
     :add => {
       @record(Edit.insert(@notebook.lines.size, Line.parse(@typed)))
@@ -77,7 +86,11 @@ fn App.accept(edit self, purpose: Purpose) {
     }
     :change(at) => {
       @record(Edit.replace(at, Line.parse(@typed)))
-      @offer(@offers)
+      @close_prompt()
+    }
+    :correct(at, later) => {
+      @record(Edit.replace(at, Line.parse(@typed)))
+      if later.is_empty() { @close_prompt() } else { @offer(later) }
     }
     :find => @go_to(copy @typed.trim())
     :rename(station) => @rename(station, copy @typed.trim())

@@ -30,16 +30,16 @@ pub fn App.offer_correction(edit self) {
   suspect =
     copy (@suspects().get(@chosen_suspect) else return @notify("Nothing is blamed for this loop."))
   places = suspect.legs().map(leg => @survey.network.legs[leg].line)
-  @offer(places.map(at => (at, suspect.corrected_text(@notebook.lines[at]))))
+  @offer(places.map(at => Offer { at, text: suspect.corrected_text(@notebook.lines[at]) }))
 }
 
-// Types in the first of these lines and keeps the rest, or closes the prompt if there are none.
-fn App.offer(edit self, take offers: List<(Size, Text)>) {
-  if offers.is_empty() { return @close_prompt() }
-  (at, text) = offers.remove(0)
-  @select(at)
-  @open_prompt(:change(at), text)
-  @offers = offers
+// Types in the first of these lines, and keeps the rest with its prompt.
+fn App.offer(edit self, offers: [Offer]) {
+  require not offers.is_empty()
+
+  first = offers[0]
+  @select(first.at)
+  @open_prompt(:correct(first.at, Frozen.of(copy offers[1..])), first.text)
 }
 
 // An edit ranks the loops afresh. This stays with the one that the caver was working on.

@@ -7,7 +7,7 @@ spec fn App.has_entered(self, before: App) -> Bool {
   (at, replaced) = match purpose {
     :add => (was.size, 0)
     :insert(place) => (place, 0)
-    :change(place) => (place, 1)
+    :change(place) | :correct(place, _) => (place, 1)
     :find => return false
     :rename(station) => return rename.is_renamed(was, now, station, before.typed.bytes.trim())
   }

@@ -42,7 +42,7 @@ fn title(purpose: Purpose) -> Text {
   match purpose {
     :add => "Add:"
     :insert(at) => "New line {at + 1}:"
-    :change(at) => "Line {at + 1}:"
+    :change(at) | :correct(at, _) => "Line {at + 1}:"
     :find => "Go to station:"
     :rename(station) => "Rename {tui.truncate(station, name_width)} to:"
   }
