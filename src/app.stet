@@ -72,10 +72,15 @@ pub type App {
   }
 
 pub fn App.new(take notebook: Notebook, take saving: Saving) -> App {
-  survey = Survey.of(notebook.lines)
-  sheet = Sheet.of(notebook.lines, survey, :plan)
-  widest = Widest.of(notebook.lines, survey)
-  App { notebook, saving, widest, survey: Frozen.of(survey), sheet: Frozen.of(sheet) }
+  (survey, sheet, widest) = worked_out(notebook.lines, :plan)
+  App { notebook, saving, survey, sheet, widest }
+}
+
+// All that depends on the notebook, and has to be worked out again when that changes.
+fn worked_out(lines: [Line], projection: Projection) -> (Frozen<Survey>, Frozen<Sheet>, Widest) {
+  survey = Survey.of(lines)
+  (sheet, widest) = (Sheet.of(lines, survey, projection), Widest.of(lines, survey))
+  (Frozen.of(survey), Frozen.of(sheet), widest)
 }
 
 pub fn App.note_saved(edit self) { @saving = :saved }

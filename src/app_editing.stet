@@ -115,12 +115,11 @@ fn App.rename(edit self, station: Str, name: Str) {
   lines = rename.renamed_lines(@notebook.lines, station, name)
   verb = if rename.is_in_use(@notebook.lines, name) { "Joined" } else { "Renamed" }
   message = "{verb} {station} to {name} in {lines.size.with_noun("line")}."
-  (selected, is_facing_forward) = (@selected, @is_facing_forward)
-  @record(:rewrite(lines))
-  @stand(selected, is_facing_forward)
+  @record(:rewrite(lines), keeps_place: true)
 
-  // The arrows may have chosen another line while the prompt was open.
-  if @station_name() != name { @go_to(name) }
+  // The arrows may have chosen another line while the prompt was open, and a join moves the
+  // station.
+  if @station_name() == name { @camera.follow(@focus()) } else { @go_to(name) }
   @choose_loop_through_selection()
   @close_prompt()
   @notify(message)
@@ -140,7 +139,7 @@ pub fn App.remove_line(edit self) {
 }
 
 // An edit that would change nothing is left out, so that it doesn't cost the caver their redos.
-fn App.record(edit self, change: Edit) {
+fn App.record(edit self, change: Edit, keeps_place: Bool = false) {
   claim if succeeds {
     @notebook.lines.value == edited((old @notebook).lines, change)
   }
@@ -155,6 +154,7 @@ fn App.record(edit self, change: Edit) {
   undo = @apply(change)
   @undos.edit_value(undos => undos.push(undo))
   @redos = Frozen.of([])
+  if not keeps_place { @go_to_change(change) }
 }
 
 pub fn App.undo(edit self) {
@@ -167,6 +167,7 @@ pub fn App.undo(edit self) {
   change = @undos.edit_value(undos => undos.pop()) else return @notify("There's nothing to undo.")
   redo = @apply(change) catch _ { panic("an undo restores an earlier notebook") }
   @redos.edit_value(redos => redos.push(redo))
+  @go_to_change(change)
 }
 
 pub fn App.redo(edit self) {
@@ -179,18 +180,23 @@ pub fn App.redo(edit self) {
   change = @redos.edit_value(redos => redos.pop()) else return @notify("There's nothing to redo.")
   undo = @apply(change) catch _ { panic("a redo restores an earlier notebook") }
   @undos.edit_value(undos => undos.push(undo))
+  @go_to_change(change)
 }
 
-// Returns the edit that undoes this one. It leaves the caver at the far end of the first line that
-// changed.
+// Returns the edit that undoes this one.
 fn App.apply(edit self, change: Edit) -> Edit {
+  // allow(slow-guard): it looks once at each changed line, and the whole cave is worked out next.
   undo = @notebook.apply(change)
   if @saving is not :no_file { @saving = :due }
-  @survey = Frozen.of(Survey.of(@notebook.lines))
-  @sheet = Frozen.of(Sheet.of(@notebook.lines, @survey, @sheet.projection))
-  @widest = Widest.of(@notebook.lines, @survey)
+  (@survey, @sheet, @widest) = worked_out(@notebook.lines, @sheet.projection)
+
+  // Its steps are by the legs' old numbers.
   @trail.clear()
+  undo
+}
+
+// Goes to the far end of the first line that changed.
+fn App.go_to_change(edit self, change: Edit) {
   @stand(min(change.first_place(), max(@notebook.lines.size - 1, 0)), false)
   @choose_loop_through_selection()
-  undo
 }
