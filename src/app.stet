@@ -10,8 +10,8 @@ import ./notebook { Edit, Notebook, edited }
 import ./rename
 import ./sheet { Projection, Sheet }
 import ./survey { Survey }
-import ./titles { Widest }
 import ./walk
+import ./widest { Widest }
 
 // How far one key turns a section, in degrees.
 const section_turn = 15

@@ -37,9 +37,8 @@ pub fn show(edit app: App, columns: Int) {
       height: :fixed(height),
       rank => {
         closure = ranked[rank].closure
-        number = titles.before_loop(rank)
         cells: [Text; 4] = [
-          number + titles.of_loop(cave.network, ranked[rank]).shortened(title_width - number.size),
+          titles.loop_title(cave, rank, title_width),
           "{closure.gap.length().to_fixed(2)} m",
           "{closure.badness().to_fixed(1)}×",
           closure.grade().name,
@@ -99,7 +98,8 @@ fn verdict(one: Loop, suspect_count: Size) -> Text {
 fn show_suspects(app: App) {
   count = app.suspects().size
   ui.with_size((columns, rows) => {
-    rows_per_suspect = 2 + Int(app.suspects().any(suspect => has_count_below(suspect, columns)))
+    tallest = app.suspects().map(suspect => titles.heading_height(suspect, columns)).max() else 1
+    rows_per_suspect = tallest + 1
     is_paged = count * rows_per_suspect > rows
     page_size = max((rows - Int(is_paged)) / rows_per_suspect, 1)
     first = app.chosen_suspect / page_size * page_size
@@ -111,33 +111,10 @@ fn show_suspects(app: App) {
 
 fn show_suspect(app: App, at: Size, columns: Size) {
   suspect = app.suspects()[at]
-  (marker, style) = if at == app.chosen_suspect { (">", Ink.chosen.style) } else { (" ", Style {}) }
-  if has_count_below(suspect, columns) {
-    ui.label(heading(suspect, marker, columns), style: style)
-    ui.label(" {line_count(suspect)}", style: style)
-  } else {
-    ui.label(heading(suspect, marker, columns) + line_count(suspect), style: style)
-  }
-
+  is_chosen = at == app.chosen_suspect
+  style = if is_chosen { Ink.chosen.style } else { Style {} }
+  for row in titles.heading_rows(suspect, is_chosen, columns) { ui.label(row, style: style) }
   ui.label("  {outcome(app, suspect)}", style: Style { dim: true })
-}
-
-fn line_count(suspect: Suspect) -> Text {
-  if suspect.is_shared() { " in {suspect.legs().size} lines" } else { "" }
-}
-
-// A shared tape's count gets a row of its own, sooner than crowd out the names.
-fn has_count_below(suspect: Suspect, columns: Size) -> Bool {
-  suspect.is_shared() and titles.heading_width(suspect) + line_count(suspect).size > columns
-}
-
-fn heading(suspect: Suspect, marker: Str, columns: Size) -> Text {
-  room = columns - titles.beside_suspect(suspect)
-  names = titles.of_suspect(suspect).shortened(room)
-
-  // In the narrowest pane, two cut names and the longest mistake need this space too.
-  space = if tui.display_width(names) > room { "" } else { " " }
-  "{marker}{space}{names} {suspect.correction.mistake.description}"
 }
 
 fn outcome(app: App, suspect: Suspect) -> Text {
