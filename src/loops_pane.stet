@@ -16,6 +16,10 @@ const grade_width = 4
 // All of a loop's row but its rank and name: the other columns, and the three gaps.
 const beside_title = gap_width + ratio_width + grade_width + 3
 
+data LoopRow { title: Text, gap: Text, ratio: Text, grade: Text }
+
+const header = LoopRow { title: "Loop", gap: "Gap", ratio: "Ratio", grade: "" }
+
 // The columns in which the names of every loop and suspect would be whole.
 pub fn wanted_width(app: App) -> Int {
   max(app.widest.loop_title + beside_title + fit.scroll_bar, app.widest.heading)
@@ -25,7 +29,7 @@ pub fn show(edit app: App, columns: Int) {
   cave = copy app.survey
   ranked = cave.loops
   if ranked.is_empty() { return ui.text("No passages join into a loop yet.") }
-  loop_row(["Loop", "Gap", "Ratio", ""], columns - beside_title, Style { dim: true })
+  show_row(header, columns - beside_title, Style { dim: true })
   title_width = columns - beside_title - fit.scroll_bar
   ui.with_size((_, rows) => {
     height = min(ranked.size, max(rows / 3, 1))
@@ -37,13 +41,14 @@ pub fn show(edit app: App, columns: Int) {
       height: :fixed(height),
       rank => {
         closure = ranked[rank].closure
-        cells: [Text; 4] = [
-          titles.loop_title(cave, rank, title_width),
-          "{closure.gap.length().to_fixed(2)} m",
-          "{closure.badness().to_fixed(1)}×",
-          closure.grade().name,
-        ]
-        loop_row(cells, title_width, style_of(closure.grade()))
+        row = LoopRow {
+          title: titles.loop_title(cave, rank, title_width),
+          gap: "{closure.gap.length().to_fixed(2)} m",
+          ratio: "{closure.badness().to_fixed(1)}×",
+          grade: closure.grade().name,
+        }
+
+        show_row(row, title_width, style_of(closure.grade()))
       },
     )
 
@@ -61,14 +66,14 @@ table style_of(grade: Grade) -> Style {
   :bad  => Style { color: :red }
 }
 
-fn loop_row(cells: [Text], title_width: Int, style: Style) {
-  row = fit.row([
-    fit.words(cells[0], title_width),
-    fit.number(cells[1], gap_width),
-    fit.number(cells[2], ratio_width),
-    fit.words(cells[3], grade_width),
+fn show_row(row: LoopRow, title_width: Int, style: Style) {
+  text = fit.row([
+    fit.words(row.title, title_width),
+    fit.number(row.gap, gap_width),
+    fit.number(row.ratio, ratio_width),
+    fit.words(row.grade, grade_width),
   ])
-  ui.label(row, style: style)
+  ui.label(text, style: style)
 }
 
 fn summary(app: App, one: Loop) -> Text {

@@ -12,6 +12,10 @@ const tape_width = 7
 // All of a row but its two names: the numbers, and the four gaps.
 const beside_names = 2 * angle_width + tape_width + 4
 
+data ShotRow { from: Str, to: Str, compass: Str, slope: Str, tape: Str }
+
+const header = ShotRow { from: "From", to: "To", compass: "Comp", slope: "Slope", tape: "Tape" }
+
 // The columns in which every name would be whole.
 pub fn wanted_width(app: App) -> Int {
   (from, to) = app.widest.names
@@ -25,10 +29,7 @@ pub fn show(edit app: App, columns: Int) {
 
   lines = app.notebook.lines
   widest = app.widest.names
-  ui.label(shot_row(["From", "To", "Comp", "Slope", "Tape"], widest, columns), style: Style {
-    dim: true,
-  })
-
+  ui.label(header.text(widest, columns), style: Style { dim: true })
   selected = ui.list(
     "readings",
     lines.size,
@@ -51,7 +52,7 @@ fn style_of(app: App, line: Size) -> Style {
 
 fn line_row(line: Line, style: Style, widest: (Int, Int), columns: Int) {
   match line.entry {
-    :shot(_) | :splay(_) => ui.label(shot_row(line.words(), widest, columns), style: style)
+    :shot(_) | :splay(_) => ui.label(ShotRow.of(line).text(widest, columns), style: style)
     :fix(_) => ui.label(line.text, style: Style { color: :green })
     :set(_) => ui.label(line.text, style: Style { color: :cyan })
     :trip(title) => ui.label("Trip {title}", style: Style { bold: true })
@@ -59,13 +60,19 @@ fn line_row(line: Line, style: Style, widest: (Int, Int), columns: Int) {
   }
 }
 
-fn shot_row(texts: [Str], widest: (Int, Int), columns: Int) -> Text {
-  (from, to) = fit.share(columns - beside_names, widest)
+// The readings are shown as they were typed.
+fn ShotRow.of(line: Line) -> ShotRow {
+  [from, to, compass, slope, tape, ..] = line.words() else panic("a shot has five words")
+  ShotRow { from, to, compass, slope, tape }
+}
+
+fn ShotRow.text(self, widest: (Int, Int), columns: Int) -> Text {
+  (from_width, to_width) = fit.share(columns - beside_names, widest)
   fit.row([
-    fit.words(fit.shortened(texts[0], from), from),
-    fit.words(fit.shortened(texts[1], to), to),
-    fit.number(texts[2], angle_width),
-    fit.number(texts[3], angle_width),
-    fit.number(texts[4], tape_width),
+    fit.words(fit.shortened(@from, from_width), from_width),
+    fit.words(fit.shortened(@to, to_width), to_width),
+    fit.number(@compass, angle_width),
+    fit.number(@slope, angle_width),
+    fit.number(@tape, tape_width),
   ])
 }
