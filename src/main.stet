@@ -22,6 +22,9 @@ Options is cli.Cli { file as "FILE" }
 
 type Failure { message: LogLine }
 
+// How the time on the screen ended. A failure is held back until the notebook is safe.
+type Outcome = ended(ui.Ending) | failed(Failure)
+
 // The made-up cave has no file.
 type State { app: App, file: SurveyFile? = none }
 
@@ -48,47 +51,45 @@ fn open(path: Path) -> State {
   State { app: App.new(notebook, :unchanged), file }
 }
 
-fn save(path: Path, edit state: State) {
+fn save(edit app: App, edit file: SurveyFile) {
   // It's only called saved once this very notebook has been written.
-  claim before App.note_saved(app) {
-    last SurveyFile.save(_, to, written) returned _
-      and to == path
-      and identical(written, app.notebook)
+  claim before App.note_saved(saved) {
+    last SurveyFile.save(to, written) returned _
+      and to.path == (old file).path
+      and identical(written, saved.notebook)
   }
 
-  edit file = state.file else panic("a notebook that has a path has a file")
-  file.save(path, state.app.notebook) catch e { return state.app.note_failed_save("{e}") }
-  state.app.note_saved()
+  file.save(app.notebook) catch e { return app.note_failed_save("{e}") }
+  app.note_saved()
 }
 
-fn autosave(path: Path, edit state: State) {
-  is_due = match state.app.saving {
+fn autosave(edit app: App, edit file: SurveyFile) {
+  is_due = match app.saving {
     :due => true
     :failed(_) => ui.every("retry", retry_interval)
     :unchanged | :saved | :no_file => false
   }
 
-  if is_due { save(path, edit state) }
+  if is_due { save(edit app, edit file) }
 }
 
 // Makes sure that the caver's work is somewhere, however the program ends.
-fn save_at_exit(path: Path, edit state: State) {
+fn save_at_exit(edit app: App, edit file: SurveyFile) {
   // An earlier save counts for nothing, since something else may have changed the file since.
-  claim if (old state).app.saving is :unchanged {
+  claim if (old app).saving is :unchanged {
     succeeds and SurveyFile.save never called and storage.rescue never called
   } else if succeeds {
-    is_in_file(path, state.app.notebook)
+    is_in_file((old file).path, app.notebook)
   } else {
     storage.rescue called
   }
 
-  if state.app.saving is :unchanged { return }
-  if state.file is some(file) and file.holds(path, state.app.notebook) { return }
-  save(path, edit state)
-  :failed(reason) = state.app.saving else return
+  if app.saving is :unchanged or file.holds(app.notebook) { return }
+  save(edit app, edit file)
+  :failed(reason) = app.saving else return
   why = system.unquoted_line(reason)
-  name = storage.rescue(state.app.notebook) catch _ {
-    Console.print(state.app.notebook.text())
+  name = storage.rescue(app.notebook) catch _ {
+    Console.print(app.notebook.text())
     fail Failure { message: "can't save: {why}. Your notebook is printed above." }
   }
 
@@ -97,30 +98,32 @@ fn save_at_exit(path: Path, edit state: State) {
 
 // This very notebook has just been found in the file, or written to it.
 spec fn is_in_file(path: Path, wanted: Notebook) -> Bool {
-  (last SurveyFile.holds(_, at, found) returned true and at == path and identical(found, wanted))
-    or (last SurveyFile.save(_, to, written) returned _
-      and to == path
+  (last SurveyFile.holds(at, found) returned true and at.path == path and identical(found, wanted))
+    or (last SurveyFile.save(to, written) returned _
+      and to.path == path
       and identical(written, wanted))
 }
 
-fn run_view(path: Path?, edit state: State) -> ui.Ending {
+fn run_view(edit state: State) -> ui.Ending {
   with ScreenIo = Keyboard {} {
     ui.run(edit state, (edit draft, edit provider) => with ui.View = edit provider {
       view.show(edit draft.app)
-      if path is some(named) { autosave(named, edit draft) }
+      if edit draft.file is some(file) { autosave(edit draft.app, edit file) }
     })
   }
 }
 
 // Takes over the terminal, runs the view until it ends, and then puts the terminal back.
-fn run_on_screen(path: Path?, edit state: State) -> ui.Ending {
+fn run_on_screen(edit state: State) -> Outcome {
   (ending, received) = terminal.full_screen(time_to_stop, screen => with ScreenIo = screen.io() {
-    run_view(path, edit state)
-  })
+    run_view(edit state)
+  }) catch e {
+    return :failed(Failure { message: "can't use the terminal: {e}" })
+  }
 
   // If a signal stopped the program, it exits by that signal once main has returned.
   if received is some(signal) { Signals.exit_with_signal(signal) }
-  ending
+  :ended(ending)
 }
 
 fn run(path: Path?) -> ui.Ending {
@@ -132,13 +135,12 @@ fn run(path: Path?) -> ui.Ending {
 
   // The screen still hears these signals, but none can cut short the save that follows it.
   sockets.ignore_signals([:term, :int, :hup, :quit], () => {
-    ending = run_on_screen(path, edit state) catch e {
-      if path is some(named) { save_at_exit(named, edit state) }
-      fail Failure { message: "can't use the terminal: {e}" }
+    outcome = run_on_screen(edit state)
+    if edit state.file is some(file) { save_at_exit(edit state.app, edit file) }
+    match outcome {
+      :ended(ending) => ending
+      :failed(failure) => fail failure
     }
-
-    if path is some(named) { save_at_exit(named, edit state) }
-    ending
   })
 }
 

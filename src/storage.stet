@@ -4,10 +4,12 @@ import sha256
 import ./notebook { Notebook }
 
 pub type SurveyFile {
+  pub readonly path: Path,
   // Digests of what the file may hold without anyone else's work being in it. There are several
   // after a failed save, since that may have been written anyway.
   own_versions: List<[u8; 32]>,
 }
+  claim every method { @path == old @path }
 
 pub data ChangedElsewhere {}
 
@@ -20,16 +22,20 @@ const max_wait = 2s
 
 // A file that isn't there yet is an empty notebook.
 pub fn open(path: Path) -> (Notebook, SurveyFile) {
+  claim if succeeds { result.1.path == path }
+
   text = io.read_text(path) catch io.Error { reason: :missing, .. } { "" }
-  (Notebook.parse(text), SurveyFile { own_versions: [sha256.sha256(text)] })
+  (Notebook.parse(text), SurveyFile { path, own_versions: [sha256.sha256(text)] })
 }
 
-pub fn SurveyFile.save(edit self, path: Path, notebook: Notebook) {
-  claim if succeeds { io.update returned _ }
+pub fn SurveyFile.save(edit self, notebook: Notebook) {
+  claim if succeeds {
+    any io.update(to) returned _ { to == @path }
+  }
 
   text = notebook.text()
   digest = sha256.sha256(text)
-  io.update(path, wait: max_wait, found => {
+  io.update(@path, wait: max_wait, found => {
     if found is some(bytes)
         and bytes != text.bytes
         and not @own_versions.has(sha256.sha256(bytes)) {
@@ -46,18 +52,18 @@ pub fn SurveyFile.save(edit self, path: Path, notebook: Notebook) {
 
 // Whether the file is known to hold just this notebook. It isn't if the file can't be read, or if a
 // failed save may have left something there that a power cut would lose.
-pub fn SurveyFile.holds(self, path: Path, notebook: Notebook) -> Bool {
+pub fn SurveyFile.holds(self, notebook: Notebook) -> Bool {
   claim never uses files except [files.read]
   claim if result {
-    any io.read(from, _) returned found { from == path and found == notebook.text().bytes }
+    any io.read(from, _) returned found { from == @path and found == notebook.text().bytes }
   }
 
   // Reading a pipe or a device could wait for ever.
-  stat = io.stat(path) catch _ { return false }
+  stat = io.stat(@path) catch _ { return false }
   if stat?.kind is not some(:file) { return false }
 
   text = notebook.text()
-  found = io.read(path) catch _ { return false }
+  found = io.read(@path) catch _ { return false }
   found == text.bytes and @own_versions == [sha256.sha256(text)]
 }
 
