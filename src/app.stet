@@ -16,15 +16,15 @@ import ./widest { Widest }
 // How far one key turns a section, in degrees.
 const section_turn = 15
 
-// Whether the notebook has been written to its file. It's main that does the saving. A notebook is
-// `unchanged` until its first edit, and never again.
-pub type Saving = no_file | unchanged | saved | due | failed(Text)
+// Whether the notebook has been written to a file. It's main that does the saving, if it has one.
+// A notebook is `unchanged` until its first edit, and never again.
+pub type Saving = unchanged | saved | due | failed(Text)
 
 // The survey and the sheet are worked out from the notebook. They're Frozen because the screen
 // copies this state for every key.
 pub type App {
   pub readonly notebook: Notebook,
-  pub readonly saving: Saving,
+  pub readonly saving: Saving = :unchanged,
   pub readonly survey: Frozen<Survey>,
   pub readonly sheet: Frozen<Sheet>,
   // A large cave has too many names to measure at every key.
@@ -64,16 +64,12 @@ pub type App {
 
   // Any change to the notebook is due to be saved, and only the outcome of a save calls that off.
   claim every method except [note_saved, note_failed_save] {
-    if (old @saving) is :no_file {
-      @saving is :no_file
-    } else {
-      @saving is :due or (@saving == old @saving and identical(@notebook, old @notebook))
-    }
+    @saving is :due or (@saving == old @saving and identical(@notebook, old @notebook))
   }
 
-pub fn App.new(take notebook: Notebook, take saving: Saving) -> App {
+pub fn App.new(take notebook: Notebook) -> App {
   (survey, sheet, widest) = worked_out(notebook.lines, :plan)
-  App { notebook, saving, survey, sheet, widest }
+  App { notebook, survey, sheet, widest }
 }
 
 // All that depends on the notebook, and has to be worked out again when that changes.

@@ -187,7 +187,7 @@ pub fn App.redo(edit self) {
 fn App.apply(edit self, change: Edit) -> Edit {
   // allow(slow-guard): it looks once at each changed line, and the whole cave is worked out next.
   undo = @notebook.apply(change)
-  if @saving is not :no_file { @saving = :due }
+  @saving = :due
   (@survey, @sheet, @widest) = worked_out(@notebook.lines, @sheet.projection)
 
   // Its steps are by the legs' old numbers.

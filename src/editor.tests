@@ -19,13 +19,15 @@ pub const erase_line = "\x15"
 pub data Editor { app: App, session: ui.Session }
 
 pub fn open(text: Str, size: (Int, Int) = (100, 30)) -> Editor {
-  Editor { app: App.new(Notebook.parse(text), :no_file), session: ui.Session.new(size) }
+  Editor { app: App.new(Notebook.parse(text)), session: ui.Session.new(size) }
 }
 
 pub fn open_demo() -> Editor { open(demo.lantern_pot().text(), (80, 24)) }
 
 pub fn Editor.render(edit self) -> Frame {
-  @session.render((edit provider) => with ui.View = edit provider { view.show(edit @app) })
+  @session.render((edit provider) => with ui.View = edit provider {
+    view.show(edit @app, has_file: false)
+  })
 }
 
 // Cuts each run of spaces down to one.

@@ -48,7 +48,7 @@ fn open(path: Path) -> State {
     }
   }
 
-  State { app: App.new(notebook, :unchanged), file }
+  State { app: App.new(notebook), file }
 }
 
 fn save(edit app: App, edit file: SurveyFile) {
@@ -67,7 +67,7 @@ fn autosave(edit app: App, edit file: SurveyFile) {
   is_due = match app.saving {
     :due => true
     :failed(_) => ui.every("retry", retry_interval)
-    :unchanged | :saved | :no_file => false
+    :unchanged | :saved => false
   }
 
   if is_due { save(edit app, edit file) }
@@ -107,7 +107,7 @@ spec fn is_in_file(path: Path, wanted: Notebook) -> Bool {
 fn run_view(edit state: State) -> ui.Ending {
   with ScreenIo = Keyboard {} {
     ui.run(edit state, (edit draft, edit provider) => with ui.View = edit provider {
-      view.show(edit draft.app)
+      view.show(edit draft.app, has_file: draft.file is not none)
       if edit draft.file is some(file) { autosave(edit draft.app, edit file) }
     })
   }
@@ -130,7 +130,7 @@ fn run(path: Path?) -> ui.Ending {
   var state = if path is some(named) {
     open(named)
   } else {
-    State { app: App.new(demo.lantern_pot(), :no_file) }
+    State { app: App.new(demo.lantern_pot()) }
   }
 
   // The screen still hears these signals, but none can cut short the save that follows it.

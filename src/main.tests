@@ -57,10 +57,13 @@ test "the program shows the file until q or Ctrl-C" with scenarios {
   })
 }
 
-test "with no file, the program shows the made-up cave" with scenarios {
+test "with no file, the program shows the made-up cave, and says that edits aren't saved"
+    with scenarios {
   scenarios.run(main, autostart: false, () => {
     cave = start("")
     press(cave, "", "Lantern Pot")
+    press(cave, "a# mine\r\r", "# mine")
+    expect screen(cave).contains("Demo, not saved")
     quit(cave)
   })
 }

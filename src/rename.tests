@@ -94,7 +94,7 @@ fn written(rows: [Row], first_name: Str) -> Text {
 }
 
 fn after_renaming_first(text: Str, name: Str) -> App {
-  var editor = App.new(Notebook.parse(text), :unchanged)
+  var editor = App.new(Notebook.parse(text))
   editor.start_rename()
   editor.typed = name
   editor.submit()
@@ -123,7 +123,7 @@ test "a rename or a join is as if the name had been typed, unless that couldn't 
 
 test "an unused name changes nothing else in the survey or on the map" (rows: Rows) {
   (text, name) = (written(rows, "0"), each("+", "33", "Cairn"))
-  (before, after) = (App.new(Notebook.parse(text), :no_file), after_renaming_first(text, name))
+  (before, after) = (App.new(Notebook.parse(text)), after_renaming_first(text, name))
   (was, now) = (before.survey, after.survey)
   expect now.network.names[0] == name and now.network.names[1..] == was.network.names[1..]
   expect now.positions == was.positions and now.is_tied_in == was.is_tied_in

@@ -10,9 +10,9 @@ import ./walk
 const dim = Style { dim: true }
 
 // The warnings come first, so that a narrow terminal doesn't cut them off.
-pub fn show_totals(app: App) {
+pub fn show_totals(app: App, has_file: Bool) {
   cave = app.survey
-  var runs: List<Run> = [saving(app.saving)]
+  var runs: List<Run> = [saving(app.saving, has_file)]
   unconnected = cave.is_tied_in.count(is_tied => not is_tied)
   if unconnected > 0 {
     runs.push(Run {
@@ -30,9 +30,9 @@ pub fn show_totals(app: App) {
   ui.styled_text(runs, wraps: false, width: :fill)
 }
 
-fn saving(state: Saving) -> Run {
+fn saving(state: Saving, has_file: Bool) -> Run {
+  if not has_file { return Run { text: "Demo, not saved  ", style: dim } }
   match state {
-    :no_file => Run { text: "Demo, not saved  ", style: dim }
     :unchanged | :saved => Run { text: "Saved  ", style: dim }
     :due => Run { text: "Saving  ", style: dim }
     :failed(reason) => Run {

@@ -15,7 +15,7 @@ const smallest_screen = 80
 const borders = 2
 
 // This runs again after every key, so it changes the state only inside a handler.
-pub fn show(edit app: App) {
+pub fn show(edit app: App, has_file: Bool) {
   // Only these four change the notebook, and each waits for its own key.
   claim identical(app.notebook, old app.notebook)
     or App.submit called
@@ -34,7 +34,7 @@ pub fn show(edit app: App) {
     false
   })
 
-  status.show_totals(app)
+  status.show_totals(app, has_file)
   ui.with_size((columns, _) => ui.row(height: :fill, () => {
     show_side(edit app, side_width(app, columns))
     map_pane.show(app)
