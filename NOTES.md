@@ -99,7 +99,6 @@ There are none.
   alone. It's named for its first shot even in a loop that has only another. All are marked as suspects.
 - `c` types the suspect's tape into each of its lines, even if the caver changed it in an earlier one.
   A line that's refused stays in the prompt, and the rest follow once it's accepted.
-- An accepted correction keeps the old readings in the line's comment.
 
 ### The screen
 - `Used` is shown among the loops too, and for a splay. It's rounded to 0.1° and 1 cm, but is shown for

@@ -110,6 +110,31 @@ test "a survey is started, saved, and extended on the next trip" with scenarios 
   })
 }
 
+test "README.md's first survey goes from an empty file to an accepted correction" with scenarios {
+  has_empty_file = each(false, true)
+  scenarios.run(main, autostart: false, () => {
+    if has_empty_file { write_file("pot.cave", "") }
+    cave = start("pot.cave")
+    press(cave, "aA B 350 40 14\rB C 280 15 11.3\rC A 226 -44 17.2\r", "1 bad loop")
+    press(cave, "\x1b", "? help")
+    press(cave, "\t", "1 C-A            21.86 m  28.5× bad")
+    for row in [
+      "3 shots, 43 m. Ordinary errors would",
+      "leave a gap of 0.77 m.",
+      "Likely blunder:",
+      "> B-C compass read backward",
+      "  280 → 100.0 leaves 0.08 m",
+    ] {
+      expect screen(cave).contains(row)
+    }
+
+    press(cave, "c\r", "0.08 m   0.1× good")
+    quit(cave)
+    expect read_file("pot.cave")
+      == "A B 350 40 14\nB C 100.0 15 11.3  # was 280 15 11.3\nC A 226 -44 17.2\n"
+  })
+}
+
 test "looking at a survey doesn't touch its file" with scenarios {
   scenarios.run(main, autostart: false, () => {
     written = "a b 0 0 10\r\nb a 0 0 10"
