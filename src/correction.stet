@@ -23,6 +23,12 @@ pub data Correction { mistake: Mistake, shot: Shot }
 
 // Gives a shot the corrected reading, and leaves it its others.
 pub fn Correction.made_in(self, shot: Shot) -> Shot {
+  // The lines of a shared tape each keep their own stations and angles.
+  claim if @mistake.reading == :tape {
+    (result.from, result.to, result.compass, result.slope)
+      == (shot.from, shot.to, shot.compass, shot.slope)
+  }
+
   match @mistake.reading {
     :compass => Shot { ..shot, compass: @shot.compass }
     :slope => Shot { ..shot, slope: @shot.slope }
